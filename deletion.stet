@@ -5,21 +5,41 @@
 
 pub module
 
-part graph
+part graph, removal
 
 // Stands for one resource of one Registry, which never gives out the same number twice. So a late
 // report about a removed resource can't touch a new one that has the same name.
 pub data Id { number: Int }
 
+pub data Resource { id: Id, name: Text }
+
+pub type Status = live | deleting | removed
+
+// A job for the caller: release whatever this hold stands for, and then pass it to `finish`.
+pub data Cleanup { resource: Resource, hold: Text }
+
+// What a call has made due. Act on the three lists in this order.
+pub data Work {
+  marked: List<Resource> = [],    // These are no longer live.
+  removals: List<Resource> = [],  // Remove their records, from first to last.
+  cleanups: List<Cleanup> = [],   // Run these in any order, or all at once.
+}
+
 pub type Problem =
   | name_taken(Text)
   | unknown(Id)  // This registry never gave out that id.
+  | being_deleted(Resource)
+  | removed(Id)
+  | not_due(Cleanup)  // The hold is there, but its cleanup hasn't been handed out.
 
 Problem is Shown {
   fn text(self) -> Text {
     match self {
       :name_taken(name) => "there's already a resource named {name}"
       :unknown(id) => "there has never been a resource {id.number}"
+      :being_deleted(resource) => "{resource.name} is being deleted"
+      :removed(id) => "resource {id.number} has been removed"
+      :not_due(cleanup) => "the cleanup {cleanup.hold} of {cleanup.resource.name} isn't due yet"
     }
   }
 }
@@ -42,22 +62,74 @@ pub fn Registry.add(edit self, name: Str, holds: [Str] = []) -> Id fails Problem
 // Returns the id of the resource that has this name now.
 pub fn Registry.find(self, name: Str) -> Id? { try @ids.get(name) }
 
-// Adds a hold, unless the resource already has one of that name.
-pub fn Registry.add_hold(edit self, id: Id, hold: Str) fails Problem {
+pub fn Registry.status(self, id: Id) -> Status fails Problem {
   @check_known(id)
+  node = @graph.nodes.get(id) else return :removed
+  if node.is_marked { :deleting } else { :live }
+}
+
+// Adds a hold to a live resource, unless it already has one of that name. Add it before you acquire
+// the thing that it stands for, so that a refusal leaks nothing.
+pub fn Registry.add_hold(edit self, id: Id, hold: Str) fails Problem {
+  @check_live(id)
   @graph.nodes[id].holds.add(hold)
 }
 
-// Drops a hold whose cleanup is no longer needed, if the resource has it.
+// Drops a live resource's hold, if it has it, because that cleanup is no longer needed.
 pub fn Registry.drop_hold(edit self, id: Id, hold: Str) fails Problem {
-  @check_known(id)
+  @check_live(id)
   @graph.nodes[id].holds.swap_remove(hold)
 }
 
 // Returns the names of a resource's holds, in sorted order.
 pub fn Registry.holds(self, id: Id) -> List<Text> fails Problem {
   @check_known(id)
-  @graph.nodes[id].holds.keys().sorted()
+  node = @graph.nodes.get(id) else return []
+  node.holds.keys().sorted()
+}
+
+// Marks a resource for deletion. Asking again does nothing.
+pub fn Registry.delete(edit self, id: Id) -> Work fails Problem {
+  if @status(id) != :live { return Work {} }
+
+  @graph.nodes[id].is_marked = true
+  var work = Work { marked: [@graph.resource(id)] }
+  @graph.advance(id, edit work)
+  @free_names(work)
+  work
+}
+
+// Reports that a cleanup has succeeded, which releases its hold. Reporting it again does nothing.
+pub fn Registry.finish(edit self, cleanup: Cleanup) -> Work fails Problem {
+  id = cleanup.resource.id
+  @check_known(id)
+  edit node = @graph.nodes.get(id) else return Work {}
+  if not node.holds.has(cleanup.hold) { return Work {} }
+  if not node.is_cleaning { fail :not_due(cleanup) }
+
+  node.holds.swap_remove(cleanup.hold)
+  var work = Work {}
+  @graph.advance(id, edit work)
+  @free_names(work)
+  work
+}
+
+// Returns each cleanup that has been handed out and not finished, so that you can try it again.
+pub fn Registry.pending_cleanups(self) -> List<Cleanup> {
+  ids = @graph.nodes.filter_map((id, node) => if node.is_cleaning { some(id) } else { none })
+  ids.sorted_by(id => id.number).flat_map(id => @graph.cleanups(id))
+}
+
+fn Registry.free_names(edit self, work: Work) {
+  for resource in work.removals { @ids.swap_remove(resource.name) }
+}
+
+fn Registry.check_live(self, id: Id) fails Problem {
+  match @status(id) {
+    :live => {}
+    :deleting => fail :being_deleted(@graph.resource(id))
+    :removed => fail :removed(id)
+  }
 }
 
 fn Registry.check_known(self, id: Id) fails Problem {
