@@ -5,6 +5,8 @@
 
 pub module
 
+import graph { first_reachable }
+
 part graph, removal
 
 // Stands for one resource of one Registry, which never gives out the same number twice. So a late
@@ -12,6 +14,10 @@ part graph, removal
 pub data Id { number: Int }
 
 pub data Resource { id: Id, name: Text }
+
+// One of a child's owners. If the link is blocking, a foreground delete of that owner waits for
+// the child.
+pub data Owner { id: Id, is_blocking: Bool = true }
 
 pub type Status = live | deleting | removed
 
@@ -31,6 +37,7 @@ pub type Problem =
   | being_deleted(Resource)
   | removed(Id)
   | not_due(Cleanup)  // The hold is there, but its cleanup hasn't been handed out.
+  | cycle(Resource)   // It would own itself, and a foreground delete of it would wait forever.
 
 Problem is Shown {
   fn text(self) -> Text {
@@ -40,6 +47,7 @@ Problem is Shown {
       :being_deleted(resource) => "{resource.name} is being deleted"
       :removed(id) => "resource {id.number} has been removed"
       :not_due(cleanup) => "the cleanup {cleanup.hold} of {cleanup.resource.name} isn't due yet"
+      :cycle(resource) => "{resource.name} would own itself, directly or through others"
     }
   }
 }
@@ -88,6 +96,37 @@ pub fn Registry.holds(self, id: Id) -> List<Text> fails Problem {
   node.holds.keys().sorted()
 }
 
+// Gives a live child more owners, or changes whether its link to one is blocking.
+pub fn Registry.link(edit self, child: Id, owners: [Owner]) fails Problem {
+  @check_live(child)
+  for owner in owners { @check_live(owner.id) }
+  if @graph.would_own_itself(child, owners) { fail :cycle(@graph.resource(child)) }
+
+  for owner in owners { @graph.connect(child, owner) }
+}
+
+// Ends a live child's link to an owner, if it has one. The child stays live, even with no owners.
+pub fn Registry.unlink(edit self, child: Id, owner: Id) fails Problem {
+  @check_live(child)
+  @check_known(owner)
+  if @graph.nodes[child].owners.has(owner) { @graph.disconnect(child, owner) }
+}
+
+// Returns a resource's owners, oldest first.
+pub fn Registry.owners(self, id: Id) -> List<Owner> fails Problem {
+  @check_known(id)
+  node = @graph.nodes.get(id) else return []
+  owners = node.owners.map((owner, is_blocking) => Owner { id: owner, is_blocking })
+  owners.sorted_by(owner => owner.id.number)
+}
+
+// Returns a resource's children, oldest first.
+pub fn Registry.children(self, id: Id) -> List<Resource> fails Problem {
+  @check_known(id)
+  node = @graph.nodes.get(id) else return []
+  oldest_first(node.children.keys()).map(child => @graph.resource(child))
+}
+
 // Marks a resource for deletion. Asking again does nothing.
 pub fn Registry.delete(edit self, id: Id) -> Work fails Problem {
   if @status(id) != :live { return Work {} }
@@ -117,7 +156,7 @@ pub fn Registry.finish(edit self, cleanup: Cleanup) -> Work fails Problem {
 // Returns each cleanup that has been handed out and not finished, so that you can try it again.
 pub fn Registry.pending_cleanups(self) -> List<Cleanup> {
   ids = @graph.nodes.filter_map((id, node) => if node.is_cleaning { some(id) } else { none })
-  ids.sorted_by(id => id.number).flat_map(id => @graph.cleanups(id))
+  oldest_first(ids).flat_map(id => @graph.cleanups(id))
 }
 
 fn Registry.free_names(edit self, work: Work) {

@@ -1,4 +1,4 @@
-// The resources that haven't been removed yet.
+// The resources that haven't been removed yet, and the links between them.
 
 part of deletion
 
@@ -8,7 +8,9 @@ type Node {
   name: Text,
   holds: Set<Text>,
   is_marked: Bool = false,
-  is_cleaning: Bool = false,  // Its cleanups have been handed out.
+  is_cleaning: Bool = false,      // Its cleanups have been handed out.
+  owners: Map<Id, Bool> = Map(),  // The value says whether the link is blocking.
+  children: Set<Id> = Set(),
 }
 
 fn Graph.resource(self, id: Id) -> Resource { Resource { id, name: @nodes[id].name } }
@@ -16,3 +18,23 @@ fn Graph.resource(self, id: Id) -> Resource { Resource { id, name: @nodes[id].na
 fn Graph.cleanups(self, id: Id) -> List<Cleanup> {
   @nodes[id].holds.keys().sorted().map(hold => Cleanup { resource: @resource(id), hold })
 }
+
+fn Graph.connect(edit self, child: Id, owner: Owner) {
+  @nodes[child].owners[owner.id] = owner.is_blocking
+  @nodes[owner.id].children.add(child)
+}
+
+fn Graph.disconnect(edit self, child: Id, owner: Id) {
+  @nodes[child].owners.swap_remove(owner)
+  @nodes[owner].children.swap_remove(child)
+}
+
+fn Graph.would_own_itself(self, child: Id, owners: [Owner]) -> Bool {
+  ids = owners.map(owner => owner.id)
+
+  // Most children are new when they're linked, and then there's no need to visit every ancestor.
+  if @nodes[child].children.is_empty() { return ids.has(child) }
+  first_reachable(ids, id => id == child, id => @nodes[id].owners.keys()) is not none
+}
+
+fn oldest_first(ids: [Id]) -> List<Id> { ids.sorted_by(id => id.number) }

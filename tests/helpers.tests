@@ -1,4 +1,4 @@
-import deletion { Cleanup, Id, Registry, Resource, Work }
+import deletion { Cleanup, Id, Owner, Registry, Resource, Work }
 
 // Puts work on one line, as in "mark a, mark b, remove a, clean b/erase".
 pub fn summary(work: Work) -> Text {
@@ -12,4 +12,11 @@ pub fn summary(work: Work) -> Text {
 pub fn finish(edit registry: Registry, name: Str, hold: Str) -> Text {
   id: Id = registry.find(name) else panic("there's no {name}")
   summary(registry.finish(Cleanup { resource: Resource { id, name }, hold }))
+}
+
+// Adds a resource with a blocking link to each of these owners.
+pub fn add_child(edit registry: Registry, name: Str, owners: [Id], holds: [Str] = []) -> Id {
+  child = registry.add(name, holds)
+  registry.link(child, owners.map(id => Owner { id }))
+  child
 }

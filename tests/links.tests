@@ -1,0 +1,50 @@
+import deletion { Owner, Registry }
+import ./helpers { add_child }
+
+test "a link is seen from both ends, and can be changed or ended" {
+  var registry = Registry.new()
+  project = registry.add("project")
+  team = registry.add("team")
+  file = add_child(edit registry, "file", [team, project])
+  expect registry.children(project).map(child => child.name) == ["file"]
+
+  registry.link(file, [Owner { id: team, is_blocking: false }])
+  expect registry.owners(file) == [Owner { id: project }, Owner { id: team, is_blocking: false }]
+
+  for owner in [project, team, team] { registry.unlink(file, owner) }
+  expect registry.owners(file).is_empty() and registry.children(project).is_empty()
+  expect registry.status(file) == :live
+}
+
+test "nothing can own itself, and a refused call makes none of its links" {
+  var registry = Registry.new()
+  other = registry.add("other")
+  top = registry.add("top")
+  middle = add_child(edit registry, "middle", [top])
+  bottom = add_child(edit registry, "bottom", [middle])
+
+  (child, owner) = each((top, top), (bottom, bottom), (top, middle), (top, bottom))
+  expect registry.link(child, [Owner { id: other }, Owner { id: owner }]) fails :cycle(_)
+  expect registry.children(other).is_empty()
+}
+
+test "a marked child can't be adopted or let go" {
+  var registry = Registry.new()
+  project = registry.add("project")
+  team = registry.add("team")
+  file = add_child(edit registry, "file", [project], ["erase"])
+  _ = registry.delete(file)
+  expect registry.link(file, [Owner { id: team }]) fails :being_deleted(_)
+  expect registry.unlink(file, project) fails :being_deleted(_)
+}
+
+test "a removed resource takes its links with it" {
+  var registry = Registry.new()
+  top = registry.add("top")
+  middle = add_child(edit registry, "middle", [top])
+  bottom = add_child(edit registry, "bottom", [top, middle])
+  _ = registry.delete(middle)
+  expect registry.children(top).map(child => child.id) == [bottom]
+  expect registry.owners(bottom) == [Owner { id: top }]
+  expect registry.link(bottom, [Owner { id: middle }]) fails :removed(_)
+}
