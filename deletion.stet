@@ -7,7 +7,7 @@ pub module
 
 import graph { first_reachable }
 
-part graph, removal
+part graph, marking, removal
 
 // Stands for one resource of one Registry, which never gives out the same number twice. So a late
 // report about a removed resource can't touch a new one that has the same name.
@@ -19,7 +19,11 @@ pub data Resource { id: Id, name: Text }
 // the child.
 pub data Owner { id: Id, is_blocking: Bool = true }
 
-pub type Status = live | deleting | removed
+pub type Mode =
+  | background  // The children are deleted too, and the resource doesn't wait for them.
+  | orphan      // The children stay.
+
+pub type Status = live | deleting(Mode) | removed
 
 // A job for the caller: release whatever this hold stands for, and then pass it to `finish`.
 pub data Cleanup { resource: Resource, hold: Text }
@@ -35,6 +39,8 @@ pub type Problem =
   | name_taken(Text)
   | unknown(Id)  // This registry never gave out that id.
   | being_deleted(Resource)
+  // It's being deleted in this mode, which rules out the one asked for.
+  | other_mode(Resource, Mode)
   | removed(Id)
   | not_due(Cleanup)  // The hold is there, but its cleanup hasn't been handed out.
   | cycle(Resource)   // It would own itself, and a foreground delete of it would wait forever.
@@ -45,6 +51,7 @@ Problem is Shown {
       :name_taken(name) => "there's already a resource named {name}"
       :unknown(id) => "there has never been a resource {id.number}"
       :being_deleted(resource) => "{resource.name} is being deleted"
+      :other_mode(resource, mode) => "{resource.name} is already being deleted in {mode.name} mode"
       :removed(id) => "resource {id.number} has been removed"
       :not_due(cleanup) => "the cleanup {cleanup.hold} of {cleanup.resource.name} isn't due yet"
       :cycle(resource) => "{resource.name} would own itself, directly or through others"
@@ -73,7 +80,7 @@ pub fn Registry.find(self, name: Str) -> Id? { try @ids.get(name) }
 pub fn Registry.status(self, id: Id) -> Status fails Problem {
   @check_known(id)
   node = @graph.nodes.get(id) else return :removed
-  if node.is_marked { :deleting } else { :live }
+  if node.mode is some(mode) { :deleting(mode) } else { :live }
 }
 
 // Adds a hold to a live resource, unless it already has one of that name. Add it before you acquire
@@ -127,13 +134,18 @@ pub fn Registry.children(self, id: Id) -> List<Resource> fails Problem {
   oldest_first(node.children.keys()).map(child => @graph.resource(child))
 }
 
-// Marks a resource for deletion. Asking again does nothing.
-pub fn Registry.delete(edit self, id: Id) -> Work fails Problem {
-  if @status(id) != :live { return Work {} }
+// Marks a resource for deletion, whether or not it has live owners. Unless the mode is orphan, this
+// also marks each descendant that's left with no live owner. Asking again does nothing.
+pub fn Registry.delete(edit self, id: Id, mode: Mode) -> Work fails Problem {
+  match @status(id) {
+    :live => {}
+    :deleting(current) if current != mode => fail :other_mode(@graph.resource(id), current)
+    :deleting(_) | :removed => return Work {}
+  }
 
-  @graph.nodes[id].is_marked = true
-  var work = Work { marked: [@graph.resource(id)] }
-  @graph.advance(id, edit work)
+  marked = @graph.cascade(id, mode)
+  var work = Work { marked: marked.map(each => @graph.resource(each)) }
+  for each in marked { @graph.advance(each, edit work) }
   @free_names(work)
   work
 }
@@ -166,7 +178,7 @@ fn Registry.free_names(edit self, work: Work) {
 fn Registry.check_live(self, id: Id) fails Problem {
   match @status(id) {
     :live => {}
-    :deleting => fail :being_deleted(@graph.resource(id))
+    :deleting(_) => fail :being_deleted(@graph.resource(id))
     :removed => fail :removed(id)
   }
 }

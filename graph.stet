@@ -7,10 +7,11 @@ type Graph { nodes: Map<Id, Node> = Map() }
 type Node {
   name: Text,
   holds: Set<Text>,
-  is_marked: Bool = false,
+  mode: Mode? = none,             // This is none while the resource is live.
   is_cleaning: Bool = false,      // Its cleanups have been handed out.
   owners: Map<Id, Bool> = Map(),  // The value says whether the link is blocking.
   children: Set<Id> = Set(),
+  live_owners: Set<Id> = Set(),  // Kept so that a child of many owners isn't searched as each goes.
 }
 
 fn Graph.resource(self, id: Id) -> Resource { Resource { id, name: @nodes[id].name } }
@@ -22,11 +23,13 @@ fn Graph.cleanups(self, id: Id) -> List<Cleanup> {
 fn Graph.connect(edit self, child: Id, owner: Owner) {
   @nodes[child].owners[owner.id] = owner.is_blocking
   @nodes[owner.id].children.add(child)
+  if @nodes[owner.id].mode is none { @nodes[child].live_owners.add(owner.id) }
 }
 
 fn Graph.disconnect(edit self, child: Id, owner: Id) {
   @nodes[child].owners.swap_remove(owner)
   @nodes[owner].children.swap_remove(child)
+  @nodes[child].live_owners.swap_remove(owner)
 }
 
 fn Graph.would_own_itself(self, child: Id, owners: [Owner]) -> Bool {

@@ -33,7 +33,7 @@ test "a marked child can't be adopted or let go" {
   project = registry.add("project")
   team = registry.add("team")
   file = add_child(edit registry, "file", [project], ["erase"])
-  _ = registry.delete(file)
+  _ = registry.delete(file, :background)
   expect registry.link(file, [Owner { id: team }]) fails :being_deleted(_)
   expect registry.unlink(file, project) fails :being_deleted(_)
 }
@@ -43,7 +43,7 @@ test "a removed resource takes its links with it" {
   top = registry.add("top")
   middle = add_child(edit registry, "middle", [top])
   bottom = add_child(edit registry, "bottom", [top, middle])
-  _ = registry.delete(middle)
+  _ = registry.delete(middle, :background)
   expect registry.children(top).map(child => child.id) == [bottom]
   expect registry.owners(bottom) == [Owner { id: top }]
   expect registry.link(bottom, [Owner { id: middle }]) fails :removed(_)
