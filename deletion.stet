@@ -20,6 +20,7 @@ pub data Resource { id: Id, name: Text }
 pub data Owner { id: Id, is_blocking: Bool = true }
 
 pub type Mode =
+  | foreground  // The children are deleted too, and the resource waits for the blocking ones.
   | background  // The children are deleted too, and the resource doesn't wait for them.
   | orphan      // The children stay.
 
@@ -135,17 +136,26 @@ pub fn Registry.children(self, id: Id) -> List<Resource> fails Problem {
 }
 
 // Marks a resource for deletion, whether or not it has live owners. Unless the mode is orphan, this
-// also marks each descendant that's left with no live owner. Asking again does nothing.
+// also marks each descendant that's left with no live owner.
+//
+// Asking again does nothing, except that foreground replaces background.
 pub fn Registry.delete(edit self, id: Id, mode: Mode) -> Work fails Problem {
   match @status(id) {
     :live => {}
-    :deleting(current) if current != mode => fail :other_mode(@graph.resource(id), current)
-    :deleting(_) | :removed => return Work {}
+    :removed => return Work {}
+    :deleting(current) => {
+      if (current == :orphan) != (mode == :orphan) {
+        fail :other_mode(@graph.resource(id), current)
+      }
+
+      if mode == :foreground { @graph.promote(id) }
+      return Work {}
+    }
   }
 
   marked = @graph.cascade(id, mode)
   var work = Work { marked: marked.map(each => @graph.resource(each)) }
-  for each in marked { @graph.advance(each, edit work) }
+  @graph.settle(marked, edit work)
   @free_names(work)
   work
 }
@@ -160,7 +170,7 @@ pub fn Registry.finish(edit self, cleanup: Cleanup) -> Work fails Problem {
 
   node.holds.swap_remove(cleanup.hold)
   var work = Work {}
-  @graph.advance(id, edit work)
+  @graph.settle([id], edit work)
   @free_names(work)
   work
 }

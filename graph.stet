@@ -11,8 +11,14 @@ type Node {
   is_cleaning: Bool = false,      // Its cleanups have been handed out.
   owners: Map<Id, Bool> = Map(),  // The value says whether the link is blocking.
   children: Set<Id> = Set(),
-  live_owners: Set<Id> = Set(),  // Kept so that a child of many owners isn't searched as each goes.
+
+  // These follow from the links, and save searching them all each time that one of many goes.
+  live_owners: Set<Id> = Set(),
+  blockers: Set<Id> = Set(),  // The children that are marked and have a blocking link.
 }
+
+// Whether this resource's cleanups and removal have to wait for some of its children.
+fn Node.is_waiting(self) -> Bool { @mode == :foreground and not @blockers.is_empty() }
 
 fn Graph.resource(self, id: Id) -> Resource { Resource { id, name: @nodes[id].name } }
 
@@ -30,6 +36,7 @@ fn Graph.disconnect(edit self, child: Id, owner: Id) {
   @nodes[child].owners.swap_remove(owner)
   @nodes[owner].children.swap_remove(child)
   @nodes[child].live_owners.swap_remove(owner)
+  @nodes[owner].blockers.swap_remove(child)
 }
 
 fn Graph.would_own_itself(self, child: Id, owners: [Owner]) -> Bool {

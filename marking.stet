@@ -5,10 +5,25 @@ part of deletion
 // Marks a live resource and all that goes with it, and returns them with owners before children.
 // That's done in one go, so a live owner is never one that a deletion has yet to reach.
 fn Graph.cascade(edit self, root: Id, mode: Mode) -> List<Id> {
-  @mark(root, mode)
-  var marked: List<Id> = [root], done = 0
-  if mode == :orphan { return marked }
+  if mode == :orphan {
+    @mark(root, :orphan)
+    return [root]
+  }
 
+  marked = @mark_with_descendants(root)
+  if mode == :foreground { @promote(root) }
+
+  // A child that an earlier foreground delete spared is part of that delete after all.
+  for id in marked {
+    if @nodes[id].owners.any((owner, _) => @nodes[owner].mode == :foreground) { @promote(id) }
+  }
+
+  marked
+}
+
+fn Graph.mark_with_descendants(edit self, root: Id) -> List<Id> {
+  @mark(root, :background)
+  var marked: List<Id> = [root], done = 0
   while done < marked.size {
     for child in @nodes[marked[done]].children.keys() {
       if @nodes[child].mode is none and @nodes[child].live_owners.is_empty() {
@@ -26,4 +41,19 @@ fn Graph.cascade(edit self, root: Id, mode: Mode) -> List<Id> {
 fn Graph.mark(edit self, id: Id, mode: Mode) {
   @nodes[id].mode = mode
   for child in @nodes[id].children.keys() { @nodes[child].live_owners.swap_remove(id) }
+  for owner, is_blocking in copy @nodes[id].owners {
+    if is_blocking { @nodes[owner].blockers.add(id) }
+  }
+}
+
+// Moves a background deletion to the foreground, along with those below it. That includes the ones
+// that began earlier, or a parent could go while its blocking grandchildren were still there.
+fn Graph.promote(edit self, root: Id) {
+  var to_visit: List<Id> = [root]
+  while to_visit.pop() is some(id) {
+    if @nodes[id].mode == :background {
+      @nodes[id].mode = :foreground
+      to_visit.append(@nodes[id].children.keys())
+    }
+  }
 }

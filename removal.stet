@@ -2,14 +2,23 @@
 
 part of deletion
 
-// Removes a marked resource if it has no holds, and otherwise hands out its cleanups, once.
-fn Graph.advance(edit self, id: Id, edit work: Work) {
-  if @nodes[id].holds.is_empty() {
-    work.removals.push(@resource(id))
-    @remove(id)
-  } else if not @nodes[id].is_cleaning {
-    work.cleanups.append(@cleanups(id))
-    @nodes[id].is_cleaning = true
+// Takes these resources as far as they can go, and then each owner that was waiting for them.
+fn Graph.settle(edit self, changed: [Id], edit work: Work) {
+  var to_visit = copy changed, done = 0
+  while done < to_visit.size {
+    id = to_visit[done]
+    done += 1
+    node = @nodes.get(id) else continue  // An owner is visited once for each child that goes.
+    if node.mode is none or node.is_waiting() { continue }
+
+    if node.holds.is_empty() {
+      to_visit.append(node.owners.keys())
+      work.removals.push(@resource(id))
+      @remove(id)
+    } else if not node.is_cleaning {
+      work.cleanups.append(@cleanups(id))
+      @nodes[id].is_cleaning = true
+    }
   }
 }
 

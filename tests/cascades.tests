@@ -58,7 +58,8 @@ test "a spared child stays when its other owner lets it go" {
 test "a deletion can't change its mind about keeping the children" {
   var registry = Registry.new()
   project = registry.add("project", holds: ["bill"])
-  (first, second) = each((Mode.orphan, Mode.background), (Mode.background, Mode.orphan))
+  cascading = each(Mode.foreground, Mode.background)
+  (first, second) = each((Mode.orphan, cascading), (cascading, Mode.orphan))
   _ = registry.delete(project, first)
   expect registry.delete(project, second) fails :other_mode(_, _)
   expect registry.status(project) == :deleting(first)
