@@ -105,12 +105,28 @@ pub fn Registry.holds(self, id: Id) -> List<Text> fails Problem {
 }
 
 // Gives a live child more owners, or changes whether its link to one is blocking.
-pub fn Registry.link(edit self, child: Id, owners: [Owner]) fails Problem {
+//
+// If a new owner is being deleted along with its children, and the child has no live owner, then it
+// joins that deletion. So pass all of a new child's owners in one call.
+pub fn Registry.link(edit self, child: Id, owners: [Owner]) -> Work fails Problem {
   @check_live(child)
-  for owner in owners { @check_live(owner.id) }
+  for owner in owners {
+    if @status(owner.id) == :removed { fail :removed(owner.id) }
+  }
+
   if @graph.would_own_itself(child, owners) { fail :cycle(@graph.resource(child)) }
 
+  // A link that's already there doesn't count, since its deletion has spared the child once.
+  is_late = owners.any(owner => {
+    @graph.nodes[owner.id].takes_children() and not @graph.nodes[child].owners.has(owner.id)
+  })
+
   for owner in owners { @graph.connect(child, owner) }
+  if is_late and @graph.nodes[child].live_owners.is_empty() {
+    @start_deleting(child, :background)
+  } else {
+    Work {}
+  }
 }
 
 // Ends a live child's link to an owner, if it has one. The child stays live, even with no owners.
@@ -153,11 +169,7 @@ pub fn Registry.delete(edit self, id: Id, mode: Mode) -> Work fails Problem {
     }
   }
 
-  marked = @graph.cascade(id, mode)
-  var work = Work { marked: marked.map(each => @graph.resource(each)) }
-  @graph.settle(marked, edit work)
-  @free_names(work)
-  work
+  @start_deleting(id, mode)
 }
 
 // Reports that a cleanup has succeeded, which releases its hold. Reporting it again does nothing.
@@ -179,6 +191,14 @@ pub fn Registry.finish(edit self, cleanup: Cleanup) -> Work fails Problem {
 pub fn Registry.pending_cleanups(self) -> List<Cleanup> {
   ids = @graph.nodes.filter_map((id, node) => if node.is_cleaning { some(id) } else { none })
   oldest_first(ids).flat_map(id => @graph.cleanups(id))
+}
+
+fn Registry.start_deleting(edit self, id: Id, mode: Mode) -> Work {
+  marked = @graph.cascade(id, mode)
+  var work = Work { marked: marked.map(each => @graph.resource(each)) }
+  @graph.settle(marked, edit work)
+  @free_names(work)
+  work
 }
 
 fn Registry.free_names(edit self, work: Work) {

@@ -17,6 +17,8 @@ type Node {
   blockers: Set<Id> = Set(),  // The children that are marked and have a blocking link.
 }
 
+fn Node.takes_children(self) -> Bool { @mode == :foreground or @mode == :background }
+
 // Whether this resource's cleanups and removal have to wait for some of its children.
 fn Node.is_waiting(self) -> Bool { @mode == :foreground and not @blockers.is_empty() }
 

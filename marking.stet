@@ -13,7 +13,7 @@ fn Graph.cascade(edit self, root: Id, mode: Mode) -> List<Id> {
   marked = @mark_with_descendants(root)
   if mode == :foreground { @promote(root) }
 
-  // A child that an earlier foreground delete spared is part of that delete after all.
+  // A child is part of an earlier foreground delete if it came late to it, or was spared till now.
   for id in marked {
     if @nodes[id].owners.any((owner, _) => @nodes[owner].mode == :foreground) { @promote(id) }
   }

@@ -25,7 +25,7 @@ test "a child that isn't blocking is deleted, but not waited for" {
   var registry = Registry.new()
   project = registry.add("project")
   log = registry.add("log", holds: ["archive"])
-  registry.link(log, [Owner { id: project, is_blocking: false }])
+  expect registry.link(log, [Owner { id: project, is_blocking: false }]) == Work {}
   expect summary(registry.delete(project, :foreground))
     == "mark project, mark log, remove project, clean log/archive"
 }

@@ -14,9 +14,9 @@ pub fn finish(edit registry: Registry, name: Str, hold: Str) -> Text {
   summary(registry.finish(Cleanup { resource: Resource { id, name }, hold }))
 }
 
-// Adds a resource with a blocking link to each of these owners.
+// Adds a resource with a blocking link to each of these live owners.
 pub fn add_child(edit registry: Registry, name: Str, owners: [Id], holds: [Str] = []) -> Id {
   child = registry.add(name, holds)
-  registry.link(child, owners.map(id => Owner { id }))
+  expect registry.link(child, owners.map(id => Owner { id })) == Work {}
   child
 }

@@ -1,4 +1,4 @@
-import deletion { Owner, Registry }
+import deletion { Owner, Registry, Work }
 import ./helpers { add_child }
 
 test "a link is seen from both ends, and can be changed or ended" {
@@ -8,7 +8,7 @@ test "a link is seen from both ends, and can be changed or ended" {
   file = add_child(edit registry, "file", [team, project])
   expect registry.children(project).map(child => child.name) == ["file"]
 
-  registry.link(file, [Owner { id: team, is_blocking: false }])
+  expect registry.link(file, [Owner { id: team, is_blocking: false }]) == Work {}
   expect registry.owners(file) == [Owner { id: project }, Owner { id: team, is_blocking: false }]
 
   for owner in [project, team, team] { registry.unlink(file, owner) }
