@@ -7,7 +7,7 @@ pub module
 
 import graph { first_reachable }
 
-part graph, marking, removal
+part graph, marking, removal, explaining
 
 // Stands for one resource of one Registry, which never gives out the same number twice. So a late
 // report about a removed resource can't touch a new one that has the same name.

@@ -1,0 +1,66 @@
+import deletion { Id, Owner, Registry }
+import ./helpers { add_child, finish }
+
+test "an explanation leads down to the cleanups that are running" {
+  var registry = Registry.new()
+  project = registry.add("project", holds: ["bill"])
+  folder = add_child(edit registry, "folder", [project])
+  _ = add_child(edit registry, "address", [project], ["release"])
+  _ = add_child(edit registry, "file", [folder], ["unindex", "erase"])
+  _ = registry.delete(project, :foreground)
+
+  why = registry.explain(project)
+  expect "{why}" == """
+    project waits for folder, address, then cleanup bill
+    folder waits for file
+    address waits for cleanup release
+    file waits for cleanup erase, cleanup unindex
+    """
+  expect why.chain_to(why.blockers[3]).map(r => r.name) == ["project", "folder", "file"]
+  expect why.chain_to(why.blockers[0]).map(r => r.name) == ["project"]
+}
+
+test "only what's waited for is blamed" {
+  var registry = Registry.new()
+  project = registry.add("project", holds: ["bill"])
+  team = registry.add("team", holds: ["notify"])
+  _ = add_child(edit registry, "shared", [project, team], ["erase"])
+  log = registry.add("log", holds: ["archive"])
+  _ = registry.link(log, [Owner { id: project, is_blocking: false }])
+  _ = registry.delete(project, :foreground)
+  expect "{registry.explain(project)}" == "project waits for cleanup bill"
+  expect registry.explain(team).blockers.is_empty()
+
+  // The project's cleanup is already running when the shared file starts to block it.
+  _ = registry.delete(team, :background)
+  expect "{registry.explain(team)}" == "team waits for cleanup notify"
+  expect "{registry.explain(project).blockers[0]}" == "project waits for cleanup bill, shared"
+}
+
+test "what a background delete leaves behind is listed as unfinished" {
+  var registry = Registry.new()
+  project = registry.add("project")
+  file = add_child(edit registry, "file", [project], ["erase"])
+  _ = registry.delete(project, :background)
+  expect "{registry.explain(project)}" == "nothing to wait for"
+  expect registry.unfinished().map(resource => resource.id) == [file]
+
+  _ = finish(edit registry, "file", "erase")
+  expect registry.unfinished().is_empty()
+}
+
+test "a shared blocker is listed once, however many chains lead to it" {
+  var registry = Registry.new()
+  top = registry.add("top")
+  var layer: List<Id> = [top]
+  for depth in 0..60 {
+    left = add_child(edit registry, "left {depth}", layer)
+    right = add_child(edit registry, "right {depth}", layer)
+    layer = [left, right]
+  }
+
+  _ = add_child(edit registry, "bottom", layer, ["erase"])
+  _ = registry.delete(top, :foreground)
+  why = registry.explain(top)
+  expect why.blockers.size == 122 and why.chain_to(why.blockers[121]).size == 62
+}
