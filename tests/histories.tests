@@ -1,0 +1,195 @@
+// Runs whole histories through a Registry and the model, and compares all that a caller can see.
+
+import deletion { Cleanup, Id, Mode, Owner, Registry, Resource, Work }
+import random
+import ./model { Link, Model, Thing }
+
+type Hold = erase | bill
+
+// A number picks one of the resources that have been added so far, even one that has been removed.
+type Step =
+  | add(List<Hold>)
+  | add_hold(u8, Hold)
+  | drop_hold(u8, Hold)
+  | link(u8, List<(u8, Bool)>)
+  | unlink(u8, u8)
+  | delete(u8, Mode)
+  | finish(u8, Hold)
+
+type Run { registry: Registry, model: Model = Model {}, resources: List<Resource> = [] }
+
+test "any history agrees with the model" (steps: List<Step>) { play(steps) }
+
+// Generated steps seldom build much before they delete it, so these start from a tangle of links.
+test "histories of tangled resources agree with the model" {
+  for seed in 0..400 {
+    var rng = random.new(u64(seed)), steps = List<Step>()
+    for at in 1..10 {
+      steps.push(:add(Hold.all.filter(_ => rng.below(2) == 0)))
+      steps.push(:link(u8(at), random_owners(edit rng, at)))
+    }
+
+    for _ in 0..30 { steps.push(random_step(edit rng)) }
+    play(steps)
+  }
+}
+
+fn random_owners(edit rng: random.Rng, below: Int) -> List<(u8, Bool)> {
+  List.filled_by(1 + rng.below(2), _ => (u8(rng.below(below)), rng.below(4) > 0))
+}
+
+fn random_step(edit rng: random.Rng) -> Step {
+  pick = u8(rng.below(256))
+  hold = Hold.all[rng.below(2)]
+  match rng.below(16) {
+    0 | 1 => :add([hold])
+    2 => :add_hold(pick, hold)
+    3 => :drop_hold(pick, hold)
+    4..=7 => :link(pick, random_owners(edit rng, 256))
+    8 => :unlink(pick, u8(rng.below(256)))
+    9..=11 => :delete(pick, Mode.all[rng.below(3)])
+    else => :finish(pick, hold)
+  }
+}
+
+fn play(steps: [Step]) {
+  var run = Run { registry: Registry.new() }
+  run.take_step(:add([:bill]))
+  for step in steps { run.take_step(step) }
+
+  // Whatever has happened, running the cleanups that were handed out finishes every deletion.
+  while run.registry.pending_cleanups().first() is some(cleanup) {
+    hold = Hold.from_name(cleanup.hold) else panic("every hold is a Hold")
+    run.take_step(:finish(u8(run.position(cleanup.resource)), hold))
+  }
+
+  expect run.registry.unfinished().is_empty()
+}
+
+fn Run.at(self, pick: u8) -> Int { Int(pick) % @resources.size }
+fn Run.id(self, pick: u8) -> Id { @resources[@at(pick)].id }
+
+fn Run.position(self, resource: Resource) -> Int {
+  @resources.find(resource) else panic("{resource.name} was never added")
+}
+
+fn Run.take_step(edit self, step: Step) {
+  before = copy @model
+  work: Work? = some(@call_registry(step)) catch _ { none }
+  expect (work is not none) == @call_model(step)
+  @check_work(before, work else Work {})
+  @check_state()
+}
+
+fn Run.call_registry(edit self, step: Step) -> Work {
+  match step {
+    :add(holds) => {
+      name = "resource {@resources.size}"
+      @resources.push(Resource { id: @registry.add(name, holds.map(hold => hold.name)), name })
+    }
+    :add_hold(pick, hold) => @registry.add_hold(@id(pick), hold.name)
+    :drop_hold(pick, hold) => @registry.drop_hold(@id(pick), hold.name)
+    :unlink(child, owner) => @registry.unlink(@id(child), @id(owner))
+    :delete(pick, mode) => return @registry.delete(@id(pick), mode)
+    :link(child, picks) => {
+      owners = picks.map(((pick, is_blocking)) => Owner { id: @id(pick), is_blocking })
+      return @registry.link(@id(child), owners)
+    }
+    :finish(pick, hold) => {
+      return @registry.finish(Cleanup { resource: @resources[@at(pick)], hold: hold.name })
+    }
+  }
+
+  Work {}
+}
+
+fn Run.call_model(edit self, step: Step) -> Bool {
+  match step {
+    :add(holds) => @model.things.push(Thing { holds: Set.of(holds.map(hold => Text(hold.name))) })
+    :add_hold(pick, _) | :drop_hold(pick, _) if not @model.is_live(@at(pick)) => return false
+    :add_hold(pick, hold) => @model.things[@at(pick)].holds.add(hold.name)
+    :drop_hold(pick, hold) => @model.things[@at(pick)].holds.swap_remove(hold.name)
+    :unlink(child, owner) => return @model.unlink(@at(child), @at(owner))
+    :delete(pick, mode) => return @model.delete(@at(pick), mode)
+    :finish(pick, hold) => return @model.finish(@at(pick), hold.name)
+    :link(pick, picks) => {
+      child = @at(pick)
+      links = picks.map(((owner, is_blocking)) => Link { child, owner: @at(owner), is_blocking })
+      return @model.link(child, links)
+    }
+  }
+
+  true
+}
+
+// The work has to name each change exactly once, and put its removals in a safe order.
+fn Run.check_work(self, before: Model, work: Work) {
+  var marked = List<Int>(), removed = List<Int>(), cleanups = List<(Int, Text)>()
+  for at, was in before.things {
+    now = @model.things[at]
+    if was.status == :live and now.status != :live { marked.push(at) }
+    if was.status != :removed and now.status == :removed { removed.push(at) }
+    if now.is_cleaning and not was.is_cleaning {
+      for hold in now.holds.keys().sorted() { cleanups.push((at, hold)) }
+    }
+  }
+
+  removals = work.removals.map(resource => @position(resource))
+  expect work.marked.map(resource => @position(resource)).sorted() == marked
+  expect removals.sorted() == removed
+  expect work.cleanups.map(each => (@position(each.resource), each.hold)).sorted() == cleanups
+  for turn, at in removals {
+    expect before.waits_for(at).all(child => removals[..turn].has(child))
+  }
+}
+
+fn Run.check_state(self) {
+  var pending = List<Cleanup>(), unfinished = List<Resource>()
+  for at, thing in @model.things {
+    resource = @resources[at]
+    holds = thing.holds.keys().sorted()
+    expect @registry.status(resource.id) == thing.status
+    expect @registry.holds(resource.id) == holds
+    expect (@registry.find(resource.name) == resource.id) == (thing.status != :removed)
+    @check_links(at)
+
+    if thing.is_cleaning {
+      pending.append(holds.map(hold => Cleanup { resource, hold }))
+    }
+
+    if @model.is_marked(at) {
+      unfinished.push(resource)
+      @check_explanation(at)
+    }
+  }
+
+  expect @registry.pending_cleanups() == pending and @registry.unfinished() == unfinished
+}
+
+fn Run.check_links(self, at: Int) {
+  up = @model.links.filter(link => link.child == at).sorted_by(link => link.owner)
+  down = @model.links.filter(link => link.owner == at).sorted_by(link => link.child)
+  expect @registry.children(@resources[at].id) == down.map(link => @resources[link.child])
+  expect @registry.owners(@resources[at].id)
+    == up.map(link => Owner { id: @resources[link.owner].id, is_blocking: link.is_blocking })
+}
+
+fn Run.check_explanation(self, at: Int) {
+  why = @registry.explain(@resources[at].id)
+  listed = why.blockers.map(blocker => @position(blocker.resource))
+  expect listed[0] == at and Set.of(listed).size == listed.size
+  expect why.blockers.any(blocker => not blocker.running.is_empty())
+
+  for turn, blocker in why.blockers {
+    thing = @model.things[listed[turn]]
+    children = @model.waits_for(listed[turn])
+    expect blocker.children == children.map(child => @resources[child])
+    expect children.all(child => listed.has(child))
+    expect blocker.running + blocker.queued == thing.holds.keys().sorted()
+    expect (if thing.is_cleaning { blocker.queued } else { blocker.running }).is_empty()
+
+    chain = why.chain_to(blocker).map(resource => @position(resource))
+    expect chain.first() == at and chain.last() == listed[turn]
+    for i in 1..chain.size { expect @model.waits_for(chain[i - 1]).has(chain[i]) }
+  }
+}
