@@ -5,9 +5,11 @@
 
 pub module
 
-import graph { first_reachable }
+import bytes { Bytes }
+import graph { dependency_order, first_reachable }
+import json { Json }
 
-part graph, marking, removal, explaining
+part graph, marking, removal, explaining, saving
 
 // Stands for one resource of one Registry, which never gives out the same number twice. So a late
 // report about a removed resource can't touch a new one that has the same name.
@@ -101,7 +103,7 @@ pub fn Registry.drop_hold(edit self, id: Id, hold: Str) fails Problem {
 pub fn Registry.holds(self, id: Id) -> List<Text> fails Problem {
   @check_known(id)
   node = @graph.nodes.get(id) else return []
-  node.holds.keys().sorted()
+  node.hold_list()
 }
 
 // Gives a live child more owners, or changes whether its link to one is blocking.
@@ -140,8 +142,7 @@ pub fn Registry.unlink(edit self, child: Id, owner: Id) fails Problem {
 pub fn Registry.owners(self, id: Id) -> List<Owner> fails Problem {
   @check_known(id)
   node = @graph.nodes.get(id) else return []
-  owners = node.owners.map((owner, is_blocking) => Owner { id: owner, is_blocking })
-  owners.sorted_by(owner => owner.id.number)
+  node.owner_list()
 }
 
 // Returns a resource's children, oldest first.

@@ -48,7 +48,7 @@ pub fn Explanation.chain_to(self, blocker: Blocker) -> List<Resource> {
 
 fn Graph.blocker(self, id: Id) -> Blocker {
   node = @nodes[id]
-  holds = node.holds.keys().sorted()
+  holds = node.hold_list()
   children: List<Id> = if node.is_waiting() { oldest_first(node.blockers.keys()) } else { [] }
   Blocker {
     resource: @resource(id),

@@ -22,10 +22,20 @@ fn Node.takes_children(self) -> Bool { @mode == :foreground or @mode == :backgro
 // Whether this resource's cleanups and removal have to wait for some of its children.
 fn Node.is_waiting(self) -> Bool { @mode == :foreground and not @blockers.is_empty() }
 
+fn Node.hold_list(self) -> List<Text> { @holds.keys().sorted() }
+
+fn Node.owner_list(self) -> List<Owner> {
+  @owners.map((id, is_blocking) => Owner { id, is_blocking }).sorted_by(owner => owner.id.number)
+}
+
+fn Graph.has_foreground_owner(self, node: Node) -> Bool {
+  node.owners.any((owner, _) => @nodes[owner].mode == :foreground)
+}
+
 fn Graph.resource(self, id: Id) -> Resource { Resource { id, name: @nodes[id].name } }
 
 fn Graph.cleanups(self, id: Id) -> List<Cleanup> {
-  @nodes[id].holds.keys().sorted().map(hold => Cleanup { resource: @resource(id), hold })
+  @nodes[id].hold_list().map(hold => Cleanup { resource: @resource(id), hold })
 }
 
 fn Graph.connect(edit self, child: Id, owner: Owner) {

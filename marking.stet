@@ -15,7 +15,7 @@ fn Graph.cascade(edit self, root: Id, mode: Mode) -> List<Id> {
 
   // A child is part of an earlier foreground delete if it came late to it, or was spared till now.
   for id in marked {
-    if @nodes[id].owners.any((owner, _) => @nodes[owner].mode == :foreground) { @promote(id) }
+    if @has_foreground_owner(@nodes[id]) { @promote(id) }
   }
 
   marked

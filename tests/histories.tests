@@ -1,6 +1,7 @@
 // Runs whole histories through a Registry and the model, and compares all that a caller can see.
 
 import deletion { Cleanup, Id, Mode, Owner, Registry, Resource, Work }
+import json
 import random
 import ./model { Link, Model, Thing }
 
@@ -15,6 +16,7 @@ type Step =
   | unlink(u8, u8)
   | delete(u8, Mode)
   | finish(u8, Hold)
+  | restart
 
 type Run { registry: Registry, model: Model = Model {}, resources: List<Resource> = [] }
 
@@ -41,13 +43,14 @@ fn random_owners(edit rng: random.Rng, below: Int) -> List<(u8, Bool)> {
 fn random_step(edit rng: random.Rng) -> Step {
   pick = u8(rng.below(256))
   hold = Hold.all[rng.below(2)]
-  match rng.below(16) {
+  match rng.below(17) {
     0 | 1 => :add([hold])
     2 => :add_hold(pick, hold)
     3 => :drop_hold(pick, hold)
     4..=7 => :link(pick, random_owners(edit rng, 256))
     8 => :unlink(pick, u8(rng.below(256)))
     9..=11 => :delete(pick, Mode.all[rng.below(3)])
+    12 => :restart
     else => :finish(pick, hold)
   }
 }
@@ -90,6 +93,7 @@ fn Run.call_registry(edit self, step: Step) -> Work {
     :add_hold(pick, hold) => @registry.add_hold(@id(pick), hold.name)
     :drop_hold(pick, hold) => @registry.drop_hold(@id(pick), hold.name)
     :unlink(child, owner) => @registry.unlink(@id(child), @id(owner))
+    :restart => @registry = json.decode<Registry>(json.encode(@registry))
     :delete(pick, mode) => return @registry.delete(@id(pick), mode)
     :link(child, picks) => {
       owners = picks.map(((pick, is_blocking)) => Owner { id: @id(pick), is_blocking })
@@ -110,6 +114,7 @@ fn Run.call_model(edit self, step: Step) -> Bool {
     :add_hold(pick, hold) => @model.things[@at(pick)].holds.add(hold.name)
     :drop_hold(pick, hold) => @model.things[@at(pick)].holds.swap_remove(hold.name)
     :unlink(child, owner) => return @model.unlink(@at(child), @at(owner))
+    :restart => {}
     :delete(pick, mode) => return @model.delete(@at(pick), mode)
     :finish(pick, hold) => return @model.finish(@at(pick), hold.name)
     :link(pick, picks) => {

@@ -1,0 +1,69 @@
+// Lets a Registry be written as JSON or as bytes, so that its deletions outlive a restart.
+
+part of deletion
+
+// The last number is kept even if its resource is gone, so that no id is given out twice.
+pub data SavedRegistry is Bytes, Json { last_number: Size, resources: List<SavedResource> }
+
+pub data SavedResource {
+  id: Id,
+  name: Text,
+  mode: Mode?,
+  is_cleaning: Bool,
+  holds: List<Text>,
+  owners: List<Owner>,
+}
+
+pub Registry is StandIn {
+  fn stand_in(self) -> SavedRegistry {
+    resources = oldest_first(@graph.nodes.keys()).map(id => {
+      node = @graph.nodes[id]
+      SavedResource {
+        id,
+        name: node.name,
+        mode: node.mode,
+        is_cleaning: node.is_cleaning,
+        holds: node.hold_list(),
+        owners: node.owner_list(),
+      }
+    })
+
+    SavedRegistry { last_number: @last_number, resources }
+  }
+
+  rejection = "must have distinct ids and names, no missing owner or cycle, and no stalled deletion"
+
+  fn from_stand_in(take saved: SavedRegistry) -> Registry? {
+    var graph = Graph {}, ids = Map<Text, Id>()
+    for each in saved.resources {
+      if not 1 <= each.id.number <= saved.last_number { return none }
+      if graph.nodes.has(each.id) or ids.has(each.name) { return none }
+      graph.nodes[each.id] = Node { name: each.name, holds: Set.of(each.holds) }
+      ids[each.name] = each.id
+    }
+
+    for each in saved.resources {
+      if not each.owners.all(owner => graph.nodes.has(owner.id)) { return none }
+      for owner in each.owners { graph.connect(each.id, owner) }
+      if each.mode is some(mode) { graph.mark(each.id, mode) }
+      graph.nodes[each.id].is_cleaning = each.is_cleaning
+    }
+
+    if graph.has_cycle() or not graph.nodes.all((_, node) => graph.is_at_rest(node)) { return none }
+    Registry { graph, ids, last_number: saved.last_number }
+  }
+}
+
+fn Graph.has_cycle(self) -> Bool {
+  ids = @nodes.keys()
+  links = ids.flat_map(id => @nodes[id].owners.map((owner, _) => (id, owner)))
+  dependency_order(ids, links) is :cycle(_)
+}
+
+// Whether a call could have left a resource like this. If one were due to move on, nothing would
+// come along to move it.
+fn Graph.is_at_rest(self, node: Node) -> Bool {
+  if node.mode is none { return not node.is_cleaning }
+  if node.mode == :background and @has_foreground_owner(node) { return false }
+  node.is_waiting() or (node.is_cleaning and not node.holds.is_empty())
+}

@@ -1,0 +1,63 @@
+import bytes
+import deletion { Id, Owner, Registry, SavedRegistry }
+import json
+import ./helpers { add_child, finish }
+
+fn midway() -> Registry {
+  var registry = Registry.new()
+  project = registry.add("project", holds: ["bill"])
+  _ = add_child(edit registry, "file", [project], ["erase"])
+  _ = registry.add("team")
+  _ = registry.delete(registry.add("draft"), :background)
+  _ = registry.delete(project, :foreground)
+  registry
+}
+
+test "a deletion carries on after a restart, and no id is given out again" {
+  var registry = each(
+    json.decode<Registry>(json.encode(midway())),
+    bytes.try_decode<Registry>(bytes.encode(midway())) else panic("it was just written"),
+  )
+
+  expect registry.pending_cleanups().map(cleanup => cleanup.hold) == ["erase"]
+  expect finish(edit registry, "file", "erase") == "remove file, clean project/bill"
+  expect registry.add("draft") == Id { number: 5 }
+}
+
+test "the saved form stays the same" {
+  expect json.encode(midway())
+    == `{"last_number":4,"resources":[`
+      + `{"id":{"number":1},"name":"project","mode":"foreground","is_cleaning":false,`
+      + `"holds":["bill"],"owners":[]},`
+      + `{"id":{"number":2},"name":"file","mode":"foreground","is_cleaning":true,`
+      + `"holds":["erase"],"owners":[{"id":{"number":1},"is_blocking":true}]},`
+      + `{"id":{"number":3},"name":"team","is_cleaning":false,"holds":[],"owners":[]}]}`
+}
+
+test "a damaged registry is refused" {
+  (sound, damaged) = each(
+    (`"last_number":4`, `"last_number":2`),
+    (`{"number":3}`, `{"number":2}`),
+    (`"team"`, `"file"`),
+    (`{"number":1},"is_blocking"`, `{"number":4},"is_blocking"`),
+    (`["bill"],"owners":[]`, `["bill"],"owners":[{"id":{"number":2}}]`),
+    (`"is_cleaning":true`, `"is_cleaning":false`),
+    (`["erase"]`, `[]`),
+    (`"team","is_cleaning":false`, `"team","is_cleaning":true`),
+    (`"file","mode":"foreground"`, `"file","mode":"background"`),
+  )
+
+  expect json.decode<Registry>(json.encode(midway()).replace(sound, damaged)) fails json.Error {
+    ..,
+  }
+}
+
+test "whatever is accepted can be deleted to the end" (saved: SavedRegistry) {
+  var registry = Registry.from_stand_in(saved) else return
+  for resource in saved.resources {
+    if registry.status(resource.id) == :live { _ = registry.delete(resource.id, :foreground) }
+  }
+
+  while registry.pending_cleanups().first() is some(cleanup) { _ = registry.finish(cleanup) }
+  expect saved.resources.all(resource => registry.status(resource.id) == :removed)
+}
