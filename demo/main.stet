@@ -1,0 +1,56 @@
+// Deletes a project in the foreground. One address is shared with another project, one file's
+// cleanup fails at first, and an upload lands while the deletion is under way.
+
+import deletion { Cleanup, Owner, Registry, Work }
+
+// Acts on the work that a call returned, and on all the work that follows from it.
+fn carry_out(edit registry: Registry, take first: Work, is_storage_up: Bool) {
+  var queue = Deque.of([first])
+  while queue.pop_front() is some(work) {
+    for resource in work.marked { Console.print("  marked {resource.name}") }
+    for resource in work.removals { Console.print("  removed {resource.name}") }
+    for cleanup in work.cleanups {
+      // A cleanup that fails just isn't reported, so its hold stays.
+      if run_cleanup(cleanup, is_storage_up) { queue.push_back(registry.finish(cleanup)) }
+    }
+  }
+}
+
+fn run_cleanup(cleanup: Cleanup, is_storage_up: Bool) -> Bool {
+  is_done = is_storage_up or cleanup.hold != "erase-blob"
+  outcome = if is_done { "ran" } else { "couldn't run" }
+  Console.print("  {outcome} {cleanup.hold} for {cleanup.resource.name}")
+  is_done
+}
+
+fn main() {
+  var registry = Registry.new()
+  apollo = registry.add("apollo", holds: ["close-billing"])
+  gemini = registry.add("gemini")
+  lander = registry.add("apollo/lander")
+  plans = registry.add("plans.pdf", holds: ["erase-blob"])
+  address = registry.add("192.0.2.7", holds: ["release-address"])
+
+  // There's no work from a link to live owners.
+  _ = registry.link(lander, [Owner { id: apollo }])
+  _ = registry.link(plans, [Owner { id: lander }])
+  _ = registry.link(address, [Owner { id: apollo }, Owner { id: gemini }])
+
+  Console.print("Deleting apollo, while storage is down:")
+  deleting = registry.delete(apollo, :foreground)
+  carry_out(edit registry, deleting, is_storage_up: false)
+
+  Console.print("An upload lands midway:")
+  photo = registry.add("photo.png", holds: ["erase-blob"])
+  joining = registry.link(photo, [Owner { id: lander }])
+  carry_out(edit registry, joining, is_storage_up: false)
+
+  Console.print("Why apollo is stuck:")
+  for blocker in registry.explain(apollo).blockers { Console.print("  {blocker}") }
+
+  Console.print("Storage is back:")
+  retries = Work { cleanups: registry.pending_cleanups() }
+  carry_out(edit registry, retries, is_storage_up: true)
+
+  for kept in registry.children(gemini) { Console.print("gemini still has {kept.name}") }
+}
