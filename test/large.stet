@@ -1,0 +1,71 @@
+// Takes large registries of awkward shapes through every call. Recursion would overflow the stack
+// here, and work that grew with the square of the size would take hours.
+
+import deletion { Id, Mode, Owner, Registry }
+import json
+
+const default_size = 200_000
+
+type Shape = wide | deep | shared
+
+fn build(shape: Shape, size: Int) -> (Registry, Id) {
+  var registry = Registry.new()
+  root = registry.add("root", holds: ["bill"])
+  var parent = root, members = List<Owner>()
+  for n in 0..size {
+    child = registry.add("resource {n}", holds: ["erase"])
+    _ = registry.link(child, [Owner { id: parent }])
+    match shape {
+      :wide => {}
+      :deep => parent = child
+      :shared => members.push(Owner { id: child })
+    }
+  }
+
+  last = registry.add("last", holds: ["erase"])
+  _ = registry.link(last, members + [Owner { id: parent }])
+  (registry, root)
+}
+
+fn run(shape: Shape, mode: Mode, size: Int) {
+  (built, root) = build(shape, size)
+  var registry = built
+  work = registry.delete(root, mode)
+  taken = if mode == :orphan { 1 } else { size + 2 }
+  insist(work.marked.size == taken and registry.unfinished().size == taken, "the wrong marks")
+
+  why = registry.explain(root)
+  insist("{why}".lines().size == if mode == :foreground { taken } else { 1 }, "the wrong blockers")
+  chain = why.chain_to(why.blockers[why.blockers.size - 1])
+  insist(chain[0].id == root, "a chain that starts elsewhere")
+
+  registry = json.decode<Registry>(json.encode(registry))
+  var due = registry.pending_cleanups(), removed = 0
+  while due.pop() is some(cleanup) {
+    next = registry.finish(cleanup)
+    removed += next.removals.size
+    due.extend(next.cleanups)
+  }
+
+  insist(removed == taken and registry.status(root) == :removed, "the wrong removals")
+}
+
+fn insist(is_right: Bool, fault: Str) {
+  if not is_right { panic("found {fault}") }
+}
+
+// An argument replaces the size.
+fn main() {
+  size = match Env.args() {
+    [given] => given.to_int() else panic("the size has to be a number")
+    else => default_size
+  }
+
+  for shape in Shape.all {
+    for mode in Mode.all {
+      start = Clock.monotonic()
+      run(shape, mode, size)
+      Console.print("{size} {shape.name}, {mode.name}: {Clock.monotonic() - start}")
+    }
+  }
+}
