@@ -9,7 +9,7 @@ import bytes { Bytes }
 import graph { dependency_order, first_reachable }
 import json { Json }
 
-part graph, marking, removal, explaining, saving
+part graph, marking, removal, explaining, saving, rules
 
 // Stands for one resource of one Registry, which never gives out the same number twice. So a late
 // report about a removed resource can't touch a new one that has the same name.
@@ -63,6 +63,17 @@ Problem is Shown {
 }
 
 pub type Registry { graph: Graph, ids: Map<Text, Id>, last_number: Size }
+  claim @graph.is_consistent()
+  claim every id, _ in @graph.nodes { 1 <= id.number <= @last_number }
+  // What has been marked never becomes live again, and what has been removed never comes back.
+  claim every method {
+    @last_number >= old @last_number and every id: Id {
+      if id.number <= old @last_number {
+        (if @graph.is_live(id) { (old @graph).is_live(id) })
+          and (if @graph.has(id) { (old @graph).has(id) })
+      }
+    }
+  }
 
 pub fn Registry.new() -> Registry { Registry { graph: Graph {}, ids: Map(), last_number: 0 } }
 
@@ -81,6 +92,15 @@ pub fn Registry.add(edit self, name: Str, holds: [Str] = []) -> Id fails Problem
 pub fn Registry.find(self, name: Str) -> Id? { try @ids.get(name) }
 
 pub fn Registry.status(self, id: Id) -> Status fails Problem {
+  claim fails == not 1 <= id.number <= @last_number
+  claim if succeeds {
+    match result {
+      :live => @graph.is_live(id)
+      :deleting(mode) => @graph.mode(id) == mode
+      :removed => not @graph.has(id)
+    }
+  }
+
   @check_known(id)
   node = @graph.nodes.get(id) else return :removed
   if node.mode is some(mode) { :deleting(mode) } else { :live }
@@ -111,6 +131,9 @@ pub fn Registry.holds(self, id: Id) -> List<Text> fails Problem {
 // If a new owner is being deleted along with its children, and the child has no live owner, then it
 // joins that deletion. So pass all of a new child's owners in one call.
 pub fn Registry.link(edit self, child: Id, owners: [Owner]) -> Work fails Problem {
+  claim keeps_holds(old @graph, @graph)
+  claim if succeeds { @graph.lacks_all(result.removals) } else { identical(self, old self) }
+
   @check_live(child)
   for owner in owners {
     if @status(owner.id) == :removed { fail :removed(owner.id) }
@@ -123,7 +146,7 @@ pub fn Registry.link(edit self, child: Id, owners: [Owner]) -> Work fails Proble
     @graph.nodes[owner.id].takes_children() and not @graph.nodes[child].owners.has(owner.id)
   })
 
-  for owner in owners { @graph.connect(child, owner) }
+  @graph.connect_all(child, owners)
   if is_late and @graph.nodes[child].live_owners.is_empty() {
     @start_deleting(child, :background)
   } else {
@@ -157,6 +180,9 @@ pub fn Registry.children(self, id: Id) -> List<Resource> fails Problem {
 //
 // Asking again does nothing, except that foreground replaces background.
 pub fn Registry.delete(edit self, id: Id, mode: Mode) -> Work fails Problem {
+  claim keeps_holds(old @graph, @graph)
+  claim if succeeds { @graph.lacks_all(result.removals) } else { identical(self, old self) }
+
   match @status(id) {
     :live => {}
     :removed => return Work {}
@@ -175,6 +201,14 @@ pub fn Registry.delete(edit self, id: Id, mode: Mode) -> Work fails Problem {
 
 // Reports that a cleanup has succeeded, which releases its hold. Reporting it again does nothing.
 pub fn Registry.finish(edit self, cleanup: Cleanup) -> Work fails Problem {
+  claim every other: Id, hold: Text {
+    @graph.has_hold(other, hold)
+      == ((old @graph).has_hold(other, hold)
+        and not (succeeds and other == cleanup.resource.id and hold == cleanup.hold))
+  }
+
+  claim if succeeds { @graph.lacks_all(result.removals) } else { identical(self, old self) }
+
   id = cleanup.resource.id
   @check_known(id)
   edit node = @graph.nodes.get(id) else return Work {}
@@ -195,6 +229,9 @@ pub fn Registry.pending_cleanups(self) -> List<Cleanup> {
 }
 
 fn Registry.start_deleting(edit self, id: Id, mode: Mode) -> Work {
+  proved require @graph.is_live(id)
+  claim keeps_holds(old @graph, @graph) and @graph.lacks_all(result.removals)
+
   marked = @graph.cascade(id, mode)
   var work = Work { marked: marked.map(each => @graph.resource(each)) }
   @graph.settle(marked, edit work)

@@ -38,13 +38,34 @@ fn Graph.cleanups(self, id: Id) -> List<Cleanup> {
   @nodes[id].hold_list().map(hold => Cleanup { resource: @resource(id), hold })
 }
 
+fn Graph.connect_all(edit self, child: Id, owners: [Owner]) {
+  proved require @is_consistent() and @is_live(child) and every owner in owners { @has(owner.id) }
+  claim @is_consistent() and same_resources(old self, self) and same_modes(old self, self)
+
+  for owner in owners {
+    invariant @is_consistent() and same_resources(old self, self) and same_modes(old self, self)
+
+    @connect(child, owner)
+  }
+}
+
 fn Graph.connect(edit self, child: Id, owner: Owner) {
+  proved require @is_consistent() and @is_live(child) and @has(owner.id)
+  claim @is_consistent() and same_resources(old self, self) and same_modes(old self, self)
+
   @nodes[child].owners[owner.id] = owner.is_blocking
   @nodes[owner.id].children.add(child)
   if @nodes[owner.id].mode is none { @nodes[child].live_owners.add(owner.id) }
 }
 
 fn Graph.disconnect(edit self, child: Id, owner: Id) {
+  proved require @is_consistent() and @owns(owner, child)
+  claim @is_consistent() and same_resources(old self, self) and same_modes(old self, self)
+  claim not @owns(owner, child)
+  claim every above: Id, below: Id {
+    (above == owner and below == child) or same_link(old self, self, above, below)
+  }
+
   @nodes[child].owners.swap_remove(owner)
   @nodes[owner].children.swap_remove(child)
   @nodes[child].live_owners.swap_remove(owner)

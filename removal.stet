@@ -4,8 +4,13 @@ part of deletion
 
 // Takes these resources as far as they can go, and then each owner that was waiting for them.
 fn Graph.settle(edit self, changed: [Id], edit work: Work) {
+  proved require @is_consistent() and work.removals.is_empty()
+  claim @is_consistent() and only_removed(old self, self) and @lacks_all(work.removals)
+
   var to_visit = copy changed, done = 0
   while done < to_visit.size {
+    invariant @is_consistent() and only_removed(old self, self) and @lacks_all(work.removals)
+
     id = to_visit[done]
     done += 1
     node = @nodes.get(id) else continue  // An owner is visited once for each child that goes.
@@ -23,7 +28,32 @@ fn Graph.settle(edit self, changed: [Id], edit work: Work) {
 }
 
 fn Graph.remove(edit self, id: Id) {
-  for owner in @nodes[id].owners.keys() { @disconnect(id, owner) }
-  for child in @nodes[id].children.keys() { @disconnect(child, id) }
+  proved require @is_consistent() and @is_marked(id) and @nodes[id].holds.is_empty()
+  claim @is_consistent() and only_removed(old self, self)
+  claim every other: Id { @has(other) == ((old self).has(other) and other != id) }
+
+  owners = @nodes[id].owners
+  for owner, _ in owners {
+    invariant @is_consistent() and same_resources(old self, self) and same_modes(old self, self)
+    invariant every above: Id, below: Id { below == id or same_link(old self, self, above, below) }
+    invariant every above: Id { @owns(above, id) == _rest.has(above) }
+
+    @disconnect(id, owner)
+  }
+
+  children = @nodes[id].children
+  for child in children {
+    invariant @is_consistent() and same_resources(old self, self) and same_modes(old self, self)
+    invariant every above: Id, below: Id {
+      above == id or below == id or same_link(old self, self, above, below)
+    }
+
+    invariant every other: Id {
+      not @owns(other, id) and @owns(id, other) == _rest.has(other)
+    }
+
+    @disconnect(child, id)
+  }
+
   @nodes.swap_remove(id)
 }

@@ -35,16 +35,30 @@ pub Registry is StandIn {
 
   fn from_stand_in(take saved: SavedRegistry) -> Registry? {
     var graph = Graph {}, ids = Map<Text, Id>()
-    for each in saved.resources {
+    for at, each in saved.resources {
+      invariant graph.is_consistent()
+      invariant every i in 0..at { graph.is_live(saved.resources[i].id) }
+      invariant every j in 0..at {
+        every i in 0..j { saved.resources[i].id != saved.resources[j].id }
+      }
+
+      invariant every id: Id {
+        if graph.has(id) { 1 <= id.number <= saved.last_number }
+      }
+
       if not 1 <= each.id.number <= saved.last_number { return none }
       if graph.nodes.has(each.id) or ids.has(each.name) { return none }
       graph.nodes[each.id] = Node { name: each.name, holds: Set.of(each.holds) }
       ids[each.name] = each.id
     }
 
-    for each in saved.resources {
+    spec added = graph
+    for at, each in saved.resources {
+      invariant graph.is_consistent() and same_resources(added, graph)
+      invariant every i in at..saved.resources.size { graph.is_live(saved.resources[i].id) }
+
       if not each.owners.all(owner => graph.nodes.has(owner.id)) { return none }
-      for owner in each.owners { graph.connect(each.id, owner) }
+      graph.connect_all(each.id, each.owners)
       if each.mode is some(mode) { graph.mark(each.id, mode) }
       graph.nodes[each.id].is_cleaning = each.is_cleaning
     }
