@@ -74,6 +74,9 @@ pub type Registry { graph: Graph, ids: Map<Text, Id>, last_number: Size }
       }
     }
   }
+  // Only these calls mark anything, and only these change a link that has both its ends.
+  claim every pub method except [delete, link] { takes_nothing(old @graph, @graph) }
+  claim every pub method except [link, unlink] { keeps_links(old @graph, @graph) }
 
 pub fn Registry.new() -> Registry { Registry { graph: Graph {}, ids: Map(), last_number: 0 } }
 
@@ -131,6 +134,22 @@ pub fn Registry.holds(self, id: Id) -> List<Text> fails Problem {
 // If a new owner is being deleted along with its children, and the child has no live owner, then it
 // joins that deletion. So pass all of a new child's owners in one call.
 pub fn Registry.link(edit self, child: Id, owners: [Owner]) -> Work fails Problem {
+  spec before = old @graph
+  spec has_live_owner = (any owner: Id { before.owns(owner, child) and before.is_live(owner) })
+    or owners.any(owner => before.is_live(owner.id))
+  spec joins_deletion = owners.any(owner => {
+    before.is_marked(owner.id)
+      and before.mode(owner.id) != :orphan
+      and not before.owns(owner.id, child)
+  })
+
+  claim if succeeds and joins_deletion and not has_live_owner {
+    spreads(before, @graph, child, :background)
+  } else {
+    takes_nothing(before, @graph)
+  }
+
+  claim if succeeds and @graph.is_live(child) { links_added(before, @graph, child, owners) }
   claim keeps_holds(old @graph, @graph)
   claim if succeeds { @graph.lacks_all(result.removals) } else { identical(self, old self) }
 
@@ -146,12 +165,28 @@ pub fn Registry.link(edit self, child: Id, owners: [Owner]) -> Work fails Proble
     @graph.nodes[owner.id].takes_children() and not @graph.nodes[child].owners.has(owner.id)
   })
 
+  prove is_late == joins_deletion
   @graph.connect_all(child, owners)
-  if is_late and @graph.nodes[child].live_owners.is_empty() {
-    @start_deleting(child, :background)
-  } else {
-    Work {}
+  spec linked = @graph
+  prove every owner in owners {
+    linked.lists_live_owner(owner.id, child) == before.is_live(owner.id)
   }
+
+  prove every owner: Id {
+    if before.owns(owner, child) and before.is_live(owner) { linked.lists_live_owner(owner, child) }
+  }
+
+  prove every owner in @graph.nodes[child].live_owners {
+    linked.lists_live_owner(owner, child) and has_live_owner
+  }
+
+  prove @graph.nodes[child].live_owners.is_empty() == not has_live_owner
+  prove every above: Id, below: Id {
+    below == child or linked.owns(above, below) == before.owns(above, below)
+  }
+
+  prove every id: Id { linked.is_live(id) == before.is_live(id) }
+  if is_late and @graph.is_unowned(child) { @start_deleting(child, :background) } else { Work {} }
 }
 
 // Ends a live child's link to an owner, if it has one. The child stays live, even with no owners.
@@ -180,6 +215,12 @@ pub fn Registry.children(self, id: Id) -> List<Resource> fails Problem {
 //
 // Asking again does nothing, except that foreground replaces background.
 pub fn Registry.delete(edit self, id: Id, mode: Mode) -> Work fails Problem {
+  claim if (old @graph).is_live(id) {
+    succeeds and spreads(old @graph, @graph, id, mode)
+  } else {
+    takes_nothing(old @graph, @graph)
+  }
+
   claim keeps_holds(old @graph, @graph)
   claim if succeeds { @graph.lacks_all(result.removals) } else { identical(self, old self) }
 
@@ -230,6 +271,7 @@ pub fn Registry.pending_cleanups(self) -> List<Cleanup> {
 
 fn Registry.start_deleting(edit self, id: Id, mode: Mode) -> Work {
   proved require @graph.is_live(id)
+  claim spreads(old @graph, @graph, id, mode) and keeps_links(old @graph, @graph)
   claim keeps_holds(old @graph, @graph) and @graph.lacks_all(result.removals)
 
   marked = @graph.cascade(id, mode)

@@ -32,6 +32,28 @@ fn Graph.has_foreground_owner(self, node: Node) -> Bool {
   node.owners.any((owner, _) => @nodes[owner].mode == :foreground)
 }
 
+// Whether a resource is live, and has no live owner.
+fn Graph.is_unowned(self, id: Id) -> Bool {
+  proved require @is_consistent()
+  claim result == (@is_live(id) and every owner: Id { not (@owns(owner, id) and @is_live(owner)) })
+
+  prove every owner: Id {
+    @lists_live_owner(owner, id) == (@owns(owner, id) and @is_live(owner))
+  }
+
+  node = @nodes[id]
+  prove every owner in node.live_owners { @lists_live_owner(owner, id) }
+  node.mode is none and node.live_owners.is_empty()
+}
+
+fn Graph.child_ids(self, id: Id) -> List<Id> {
+  proved require @is_consistent()
+  claim every child: Id { result.has(child) == @owns(id, child) }
+
+  prove every child: Id { @lists_child(id, child) == @owns(id, child) }
+  @nodes[id].children.keys()
+}
+
 fn Graph.resource(self, id: Id) -> Resource { Resource { id, name: @nodes[id].name } }
 
 fn Graph.cleanups(self, id: Id) -> List<Cleanup> {
@@ -41,8 +63,10 @@ fn Graph.cleanups(self, id: Id) -> List<Cleanup> {
 fn Graph.connect_all(edit self, child: Id, owners: [Owner]) {
   proved require @is_consistent() and @is_live(child) and every owner in owners { @has(owner.id) }
   claim @is_consistent() and same_resources(old self, self) and same_modes(old self, self)
+  claim links_added(old self, self, child, owners)
 
-  for owner in owners {
+  for at, owner in owners {
+    invariant links_added(old self, self, child, owners[..at])
     invariant @is_consistent() and same_resources(old self, self) and same_modes(old self, self)
 
     @connect(child, owner)
@@ -52,6 +76,10 @@ fn Graph.connect_all(edit self, child: Id, owners: [Owner]) {
 fn Graph.connect(edit self, child: Id, owner: Owner) {
   proved require @is_consistent() and @is_live(child) and @has(owner.id)
   claim @is_consistent() and same_resources(old self, self) and same_modes(old self, self)
+  claim @owns(owner.id, child) and @blocks(child, owner.id) == owner.is_blocking
+  claim every above: Id, below: Id {
+    (above == owner.id and below == child) or same_link(old self, self, above, below)
+  }
 
   @nodes[child].owners[owner.id] = owner.is_blocking
   @nodes[owner.id].children.add(child)

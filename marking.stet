@@ -7,7 +7,7 @@ part of deletion
 fn Graph.cascade(edit self, root: Id, mode: Mode) -> List<Id> {
   proved require @is_consistent() and @is_live(root)
   claim @is_consistent() and same_resources(old self, self) and same_links(old self, self)
-  claim none_revived(old self, self)
+  claim none_revived(old self, self) and spreads(old self, self, root, mode)
 
   if mode == :orphan {
     @mark(root, :orphan)
@@ -15,14 +15,14 @@ fn Graph.cascade(edit self, root: Id, mode: Mode) -> List<Id> {
   }
 
   marked = @mark_with_descendants(root)
-  if mode == :foreground { @promote(root) }
+  spec spread = self
 
   // A child is part of an earlier foreground delete if it came late to it, or was spared till now.
   for id in marked {
     invariant @is_consistent() and same_resources(old self, self) and same_links(old self, self)
-    invariant none_revived(old self, self)
+    invariant only_promoted(spread, self)
 
-    if @has_foreground_owner(@nodes[id]) { @promote(id) }
+    if mode == :foreground or @has_foreground_owner(@nodes[id]) { @promote(id) }
   }
 
   marked
@@ -31,25 +31,45 @@ fn Graph.cascade(edit self, root: Id, mode: Mode) -> List<Id> {
 fn Graph.mark_with_descendants(edit self, root: Id) -> List<Id> {
   proved require @is_consistent() and @is_live(root)
   claim @is_consistent() and same_resources(old self, self) and same_links(old self, self)
-  claim none_revived(old self, self)
+  claim only_marked(old self, self, result) and spreads(old self, self, root, :background)
 
   @mark(root, :background)
-  var marked: List<Id> = [root], done = 0
-  while done < marked.size {
+  var marked: List<Id> = [root], candidates = @child_ids(root), done = 0
+  while done < candidates.size {
     invariant @is_consistent() and same_resources(old self, self) and same_links(old self, self)
-    invariant none_revived(old self, self)
+    invariant only_marked(old self, self, marked) and is_taken(old self, self, root)
+    invariant spares_shared(old self, self, root) and spares_strangers(old self, self, root)
+    invariant every id in candidates { has_taken_owner(old self, self, id) }
+    invariant 0 <= done <= candidates.size
+    invariant every id: Id {
+      if is_stranded(old self, self, id) { candidates[done..].has(id) }
+    }
 
-    for child in @nodes[marked[done]].children.keys() {
-      invariant @is_consistent() and same_resources(old self, self) and same_links(old self, self)
-      invariant none_revived(old self, self)
-
-      if @nodes[child].mode is none and @nodes[child].live_owners.is_empty() {
-        @mark(child, :background)
-        marked.push(child)
-      }
+    child = candidates[done]
+    spec previous = self
+    spec rest = candidates[done + 1..]
+    prove every id: Id {
+      if is_stranded(old self, self, id) { id == child or rest.has(id) }
     }
 
     done += 1
+    if @is_unowned(child) {
+      prove every owner: Id { not ((old self).owns(owner, child) and @is_live(owner)) }
+      @mark(child, :background)
+      prove every id: Id { @is_live(id) == (previous.is_live(id) and id != child) }
+      prove every id: Id {
+        if is_stranded(old self, self, id) {
+          id != child and (is_stranded(old self, previous, id) or @owns(child, id))
+        }
+      }
+
+      marked.push(child)
+      children = @child_ids(child)
+      candidates.extend(children)
+      prove candidates[done..] == rest + children
+    } else {
+      prove not is_stranded(old self, self, child)
+    }
   }
 
   marked
@@ -107,7 +127,7 @@ fn Graph.promote(edit self, root: Id) {
 
     if @nodes[id].mode == :background {
       @nodes[id].mode = :foreground
-      to_visit.append(@nodes[id].children.keys())
+      to_visit.append(@child_ids(id))
     }
   }
 }

@@ -78,6 +78,66 @@ spec fn none_revived(before: Graph, after: Graph) -> Bool {
   }
 }
 
+spec fn is_taken(before: Graph, after: Graph, id: Id) -> Bool {
+  before.is_live(id) and not after.is_live(id)
+}
+
+spec fn has_taken_owner(before: Graph, after: Graph, child: Id) -> Bool {
+  any owner: Id { before.owns(owner, child) and is_taken(before, after, owner) }
+}
+
+spec fn takes_nothing(before: Graph, after: Graph) -> Bool {
+  every id: Id { not is_taken(before, after, id) }
+}
+
+spec fn takes_only(before: Graph, after: Graph, root: Id) -> Bool {
+  every id: Id { is_taken(before, after, id) == (id == root) }
+}
+
+// Apart from the root, nothing is taken if any of its owners survives.
+spec fn spares_shared(before: Graph, after: Graph, root: Id) -> Bool {
+  every owner: Id, child: Id {
+    if before.owns(owner, child) and after.is_live(owner) and child != root {
+      not is_taken(before, after, child)
+    }
+  }
+}
+
+// Apart from the root, nothing is taken unless one of its owners is.
+spec fn spares_strangers(before: Graph, after: Graph, root: Id) -> Bool {
+  every child: Id {
+    if is_taken(before, after, child) and child != root { has_taken_owner(before, after, child) }
+  }
+}
+
+// A child of something that's taken is only left if it has a surviving owner.
+spec fn strands_nothing(before: Graph, after: Graph) -> Bool {
+  every owner: Id, child: Id {
+    if before.owns(owner, child) and is_taken(before, after, owner) and after.is_live(child) {
+      any other: Id { before.owns(other, child) and after.is_live(other) }
+    }
+  }
+}
+
+// What a deletion of a live resource marks.
+spec fn spreads(before: Graph, after: Graph, root: Id, mode: Mode) -> Bool {
+  if mode == :orphan {
+    takes_only(before, after, root)
+  } else {
+    is_taken(before, after, root)
+      and spares_shared(before, after, root)
+      and spares_strangers(before, after, root)
+      and strands_nothing(before, after)
+  }
+}
+
+// Links only go with one of their ends.
+spec fn keeps_links(before: Graph, after: Graph) -> Bool {
+  every owner: Id, child: Id {
+    if after.has(owner) and after.has(child) { same_link(before, after, owner, child) }
+  }
+}
+
 // Nothing has changed but that some marked resources with no holds are gone, with their links.
 spec fn only_removed(before: Graph, after: Graph) -> Bool {
   same_holds(before, after)
@@ -90,9 +150,7 @@ spec fn only_removed(before: Graph, after: Graph) -> Bool {
         true
       }
     })
-    and (every owner: Id, child: Id {
-      if after.has(owner) and after.has(child) { same_link(before, after, owner, child) }
-    })
+    and keeps_links(before, after)
 }
 
 spec fn Graph.lacks_all(self, resources: [Resource]) -> Bool {
@@ -109,4 +167,32 @@ spec fn only_promoted(before: Graph, after: Graph) -> Bool {
 // No hold has come or gone, so nothing that had one has been removed.
 spec fn keeps_holds(before: Graph, after: Graph) -> Bool {
   every id: Id, hold: Text { after.has_hold(id, hold) == before.has_hold(id, hold) }
+}
+
+// Exactly the listed resources have been marked, in background mode.
+spec fn only_marked(before: Graph, after: Graph, marked: [Id]) -> Bool {
+  (every id: Id { marked.has(id) == is_taken(before, after, id) })
+    and (every id: Id {
+      if is_taken(before, after, id) {
+        after.mode(id) == :background
+      } else {
+        after.mode(id) == before.mode(id)
+      }
+    })
+}
+
+// Whether a cascade has taken this live child's last live owner.
+spec fn is_stranded(before: Graph, after: Graph, child: Id) -> Bool {
+  after.is_live(child)
+    and (every owner: Id { not (before.owns(owner, child) and after.is_live(owner)) })
+    and has_taken_owner(before, after, child)
+}
+
+// The child has been linked to these owners, and every other link is as it was.
+spec fn links_added(before: Graph, after: Graph, child: Id, owners: [Owner]) -> Bool {
+  (every owner in owners { after.owns(owner.id, child) })
+    and (every above: Id, below: Id {
+      (below == child and owners.any(owner => owner.id == above))
+        or same_link(before, after, above, below)
+    })
 }
