@@ -63,7 +63,7 @@ Problem is Shown {
 }
 
 pub type Registry { graph: Graph, ids: Map<Text, Id>, last_number: Size }
-  claim @graph.is_consistent()
+  claim @graph.is_consistent() and @graph.is_promoted()
   claim every id, _ in @graph.nodes { 1 <= id.number <= @last_number }
   // What has been marked never becomes live again, and what has been removed never comes back.
   claim every method {
@@ -74,6 +74,7 @@ pub type Registry { graph: Graph, ids: Map<Text, Id>, last_number: Size }
       }
     }
   }
+  claim every method { keeps_modes(old @graph, @graph) }
   // Only these calls mark anything, and only these change a link that has both its ends.
   claim every pub method except [delete, link] { takes_nothing(old @graph, @graph) }
   claim every pub method except [link, unlink] { keeps_links(old @graph, @graph) }
@@ -151,7 +152,11 @@ pub fn Registry.link(edit self, child: Id, owners: [Owner]) -> Work fails Proble
 
   claim if succeeds and @graph.is_live(child) { links_added(before, @graph, child, owners) }
   claim keeps_holds(old @graph, @graph)
-  claim if succeeds { @graph.lacks_all(result.removals) } else { identical(self, old self) }
+  claim if succeeds {
+    lists_removals(old @graph, @graph, result.removals)
+  } else {
+    identical(self, old self)
+  }
 
   @check_live(child)
   for owner in owners {
@@ -215,6 +220,15 @@ pub fn Registry.children(self, id: Id) -> List<Resource> fails Problem {
 //
 // Asking again does nothing, except that foreground replaces background.
 pub fn Registry.delete(edit self, id: Id, mode: Mode) -> Work fails Problem {
+  claim if succeeds { children_went_first(old @graph, @graph, result.removals) }
+  claim if succeeds and mode == :foreground {
+    every other: Id {
+      if (other == id and (old @graph).has(id)) or is_taken(old @graph, @graph, other) {
+        is_foreground_or_went_last(old @graph, @graph, result.removals, other)
+      }
+    }
+  }
+
   claim if (old @graph).is_live(id) {
     succeeds and spreads(old @graph, @graph, id, mode)
   } else {
@@ -222,7 +236,11 @@ pub fn Registry.delete(edit self, id: Id, mode: Mode) -> Work fails Problem {
   }
 
   claim keeps_holds(old @graph, @graph)
-  claim if succeeds { @graph.lacks_all(result.removals) } else { identical(self, old self) }
+  claim if succeeds {
+    lists_removals(old @graph, @graph, result.removals)
+  } else {
+    identical(self, old self)
+  }
 
   match @status(id) {
     :live => {}
@@ -242,13 +260,18 @@ pub fn Registry.delete(edit self, id: Id, mode: Mode) -> Work fails Problem {
 
 // Reports that a cleanup has succeeded, which releases its hold. Reporting it again does nothing.
 pub fn Registry.finish(edit self, cleanup: Cleanup) -> Work fails Problem {
+  claim if succeeds { children_went_first(old @graph, @graph, result.removals) }
   claim every other: Id, hold: Text {
     @graph.has_hold(other, hold)
       == ((old @graph).has_hold(other, hold)
         and not (succeeds and other == cleanup.resource.id and hold == cleanup.hold))
   }
 
-  claim if succeeds { @graph.lacks_all(result.removals) } else { identical(self, old self) }
+  claim if succeeds {
+    lists_removals(old @graph, @graph, result.removals)
+  } else {
+    identical(self, old self)
+  }
 
   id = cleanup.resource.id
   @check_known(id)
@@ -271,8 +294,15 @@ pub fn Registry.pending_cleanups(self) -> List<Cleanup> {
 
 fn Registry.start_deleting(edit self, id: Id, mode: Mode) -> Work {
   proved require @graph.is_live(id)
+  claim children_went_first(old @graph, @graph, result.removals)
+  claim every other: Id {
+    if mode == :foreground and is_taken(old @graph, @graph, other) {
+      is_foreground_or_went_last(old @graph, @graph, result.removals, other)
+    }
+  }
+
   claim spreads(old @graph, @graph, id, mode) and keeps_links(old @graph, @graph)
-  claim keeps_holds(old @graph, @graph) and @graph.lacks_all(result.removals)
+  claim keeps_holds(old @graph, @graph) and lists_removals(old @graph, @graph, result.removals)
 
   marked = @graph.cascade(id, mode)
   var work = Work { marked: marked.map(each => @graph.resource(each)) }

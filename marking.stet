@@ -8,6 +8,10 @@ fn Graph.cascade(edit self, root: Id, mode: Mode) -> List<Id> {
   proved require @is_consistent() and @is_live(root)
   claim @is_consistent() and same_resources(old self, self) and same_links(old self, self)
   claim none_revived(old self, self) and spreads(old self, self, root, mode)
+  claim keeps_modes(old self, self) and if (old self).is_promoted() { @is_promoted() }
+  claim every id: Id {
+    if mode == :foreground and is_taken(old self, self, id) { @mode(id) == :foreground }
+  }
 
   if mode == :orphan {
     @mark(root, :orphan)
@@ -18,9 +22,16 @@ fn Graph.cascade(edit self, root: Id, mode: Mode) -> List<Id> {
   spec spread = self
 
   // A child is part of an earlier foreground delete if it came late to it, or was spared till now.
-  for id in marked {
+  for at, id in marked {
     invariant @is_consistent() and same_resources(old self, self) and same_links(old self, self)
     invariant only_promoted(spread, self)
+    invariant every i in 0..at {
+      if mode == :foreground { @mode(marked[i]) == :foreground }
+    }
+
+    invariant every owner: Id, child: Id {
+      if (old self).is_promoted() and @needs_promoting(owner, child) { marked[at..].has(child) }
+    }
 
     if mode == :foreground or @has_foreground_owner(@nodes[id]) { @promote(id) }
   }
@@ -118,12 +129,20 @@ fn Graph.mark(edit self, id: Id, mode: Mode) {
 fn Graph.promote(edit self, root: Id) {
   proved require @is_consistent()
   claim @is_consistent() and same_resources(old self, self) and same_links(old self, self)
-  claim only_promoted(old self, self)
+  claim only_promoted(old self, self) and @mode(root) != :background
+  claim every owner: Id, child: Id {
+    if @needs_promoting(owner, child) { (old self).needs_promoting(owner, child) }
+  }
 
   var to_visit: List<Id> = [root]
   while to_visit.pop() is some(id) {
     invariant @is_consistent() and same_resources(old self, self) and same_links(old self, self)
-    invariant only_promoted(old self, self)
+    invariant only_promoted(old self, self) and if @mode(root) == :background { to_visit.has(root) }
+    invariant every owner: Id, child: Id {
+      if @needs_promoting(owner, child) {
+        (old self).needs_promoting(owner, child) or to_visit.has(child)
+      }
+    }
 
     if @nodes[id].mode == :background {
       @nodes[id].mode = :foreground

@@ -5,11 +5,17 @@ part of deletion
 // Takes these resources as far as they can go, and then each owner that was waiting for them.
 fn Graph.settle(edit self, changed: [Id], edit work: Work) {
   proved require @is_consistent() and work.removals.is_empty()
-  claim @is_consistent() and only_removed(old self, self) and @lacks_all(work.removals)
+  claim @is_consistent()
+    and only_removed(old self, self)
+    and lists_removals(old self, self, work.removals)
+  claim children_went_first(old self, self, work.removals)
 
   var to_visit = copy changed, done = 0
   while done < to_visit.size {
-    invariant @is_consistent() and only_removed(old self, self) and @lacks_all(work.removals)
+    invariant @is_consistent()
+      and only_removed(old self, self)
+      and lists_removals(old self, self, work.removals)
+    invariant children_went_first(old self, self, work.removals)
 
     id = to_visit[done]
     done += 1
@@ -17,6 +23,20 @@ fn Graph.settle(edit self, changed: [Id], edit work: Work) {
     if node.mode is none or node.is_waiting() { continue }
 
     if node.holds.is_empty() {
+      prove every child: Id {
+        if @mode(id) == :foreground { not @lists_blocker(id, child) }
+      }
+
+      prove every child: Id {
+        if (old self).mode(id) == :foreground and (old self).blocks(child, id) {
+          not @is_marked(child)
+        }
+      }
+
+      prove every owner: Id {
+        if (old self).mode(owner) == :foreground and (old self).blocks(id, owner) { @has(owner) }
+      }
+
       to_visit.append(node.owners.keys())
       work.removals.push(@resource(id))
       @remove(id)

@@ -153,8 +153,60 @@ spec fn only_removed(before: Graph, after: Graph) -> Bool {
     and keeps_links(before, after)
 }
 
-spec fn Graph.lacks_all(self, resources: [Resource]) -> Bool {
-  every resource in resources { not @has(resource.id) }
+// The removals are exactly the resources that have gone.
+spec fn lists_removals(before: Graph, after: Graph, removals: [Resource]) -> Bool {
+  (every resource in removals { before.has(resource.id) and not after.has(resource.id) })
+    and (every id: Id {
+      if before.has(id) and not after.has(id) { removals.any(resource => resource.id == id) }
+    })
+}
+
+// If this owner has gone, so has each of its blocking children that wasn't spared, and they come
+// before it in the removals.
+spec fn went_last(before: Graph, after: Graph, removals: [Resource], owner: Id) -> Bool {
+  (every child: Id {
+    if before.blocks(child, owner) and not after.has(owner) { not after.is_marked(child) }
+  })
+    and (every i in 0..removals.size {
+      every j in 0..removals.size {
+        if removals[i].id == owner and before.blocks(removals[j].id, owner) { j < i }
+      }
+    })
+}
+
+// That holds for every deletion that was already in the foreground.
+spec fn children_went_first(before: Graph, after: Graph, removals: [Resource]) -> Bool {
+  every owner: Id {
+    if before.mode(owner) == :foreground { went_last(before, after, removals, owner) }
+  }
+}
+
+// This resource is being deleted in the foreground, or has gone as such a deletion should.
+spec fn is_foreground_or_went_last(
+  before: Graph,
+  after: Graph,
+  removals: [Resource],
+  id: Id,
+) -> Bool {
+  if after.has(id) { after.mode(id) == :foreground } else { went_last(before, after, removals, id) }
+}
+
+spec fn Graph.needs_promoting(self, owner: Id, child: Id) -> Bool {
+  @owns(owner, child) and @mode(owner) == :foreground and @mode(child) == :background
+}
+
+// No child is being deleted in the background while its owner is in the foreground.
+spec fn Graph.is_promoted(self) -> Bool {
+  every owner: Id, child: Id { not @needs_promoting(owner, child) }
+}
+
+spec fn keeps_modes(before: Graph, after: Graph) -> Bool {
+  every id: Id {
+    if before.is_marked(id) and after.has(id) {
+      after.mode(id) == before.mode(id)
+        or (before.mode(id) == :background and after.mode(id) == :foreground)
+    }
+  }
 }
 
 spec fn only_promoted(before: Graph, after: Graph) -> Bool {
@@ -190,7 +242,10 @@ spec fn is_stranded(before: Graph, after: Graph, child: Id) -> Bool {
 
 // The child has been linked to these owners, and every other link is as it was.
 spec fn links_added(before: Graph, after: Graph, child: Id, owners: [Owner]) -> Bool {
-  (every owner in owners { after.owns(owner.id, child) })
+  (every owner in owners {
+    after.owns(owner.id, child)
+      and owners.has(Owner { id: owner.id, is_blocking: after.blocks(child, owner.id) })
+  })
     and (every above: Id, below: Id {
       (below == child and owners.any(owner => owner.id == above))
         or same_link(before, after, above, below)
