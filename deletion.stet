@@ -64,6 +64,7 @@ Problem is Shown {
 
 pub type Registry { graph: Graph, ids: Map<Text, Id>, last_number: Size }
   claim @graph.is_consistent() and @graph.is_promoted()
+  claim every id: Id { not @graph.is_stalled(id) }
   claim every id, _ in @graph.nodes { 1 <= id.number <= @last_number }
   // What has been marked never becomes live again, and what has been removed never comes back.
   claim every method {
@@ -75,6 +76,9 @@ pub type Registry { graph: Graph, ids: Map<Text, Id>, last_number: Size }
     }
   }
   claim every method { keeps_modes(old @graph, @graph) }
+  claim every pub method except [add, add_hold, drop_hold, finish] {
+    keeps_holds(old @graph, @graph)
+  }
   // Only these calls mark anything, and only these change a link that has both its ends.
   claim every pub method except [delete, link] { takes_nothing(old @graph, @graph) }
   claim every pub method except [link, unlink] { keeps_links(old @graph, @graph) }
@@ -83,6 +87,18 @@ pub fn Registry.new() -> Registry { Registry { graph: Graph {}, ids: Map(), last
 
 // Registers a live resource that has no owners yet. Its name is taken until it's removed.
 pub fn Registry.add(edit self, name: Str, holds: [Str] = []) -> Id fails Problem {
+  claim if succeeds {
+    @graph.is_live(result)
+      and not (old @graph).has(result)
+      and every hold in holds { @graph.has_hold(result, hold) }
+  } else {
+    identical(self, old self)
+  }
+
+  claim every other: Id, hold: Text {
+    if (old @graph).has_hold(other, hold) { @graph.has_hold(other, hold) }
+  }
+
   if @ids.has(name) { fail :name_taken(name) }
 
   @last_number += 1
@@ -113,12 +129,20 @@ pub fn Registry.status(self, id: Id) -> Status fails Problem {
 // Adds a hold to a live resource, unless it already has one of that name. Add it before you acquire
 // the thing that it stands for, so that a refusal leaks nothing.
 pub fn Registry.add_hold(edit self, id: Id, hold: Str) fails Problem {
+  claim succeeds == (old @graph).is_live(id)
+  claim if succeeds { @graph.has_hold(id, hold) } else { identical(self, old self) }
+  claim keeps_holds_except(old @graph, @graph, id, hold)
+
   @check_live(id)
   @graph.nodes[id].holds.add(hold)
 }
 
 // Drops a live resource's hold, if it has it, because that cleanup is no longer needed.
 pub fn Registry.drop_hold(edit self, id: Id, hold: Str) fails Problem {
+  claim succeeds == (old @graph).is_live(id)
+  claim if succeeds { not @graph.has_hold(id, hold) } else { identical(self, old self) }
+  claim keeps_holds_except(old @graph, @graph, id, hold)
+
   @check_live(id)
   @graph.nodes[id].holds.swap_remove(hold)
 }
@@ -151,7 +175,6 @@ pub fn Registry.link(edit self, child: Id, owners: [Owner]) -> Work fails Proble
   }
 
   claim if succeeds and @graph.is_live(child) { links_added(before, @graph, child, owners) }
-  claim keeps_holds(old @graph, @graph)
   claim if succeeds {
     lists_removals(old @graph, @graph, result.removals)
   } else {
@@ -173,6 +196,11 @@ pub fn Registry.link(edit self, child: Id, owners: [Owner]) -> Work fails Proble
   prove is_late == joins_deletion
   @graph.connect_all(child, owners)
   spec linked = @graph
+  prove every id: Id {
+    if before.waits_for_child(id) { linked.waits_for_child(id) }
+  }
+
+  prove every id: Id { not linked.is_stalled(id) }
   prove every owner in owners {
     linked.lists_live_owner(owner.id, child) == before.is_live(owner.id)
   }
@@ -196,6 +224,11 @@ pub fn Registry.link(edit self, child: Id, owners: [Owner]) -> Work fails Proble
 
 // Ends a live child's link to an owner, if it has one. The child stays live, even with no owners.
 pub fn Registry.unlink(edit self, child: Id, owner: Id) fails Problem {
+  claim if succeeds { not @graph.owns(owner, child) } else { identical(self, old self) }
+  claim every above: Id, below: Id {
+    (above == owner and below == child) or same_link(old @graph, @graph, above, below)
+  }
+
   @check_live(child)
   @check_known(owner)
   if @graph.nodes[child].owners.has(owner) { @graph.disconnect(child, owner) }
@@ -235,7 +268,6 @@ pub fn Registry.delete(edit self, id: Id, mode: Mode) -> Work fails Problem {
     takes_nothing(old @graph, @graph)
   }
 
-  claim keeps_holds(old @graph, @graph)
   claim if succeeds {
     lists_removals(old @graph, @graph, result.removals)
   } else {

@@ -47,9 +47,11 @@ pub fn Explanation.chain_to(self, blocker: Blocker) -> List<Resource> {
 }
 
 fn Graph.blocker(self, id: Id) -> Blocker {
+  proved require @is_consistent()
+
   node = @nodes[id]
   holds = node.hold_list()
-  children: List<Id> = if node.is_waiting() { oldest_first(node.blockers.keys()) } else { [] }
+  children: List<Id> = if @is_waiting(id) { oldest_first(node.blockers.keys()) } else { [] }
   Blocker {
     resource: @resource(id),
     running: if node.is_cleaning { holds } else { [] },

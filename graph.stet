@@ -19,9 +19,6 @@ type Node {
 
 fn Node.takes_children(self) -> Bool { @mode == :foreground or @mode == :background }
 
-// Whether this resource's cleanups and removal have to wait for some of its children.
-fn Node.is_waiting(self) -> Bool { @mode == :foreground and not @blockers.is_empty() }
-
 fn Node.hold_list(self) -> List<Text> { @holds.keys().sorted() }
 
 fn Node.owner_list(self) -> List<Owner> {
@@ -30,6 +27,20 @@ fn Node.owner_list(self) -> List<Owner> {
 
 fn Graph.has_foreground_owner(self, node: Node) -> Bool {
   node.owners.any((owner, _) => @nodes[owner].mode == :foreground)
+}
+
+// Whether a resource's cleanups and removal have to wait for some of its children.
+fn Graph.is_waiting(self, id: Id) -> Bool {
+  proved require @is_consistent()
+  claim result == @waits_for_child(id)
+
+  prove every child: Id {
+    @lists_blocker(id, child) == (@blocks(child, id) and @is_marked(child))
+  }
+
+  node = @nodes[id]
+  prove every child in node.blockers { @lists_blocker(id, child) }
+  node.mode == :foreground and not node.blockers.is_empty()
 }
 
 // Whether a resource is live, and has no live owner.

@@ -8,6 +8,7 @@ fn Graph.cascade(edit self, root: Id, mode: Mode) -> List<Id> {
   proved require @is_consistent() and @is_live(root)
   claim @is_consistent() and same_resources(old self, self) and same_links(old self, self)
   claim none_revived(old self, self) and spreads(old self, self, root, mode)
+  claim every id: Id { result.has(id) == is_taken(old self, self, id) }
   claim keeps_modes(old self, self) and if (old self).is_promoted() { @is_promoted() }
   claim every id: Id {
     if mode == :foreground and is_taken(old self, self, id) { @mode(id) == :foreground }

@@ -5,10 +5,15 @@ part of deletion
 // Takes these resources as far as they can go, and then each owner that was waiting for them.
 fn Graph.settle(edit self, changed: [Id], edit work: Work) {
   proved require @is_consistent() and work.removals.is_empty()
+  proved require every id: Id {
+    if @is_stalled(id) { changed.has(id) }
+  }
+
   claim @is_consistent()
     and only_removed(old self, self)
     and lists_removals(old self, self, work.removals)
   claim children_went_first(old self, self, work.removals)
+  claim every id: Id { not @is_stalled(id) }
 
   var to_visit = copy changed, done = 0
   while done < to_visit.size {
@@ -16,11 +21,21 @@ fn Graph.settle(edit self, changed: [Id], edit work: Work) {
       and only_removed(old self, self)
       and lists_removals(old self, self, work.removals)
     invariant children_went_first(old self, self, work.removals)
+    invariant 0 <= done <= to_visit.size
+    invariant every other: Id {
+      if @is_stalled(other) { to_visit[done..].has(other) }
+    }
 
     id = to_visit[done]
+    spec previous = self
+    spec rest = to_visit[done + 1..]
+    prove every other: Id {
+      if @is_stalled(other) { other == id or rest.has(other) }
+    }
+
     done += 1
     node = @nodes.get(id) else continue  // An owner is visited once for each child that goes.
-    if node.mode is none or node.is_waiting() { continue }
+    if node.mode is none or @is_waiting(id) { continue }
 
     if node.holds.is_empty() {
       prove every child: Id {
@@ -37,19 +52,34 @@ fn Graph.settle(edit self, changed: [Id], edit work: Work) {
         if (old self).mode(owner) == :foreground and (old self).blocks(id, owner) { @has(owner) }
       }
 
-      to_visit.append(node.owners.keys())
+      owners = node.owners.keys()
+      prove every other: Id {
+        if @owns(other, id) { owners.has(other) }
+      }
+
+      to_visit.extend(owners)
+      prove to_visit[done..] == rest + owners
       work.removals.push(@resource(id))
       @remove(id)
+      prove every other: Id {
+        if @is_stalled(other) {
+          other != id and (previous.is_stalled(other) or previous.owns(other, id))
+        }
+      }
     } else if not node.is_cleaning {
       work.cleanups.append(@cleanups(id))
       @nodes[id].is_cleaning = true
+      prove same_links(previous, self) and same_modes(previous, self) and same_holds(previous, self)
+      prove every other: Id {
+        if @is_stalled(other) { other != id and previous.is_stalled(other) }
+      }
     }
   }
 }
 
 fn Graph.remove(edit self, id: Id) {
   proved require @is_consistent() and @is_marked(id) and @nodes[id].holds.is_empty()
-  claim @is_consistent() and only_removed(old self, self)
+  claim @is_consistent() and only_removed(old self, self) and same_cleaning(old self, self)
   claim every other: Id { @has(other) == ((old self).has(other) and other != id) }
 
   owners = @nodes[id].owners

@@ -11,7 +11,9 @@ spec fn Graph.mode(self, id: Id) -> Mode? {
 spec fn Graph.is_live(self, id: Id) -> Bool { @has(id) and @nodes[id].mode is none }
 spec fn Graph.is_marked(self, id: Id) -> Bool { @has(id) and @nodes[id].mode is not none }
 
-spec fn Graph.has_hold(self, id: Id, hold: Text) -> Bool { @has(id) and @nodes[id].holds.has(hold) }
+spec fn Graph.is_cleaning(self, id: Id) -> Bool { @has(id) and @nodes[id].is_cleaning }
+
+spec fn Graph.has_hold(self, id: Id, hold: Str) -> Bool { @has(id) and @nodes[id].holds.has(hold) }
 
 spec fn Graph.owns(self, owner: Id, child: Id) -> Bool {
   @has(child) and @nodes[child].owners.has(owner)
@@ -45,9 +47,11 @@ spec fn Graph.is_consistent(self) -> Bool {
     })
 }
 
-// The resources are the same ones, with the same holds.
+// The resources are the same ones, with the same holds, and no cleanup has been handed out.
 spec fn same_resources(before: Graph, after: Graph) -> Bool {
-  (every id: Id { after.has(id) == before.has(id) }) and same_holds(before, after)
+  (every id: Id { after.has(id) == before.has(id) })
+    and same_holds(before, after)
+    and same_cleaning(before, after)
 }
 
 // Each resource that's there afterward was there before, with the same holds.
@@ -56,6 +60,12 @@ spec fn same_holds(before: Graph, after: Graph) -> Bool {
     if after.has(id) {
       before.has(id) and identical(after.nodes[id].holds, before.nodes[id].holds)
     }
+  }
+}
+
+spec fn same_cleaning(before: Graph, after: Graph) -> Bool {
+  every id: Id {
+    if after.has(id) { after.is_cleaning(id) == before.is_cleaning(id) }
   }
 }
 
@@ -250,4 +260,21 @@ spec fn links_added(before: Graph, after: Graph, child: Id, owners: [Owner]) -> 
       (below == child and owners.any(owner => owner.id == above))
         or same_link(before, after, above, below)
     })
+}
+
+spec fn Graph.waits_for_child(self, id: Id) -> Bool {
+  @mode(id) == :foreground and any child: Id { @blocks(child, id) and @is_marked(child) }
+}
+
+// Whether a marked resource has neither a child to wait for nor a cleanup that's running.
+spec fn Graph.is_stalled(self, id: Id) -> Bool {
+  @is_marked(id)
+    and not @waits_for_child(id)
+    and (not @is_cleaning(id) or @nodes[id].holds.is_empty())
+}
+
+spec fn keeps_holds_except(before: Graph, after: Graph, id: Id, hold: Str) -> Bool {
+  every other: Id, name: Text {
+    (other == id and name == hold) or after.has_hold(other, name) == before.has_hold(other, name)
+  }
 }

@@ -54,7 +54,7 @@ pub Registry is StandIn {
 
     spec added = graph
     for at, each in saved.resources {
-      invariant graph.is_consistent() and same_resources(added, graph)
+      invariant graph.is_consistent() and every id: Id { graph.has(id) == added.has(id) }
       invariant every i in at..saved.resources.size { graph.is_live(saved.resources[i].id) }
 
       if not each.owners.all(owner => graph.nodes.has(owner.id)) { return none }
@@ -63,7 +63,7 @@ pub Registry is StandIn {
       graph.nodes[each.id].is_cleaning = each.is_cleaning
     }
 
-    if graph.has_cycle() or not graph.nodes.all((_, node) => graph.is_at_rest(node)) { return none }
+    if graph.has_cycle() or not graph.nodes.all((id, _) => graph.is_at_rest(id)) { return none }
     Registry { graph, ids, last_number: saved.last_number }
   }
 }
@@ -76,8 +76,11 @@ fn Graph.has_cycle(self) -> Bool {
 
 // Whether a call could have left a resource like this. If one were due to move on, nothing would
 // come along to move it.
-fn Graph.is_at_rest(self, node: Node) -> Bool {
+fn Graph.is_at_rest(self, id: Id) -> Bool {
+  proved require @is_consistent()
+
+  node = @nodes[id]
   if node.mode is none { return not node.is_cleaning }
   if node.mode == :background and @has_foreground_owner(node) { return false }
-  node.is_waiting() or (node.is_cleaning and not node.holds.is_empty())
+  @is_waiting(id) or (node.is_cleaning and not node.holds.is_empty())
 }
