@@ -11,6 +11,8 @@ import json { Json }
 
 part graph, marking, removal, explaining, saving, rules
 
+must only panic explicitly
+
 // Stands for one resource of one Registry, which never gives out the same number twice. So a late
 // report about a removed resource can't touch a new one that has the same name.
 pub data Id { number: Int }

@@ -49,7 +49,7 @@ pub fn Explanation.chain_to(self, blocker: Blocker) -> List<Resource> {
 fn Graph.blocker(self, id: Id) -> Blocker {
   proved require @is_consistent()
 
-  node = @nodes[id]
+  node = @node(id)
   holds = node.hold_list()
   children: List<Id> = if @is_waiting(id) { oldest_first(node.blockers.keys()) } else { [] }
   Blocker {

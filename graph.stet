@@ -25,8 +25,12 @@ fn Node.owner_list(self) -> List<Owner> {
   @owners.map((id, is_blocking) => Owner { id, is_blocking }).sorted_by(owner => owner.id.number)
 }
 
+fn Graph.node(self, id: Id) -> read Node {
+  @nodes.get(id) else panic("an id is checked where it comes in, or else comes from a link")
+}
+
 fn Graph.has_foreground_owner(self, node: Node) -> Bool {
-  node.owners.any((owner, _) => @nodes[owner].mode == :foreground)
+  node.owners.any((owner, _) => @node(owner).mode == :foreground)
 }
 
 // Whether a resource's cleanups and removal have to wait for some of its children.
@@ -38,7 +42,7 @@ fn Graph.is_waiting(self, id: Id) -> Bool {
     @lists_blocker(id, child) == (@blocks(child, id) and @is_marked(child))
   }
 
-  node = @nodes[id]
+  node = @node(id)
   prove every child in node.blockers { @lists_blocker(id, child) }
   node.mode == :foreground and not node.blockers.is_empty()
 }
@@ -52,7 +56,7 @@ fn Graph.is_unowned(self, id: Id) -> Bool {
     @lists_live_owner(owner, id) == (@owns(owner, id) and @is_live(owner))
   }
 
-  node = @nodes[id]
+  node = @node(id)
   prove every owner in node.live_owners { @lists_live_owner(owner, id) }
   node.mode is none and node.live_owners.is_empty()
 }
@@ -62,13 +66,13 @@ fn Graph.child_ids(self, id: Id) -> List<Id> {
   claim every child: Id { result.has(child) == @owns(id, child) }
 
   prove every child: Id { @lists_child(id, child) == @owns(id, child) }
-  @nodes[id].children.keys()
+  @node(id).children.keys()
 }
 
-fn Graph.resource(self, id: Id) -> Resource { Resource { id, name: @nodes[id].name } }
+fn Graph.resource(self, id: Id) -> Resource { Resource { id, name: @node(id).name } }
 
 fn Graph.cleanups(self, id: Id) -> List<Cleanup> {
-  @nodes[id].hold_list().map(hold => Cleanup { resource: @resource(id), hold })
+  @node(id).hold_list().map(hold => Cleanup { resource: @resource(id), hold })
 }
 
 fn Graph.connect_all(edit self, child: Id, owners: [Owner]) {
@@ -115,8 +119,8 @@ fn Graph.would_own_itself(self, child: Id, owners: [Owner]) -> Bool {
   ids = owners.map(owner => owner.id)
 
   // Most children are new when they're linked, and then there's no need to visit every ancestor.
-  if @nodes[child].children.is_empty() { return ids.has(child) }
-  first_reachable(ids, id => id == child, id => @nodes[id].owners.keys()) is not none
+  if @node(child).children.is_empty() { return ids.has(child) }
+  first_reachable(ids, id => id == child, id => @node(id).owners.keys()) is not none
 }
 
 fn oldest_first(ids: [Id]) -> List<Id> { ids.sorted_by(id => id.number) }

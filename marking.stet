@@ -145,7 +145,7 @@ fn Graph.promote(edit self, root: Id) {
       }
     }
 
-    if @nodes[id].mode == :background {
+    if @node(id).mode == :background {
       @nodes[id].mode = :foreground
       to_visit.append(@child_ids(id))
     }

@@ -79,7 +79,7 @@ fn Graph.has_cycle(self) -> Bool {
 fn Graph.is_at_rest(self, id: Id) -> Bool {
   proved require @is_consistent()
 
-  node = @nodes[id]
+  node = @node(id)
   if node.mode is none { return not node.is_cleaning }
   if node.mode == :background and @has_foreground_owner(node) { return false }
   @is_waiting(id) or (node.is_cleaning and not node.holds.is_empty())
