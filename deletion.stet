@@ -9,7 +9,7 @@ import bytes { Bytes }
 import graph { dependency_order, first_reachable }
 import json { Json }
 
-part graph, marking, removal, explaining, saving, rules
+part graph, marking, removal, explaining, saving, rules, lemmas
 
 must only panic explicitly
 
@@ -64,6 +64,7 @@ Problem is Shown {
   }
 }
 
+// The terms in these claims, and in the methods' own, are defined in rules.stet.
 pub type Registry { graph: Graph, ids: Map<Text, Id>, last_number: Size }
   claim @graph.is_consistent() and @graph.is_promoted()
   claim every id: Id { not @graph.is_stalled(id) }
@@ -78,6 +79,7 @@ pub type Registry { graph: Graph, ids: Map<Text, Id>, last_number: Size }
     }
   }
   claim every method { keeps_modes(old @graph, @graph) }
+  // Only these calls change a hold, so no other removes a resource that has one.
   claim every pub method except [add, add_hold, drop_hold, finish] {
     keeps_holds(old @graph, @graph)
   }
@@ -161,26 +163,24 @@ pub fn Registry.holds(self, id: Id) -> List<Text> fails Problem {
 // If a new owner is being deleted along with its children, and the child has no live owner, then it
 // joins that deletion. So pass all of a new child's owners in one call.
 pub fn Registry.link(edit self, child: Id, owners: [Owner]) -> Work fails Problem {
-  spec before = old @graph
-  spec has_live_owner = (any owner: Id { before.owns(owner, child) and before.is_live(owner) })
-    or owners.any(owner => before.is_live(owner.id))
-  spec joins_deletion = owners.any(owner => {
-    before.is_marked(owner.id)
-      and before.mode(owner.id) != :orphan
-      and not before.owns(owner.id, child)
-  })
-
-  claim if succeeds and joins_deletion and not has_live_owner {
-    spreads(before, @graph, child, :background)
+  claim if succeeds and (old @graph).is_late_child(child, owners) {
+    spreads(old @graph, @graph, child, :background)
   } else {
-    takes_nothing(before, @graph)
+    takes_nothing(old @graph, @graph)
   }
 
-  claim if succeeds and @graph.is_live(child) { links_added(before, @graph, child, owners) }
   claim if succeeds {
-    lists_removals(old @graph, @graph, result.removals)
+    links_added(old @graph, @graph, child, owners)
+      and lists_removals(old @graph, @graph, result.removals)
   } else {
     identical(self, old self)
+  }
+
+  // A child with no children of its own can be linked to anything else that's still there.
+  claim if (old @graph).is_live(child)
+      and (every other: Id { not (old @graph).owns(child, other) })
+      and (every owner in owners { (old @graph).has(owner.id) and owner.id != child }) {
+    succeeds
   }
 
   @check_live(child)
@@ -190,38 +190,15 @@ pub fn Registry.link(edit self, child: Id, owners: [Owner]) -> Work fails Proble
 
   if @graph.would_own_itself(child, owners) { fail :cycle(@graph.resource(child)) }
 
-  // A link that's already there doesn't count, since its deletion has spared the child once.
-  is_late = owners.any(owner => {
-    @graph.nodes[owner.id].takes_children() and not @graph.nodes[child].owners.has(owner.id)
-  })
-
-  prove is_late == joins_deletion
+  joins_deletion = @graph.joins_deletion(child, owners)
   @graph.connect_all(child, owners)
   spec linked = @graph
-  prove every id: Id {
-    if before.waits_for_child(id) { linked.waits_for_child(id) }
-  }
+  proof linking_stalls_nothing(old @graph, linked, child, owners)
+  if not joins_deletion { return Work {} }
 
-  prove every id: Id { not linked.is_stalled(id) }
-  prove every owner in owners {
-    linked.lists_live_owner(owner.id, child) == before.is_live(owner.id)
-  }
-
-  prove every owner: Id {
-    if before.owns(owner, child) and before.is_live(owner) { linked.lists_live_owner(owner, child) }
-  }
-
-  prove every owner in @graph.nodes[child].live_owners {
-    linked.lists_live_owner(owner, child) and has_live_owner
-  }
-
-  prove @graph.nodes[child].live_owners.is_empty() == not has_live_owner
-  prove every above: Id, below: Id {
-    below == child or linked.owns(above, below) == before.owns(above, below)
-  }
-
-  prove every id: Id { linked.is_live(id) == before.is_live(id) }
-  if is_late and @graph.is_unowned(child) { @start_deleting(child, :background) } else { Work {} }
+  work = @start_deleting(child, :background)
+  proof roots_owners_dont_matter(old @graph, linked, @graph, child, owners)
+  work
 }
 
 // Ends a live child's link to an owner, if it has one. The child stays live, even with no owners.
@@ -294,6 +271,12 @@ pub fn Registry.delete(edit self, id: Id, mode: Mode) -> Work fails Problem {
 
 // Reports that a cleanup has succeeded, which releases its hold. Reporting it again does nothing.
 pub fn Registry.finish(edit self, cleanup: Cleanup) -> Work fails Problem {
+  claim if (old @graph).has_hold(cleanup.resource.id, cleanup.hold) {
+    succeeds == (old @graph).is_cleaning(cleanup.resource.id)
+  } else {
+    identical(self, old self)
+  }
+
   claim if succeeds { children_went_first(old @graph, @graph, result.removals) }
   claim every other: Id, hold: Text {
     @graph.has_hold(other, hold)

@@ -17,8 +17,6 @@ type Node {
   blockers: Set<Id> = Set(),  // The children that are marked and have a blocking link.
 }
 
-fn Node.takes_children(self) -> Bool { @mode == :foreground or @mode == :background }
-
 fn Node.hold_list(self) -> List<Text> { @holds.keys().sorted() }
 
 fn Node.owner_list(self) -> List<Owner> {
@@ -116,6 +114,11 @@ fn Graph.disconnect(edit self, child: Id, owner: Id) {
 }
 
 fn Graph.would_own_itself(self, child: Id, owners: [Owner]) -> Bool {
+  proved require @is_consistent()
+  claim if (every other: Id { not @owns(child, other) }) and result {
+    owners.any(owner => owner.id == child)
+  }
+
   ids = owners.map(owner => owner.id)
 
   // Most children are new when they're linked, and then there's no need to visit every ancestor.

@@ -2,6 +2,19 @@
 
 part of deletion
 
+// Whether linking a child to these owners puts it in a deletion that's under way. A link that's
+// already there doesn't count, since its deletion has spared the child once.
+fn Graph.joins_deletion(self, child: Id, owners: [Owner]) -> Bool {
+  proved require @is_consistent() and every owner in owners { @has(owner.id) }
+  claim result == @is_late_child(child, owners)
+
+  @is_unowned(child)
+    and owners.all(owner => @node(owner.id).mode is not none)
+    and owners.any(
+      owner => @node(owner.id).mode != :orphan and not @node(child).owners.has(owner.id)
+    )
+}
+
 // Marks a live resource and all that goes with it, and returns them with owners before children.
 // That's done in one go, so a live owner is never one that a deletion has yet to reach.
 fn Graph.cascade(edit self, root: Id, mode: Mode) -> List<Id> {

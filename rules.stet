@@ -141,6 +141,14 @@ spec fn spreads(before: Graph, after: Graph, root: Id, mode: Mode) -> Bool {
   }
 }
 
+// Whether a live child would have no live owner, and a new one that's taking its children with it.
+spec fn Graph.is_late_child(self, child: Id, owners: [Owner]) -> Bool {
+  @is_live(child)
+    and (every owner: Id { not (@owns(owner, child) and @is_live(owner)) })
+    and (every owner in owners { @is_marked(owner.id) })
+    and (any owner in owners { @mode(owner.id) != :orphan and not @owns(owner.id, child) })
+}
+
 // Links only go with one of their ends.
 spec fn keeps_links(before: Graph, after: Graph) -> Bool {
   every owner: Id, child: Id {
@@ -250,15 +258,20 @@ spec fn is_stranded(before: Graph, after: Graph, child: Id) -> Bool {
     and has_taken_owner(before, after, child)
 }
 
-// The child has been linked to these owners, and every other link is as it was.
+// Among the resources that are left, the child has been linked to these owners, and every other
+// link is as it was.
 spec fn links_added(before: Graph, after: Graph, child: Id, owners: [Owner]) -> Bool {
   (every owner in owners {
-    after.owns(owner.id, child)
-      and owners.has(Owner { id: owner.id, is_blocking: after.blocks(child, owner.id) })
+    if after.has(owner.id) and after.has(child) {
+      after.owns(owner.id, child)
+        and owners.has(Owner { id: owner.id, is_blocking: after.blocks(child, owner.id) })
+    }
   })
     and (every above: Id, below: Id {
-      (below == child and owners.any(owner => owner.id == above))
-        or same_link(before, after, above, below)
+      if after.has(above) and after.has(below) {
+        (below == child and owners.any(owner => owner.id == above))
+          or same_link(before, after, above, below)
+      }
     })
 }
 
