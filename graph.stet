@@ -36,12 +36,7 @@ fn Graph.is_waiting(self, id: Id) -> Bool {
   proved require @is_consistent()
   claim result == @waits_for_child(id)
 
-  prove every child: Id {
-    @lists_blocker(id, child) == (@blocks(child, id) and @is_marked(child))
-  }
-
   node = @node(id)
-  prove every child in node.blockers { @lists_blocker(id, child) }
   node.mode == :foreground and not node.blockers.is_empty()
 }
 
@@ -50,12 +45,7 @@ fn Graph.is_unowned(self, id: Id) -> Bool {
   proved require @is_consistent()
   claim result == (@is_live(id) and every owner: Id { not (@owns(owner, id) and @is_live(owner)) })
 
-  prove every owner: Id {
-    @lists_live_owner(owner, id) == (@owns(owner, id) and @is_live(owner))
-  }
-
   node = @node(id)
-  prove every owner in node.live_owners { @lists_live_owner(owner, id) }
   node.mode is none and node.live_owners.is_empty()
 }
 
@@ -63,7 +53,6 @@ fn Graph.child_ids(self, id: Id) -> List<Id> {
   proved require @is_consistent()
   claim every child: Id { result.has(child) == @owns(id, child) }
 
-  prove every child: Id { @lists_child(id, child) == @owns(id, child) }
   @node(id).children.keys()
 }
 
@@ -80,7 +69,6 @@ fn Graph.connect_all(edit self, child: Id, owners: [Owner]) {
 
   for at, owner in owners {
     invariant links_added(old self, self, child, owners[..at])
-    invariant @is_consistent() and same_resources(old self, self) and same_modes(old self, self)
 
     @connect(child, owner)
   }

@@ -14,14 +14,6 @@ spec fn only_linked(before: Graph, linked: Graph, child: Id, owners: [Owner]) ->
 proof fn others_keep_their_owners(before: Graph, linked: Graph, child: Id, owners: [Owner]) {
   require only_linked(before, linked, child, owners)
   claim every above: Id, below: Id { below == child or same_link(before, linked, above, below) }
-
-  prove every above: Id, below: Id {
-    before.owns(above, below) == before.lists_child(above, below)
-  }
-
-  prove every above: Id, below: Id {
-    linked.owns(above, below) == linked.lists_child(above, below)
-  }
 }
 
 proof fn linking_stalls_nothing(before: Graph, linked: Graph, child: Id, owners: [Owner]) {
@@ -30,7 +22,6 @@ proof fn linking_stalls_nothing(before: Graph, linked: Graph, child: Id, owners:
     if linked.is_stalled(id) { before.is_stalled(id) }
   }
 
-  others_keep_their_owners(before, linked, child, owners)
   prove every id: Id {
     if before.waits_for_child(id) { linked.waits_for_child(id) }
   }
@@ -50,7 +41,6 @@ proof fn roots_owners_dont_matter(
 
   others_keep_their_owners(before, linked, root, owners)
   prove every id: Id { linked.is_live(id) == before.is_live(id) }
-  prove spares_shared(before, after, root)
   prove spares_strangers(before, after, root)
   prove strands_nothing(before, after)
 }

@@ -65,7 +65,6 @@ fn Graph.mark_with_descendants(edit self, root: Id) -> List<Id> {
     invariant only_marked(old self, self, marked) and is_taken(old self, self, root)
     invariant spares_shared(old self, self, root) and spares_strangers(old self, self, root)
     invariant every id in candidates { has_taken_owner(old self, self, id) }
-    invariant 0 <= done <= candidates.size
     invariant every id: Id {
       if is_stranded(old self, self, id) { candidates[done..].has(id) }
     }
@@ -92,8 +91,6 @@ fn Graph.mark_with_descendants(edit self, root: Id) -> List<Id> {
       children = @child_ids(child)
       candidates.extend(children)
       prove candidates[done..] == rest + children
-    } else {
-      prove not is_stranded(old self, self, child)
     }
   }
 

@@ -21,17 +21,12 @@ fn Graph.settle(edit self, changed: [Id], edit work: Work) {
       and only_removed(old self, self)
       and lists_removals(old self, self, work.removals)
     invariant children_went_first(old self, self, work.removals)
-    invariant 0 <= done <= to_visit.size
     invariant every other: Id {
       if @is_stalled(other) { to_visit[done..].has(other) }
     }
 
     id = to_visit[done]
     spec previous = self
-    spec rest = to_visit[done + 1..]
-    prove every other: Id {
-      if @is_stalled(other) { other == id or rest.has(other) }
-    }
 
     done += 1
     node = @nodes.get(id) else continue  // An owner is visited once for each child that goes.
@@ -39,17 +34,9 @@ fn Graph.settle(edit self, changed: [Id], edit work: Work) {
 
     if node.holds.is_empty() {
       prove every child: Id {
-        if @mode(id) == :foreground { not @lists_blocker(id, child) }
-      }
-
-      prove every child: Id {
         if (old self).mode(id) == :foreground and (old self).blocks(child, id) {
           not @is_marked(child)
         }
-      }
-
-      prove every owner: Id {
-        if (old self).mode(owner) == :foreground and (old self).blocks(id, owner) { @has(owner) }
       }
 
       owners = node.owners.keys()
@@ -58,7 +45,6 @@ fn Graph.settle(edit self, changed: [Id], edit work: Work) {
       }
 
       to_visit.extend(owners)
-      prove to_visit[done..] == rest + owners
       work.removals.push(@resource(id))
       @remove(id)
       prove every other: Id {
