@@ -14,3 +14,16 @@
 5. A cascade leaves nothing behind: it takes every child whose last live owner it marks, even one that appears midway.
 6. A deletion is only ever stuck on a cleanup that I was told to run, and the explanation names it.
 7. A refused call changes nothing, and a repeated request or report does no harm.
+
+## Other rules that a user would notice
+- Deleting a resource by its id marks it even if it has live owners. Only a cascade spares.
+- A marked resource takes no new holds or owners, and can't drop a hold or be unlinked. The only way past a hold is to report its cleanup.
+- Unlinking never deletes, even if it leaves a child with no live owner.
+- A spared child keeps its link to a marked owner until that owner is removed, and repeating the link doesn't delete it.
+- An owner that's being deleted in orphan mode isn't a surviving owner, so it doesn't save a child from another owner's cascade.
+- A foreground delete takes over background deletions of the same resource and of those below it. It can't reach past one that has already been removed.
+- A background request for a foreground deletion does nothing. A request that would switch to or from orphan mode is refused.
+- If a blocking child appears after its parent's cleanups were handed out, they stay due, and only the parent's removal waits.
+- Deleting a removed resource, or reporting a hold that isn't there, does nothing. An id that was never given out is refused.
+- Names of resources and holds are compared byte for byte, and can be any text.
+- Nothing ties an id to its registry, so use it only with the one that it came from.

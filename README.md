@@ -1,2 +1,82 @@
 # deletion
-A Stet package that carries owned resources through marking, cleanup and final removal.
+A Stet package that carries owned resources through marking, cleanup and final removal. You register resources, their owners and their cleanup holds, and then request deletions and report finished cleanups. It tells you which cleanups to run, which records to remove, and what a stuck deletion is waiting for. It does no input or output of its own.
+
+Add it to your project with `stet add PATH/TO/THIS/FOLDER local/deletion`.
+
+```stet
+import local/deletion { Owner, Registry }
+
+fn main() {
+  var registry = Registry.new()
+  project = registry.add("project", holds: ["close-billing"])
+  file = registry.add("file", holds: ["erase-blob"])
+  _ = registry.link(file, [Owner { id: project }])  // A link to live owners returns no work.
+
+  first = registry.delete(project, :foreground)
+  Console.print("{registry.explain(project)}")
+
+  var queue = Deque.of([first])
+  while queue.pop_front() is some(work) {
+    for resource in work.removals { Console.print("remove {resource.name}") }
+    for cleanup in work.cleanups {
+      Console.print("run {cleanup.hold}")
+      queue.push_back(registry.finish(cleanup))  // Only report one that has succeeded.
+    }
+  }
+}
+```
+```text
+project waits for file, then cleanup close-billing
+file waits for cleanup erase-blob
+run erase-blob
+remove file
+run close-billing
+remove project
+```
+demo/main.stet is a longer example, with a shared child, a failed cleanup and a child that appears midway.
+
+## The calls
+| Call | What it does |
+|-|-|
+| `add(name, holds)`, `find(name)` | Registers a resource and returns its id, or looks one up. Ids are never reused. A name is free again after a removal. |
+| `add_hold(id, hold)`, `drop_hold(id, hold)` | Changes a live resource's holds. |
+| `link(child, owners)`, `unlink(child, owner)` | Changes a live child's owners. A link is blocking unless it says `is_blocking: false`. Cycles are refused. |
+| `delete(id, mode)` | Marks a resource, and whatever goes with it. |
+| `finish(cleanup)` | Reports that a cleanup has succeeded. It's safe to report one twice. |
+| `pending_cleanups()` | Lists the cleanups that were handed out and aren't finished, for retries. |
+| `explain(id)` | Lists the resources and holds that a deletion waits for. Print it, read its `blockers`, or get the `chain_to` one of them. |
+| `unfinished()` | Lists everything that's marked, including what a background delete left behind. |
+| `status(id)`, `holds(id)`, `owners(id)`, `children(id)` | Reads one resource. |
+
+`delete`, `finish` and `link` return `Work`: the resources that were `marked`, the `removals` to make, and then the `cleanups` to run. Make the removals in the order that you get them, within a call and from one call to the next. A refused call fails with a `Problem`.
+
+| Mode | Children with no other live owner | The resource's own cleanups and removal |
+|-|-|-|
+| `:foreground` | are deleted, in the foreground too | wait until its marked, blocking children are gone |
+| `:background` | are deleted | don't wait |
+| `:orphan` | stay | don't wait |
+
+**A child that appears midway** is added and linked like any other. If it has no live owner, it joins its owner's foreground or background deletion, and `link` returns the work for that. So pass all of its owners in one call. If an owner has already been removed, `link` fails with `:removed`, and you can `delete` the child to run its cleanups.
+
+**To survive a restart,** save the registry with `json.encode(registry)` or `bytes.encode(registry)`. A removal is handed out only once, so remove the records in the same transaction as that save. After loading, run `pending_cleanups()`. A cleanup may then run twice, so make that harmless.
+
+A deletion takes time in proportion to the resources and links that it touches. Linking a child that has children of its own searches its new ancestors for a cycle. Building, deleting, explaining, saving and loading a million resources took 2 to 7 seconds in all, depending on their shape, and about 2 GB at its peak.
+
+## What's proved
+- No resource is removed while it has a hold. A hold only goes when you drop it from a live resource, or report its cleanup once that's due.
+- A marked resource never becomes live again, and a removed one never comes back.
+- A cascade takes a child exactly when it takes one of the child's owners and none of them survives. An orphaning delete takes only the resource that you named. A child that appears midway joins a deletion as described above, and no other call marks anything.
+- When `delete` or `finish` removes a resource that was already being deleted in the foreground, or that this foreground `delete` has just marked, each of its blocking children has been spared or removed. Those removed by the same call come earlier in its removals.
+- The ids in a call's removals are exactly those of the resources that it removed.
+- Every marked resource has either an unfinished cleanup that's due, or a marked child to wait for. That holds for a loaded registry too.
+- A refused call changes nothing.
+
+## What's only tested
+These are tested by examples, and by comparing generated histories with a plain model.
+- The order of removals where a `link` or a background `delete` adds resources to an earlier foreground deletion, and removes them in that same call.
+- That each cleanup is handed out once, at the right time, and that `marked` and the names in `Work` are right.
+- That cycles and duplicate names are refused, and so that running the cleanups ends every deletion.
+- Explanations, and the calls that read the registry, apart from `status`.
+- That a saved registry loads as it was.
+
+Some lookups of a stored id are checked at run time, and would panic on a bug in this package.
