@@ -17,6 +17,8 @@ must only panic explicitly
 // report about a removed resource can't touch a new one that has the same name.
 pub data Id { number: Int }
 
+const max_id_number = 1 << 56  // This is the most that a Size can hold.
+
 pub data Resource { id: Id, name: Text }
 
 // One of a child's owners. If the link is blocking, a foreground delete of that owner waits for
@@ -49,6 +51,7 @@ pub type Problem =
   | removed(Id)
   | not_due(Cleanup)  // The hold is there, but its cleanup hasn't been handed out.
   | cycle(Resource)   // It would own itself, and a foreground delete of it would wait forever.
+  | out_of_ids        // The last id has been given out, as a saved registry may say.
 
 Problem is Shown {
   fn text(self) -> Text {
@@ -60,6 +63,7 @@ Problem is Shown {
       :removed(id) => "resource {id.number} has been removed"
       :not_due(cleanup) => "the cleanup {cleanup.hold} of {cleanup.resource.name} isn't due yet"
       :cycle(resource) => "{resource.name} would own itself, directly or through others"
+      :out_of_ids => "there are no ids left to give out"
     }
   }
 }
@@ -91,6 +95,8 @@ pub fn Registry.new() -> Registry { Registry { graph: Graph {}, ids: Map(), last
 
 // Registers a live resource that has no owners yet. Its name is taken until it's removed.
 pub fn Registry.add(edit self, name: Str, holds: [Str] = []) -> Id fails Problem {
+  claim never panics
+  claim succeeds == ((old self).find(name) is none and old @last_number < max_id_number)
   claim if succeeds {
     @graph.is_live(result)
       and not (old @graph).has(result)
@@ -104,6 +110,7 @@ pub fn Registry.add(edit self, name: Str, holds: [Str] = []) -> Id fails Problem
   }
 
   if @ids.has(name) { fail :name_taken(name) }
+  if @last_number == max_id_number { fail :out_of_ids }
 
   @last_number += 1
   id = Id { number: @last_number }

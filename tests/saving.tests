@@ -61,3 +61,19 @@ test "whatever is accepted can be deleted to the end" (saved: SavedRegistry) {
   while registry.pending_cleanups().first() is some(cleanup) { _ = registry.finish(cleanup) }
   expect saved.resources.all(resource => registry.status(resource.id) == :removed)
 }
+
+test "a registry that has run out of ids refuses to add, and still deletes" {
+  (last_number, room) = each((72057594037927936, 0), (72057594037927934, 2))
+  saved = json.encode(midway()).replace(`"last_number":4`, "\"last_number\":{last_number}")
+  var registry = json.decode<Registry>(saved)
+  for n in 1..=room {
+    expect registry.add("extra {n}") == Id { number: last_number + n }
+  }
+
+  full = json.encode(registry)
+  expect registry.add("one too many") fails :out_of_ids
+  expect json.encode(registry) == full
+
+  registry = json.decode<Registry>(full)
+  expect finish(edit registry, "file", "erase") == "remove file, clean project/bill"
+}
