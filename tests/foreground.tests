@@ -51,6 +51,17 @@ test "a spared child that's marked later is waited for after all" {
   expect finish(edit registry, "file", "erase") == "remove file, remove folder, remove project"
 }
 
+test "what a background delete adds to a foreground one goes children first" {
+  var registry = Registry.new()
+  project = registry.add("project", holds: ["bill"])
+  team = registry.add("team")
+  folder = add_child(edit registry, "folder", [project, team])
+  _ = add_child(edit registry, "file", [folder])
+  _ = registry.delete(project, :foreground)
+  expect summary(registry.delete(team, :background))
+    == "mark team, mark folder, mark file, remove team, remove file, remove folder"
+}
+
 test "a foreground delete takes over a background one that's under way" {
   var registry = Registry.new()
   project = registry.add("project")

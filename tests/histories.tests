@@ -36,6 +36,27 @@ test "histories of tangled resources agree with the model" {
   }
 }
 
+// Few of those add several resources to a foreground deletion and remove them in the same call.
+test "a tangle that joins a foreground deletion agrees with the model" {
+  (project, team, folder) = (u8(0), u8(1), u8(2))
+  for seed in 0..100 {
+    var rng = random.new(u64(seed)), steps: List<Step> = [:add([]), :add([])]
+    for at in 3..9 {
+      steps.push(:add(Hold.all.filter(_ => rng.below(8) == 0)))
+      owners = random_owners(edit rng, at - folder).map(owner => (folder + owner.0, owner.1))
+      steps.push(:link(u8(at), owners))
+    }
+
+    joiner = folder + u8(rng.below(3))
+    to_project = Step.link(joiner, [(project, rng.below(2) == 0)])
+    start = Step.delete(project, :foreground)
+    play(steps + [start, :link(folder, [(project, rng.below(2) == 0)])])
+    for target in [team, folder, joiner] {
+      play(steps + [:link(folder, [(team, true)]), to_project, start, :delete(target, :background)])
+    }
+  }
+}
+
 fn random_owners(edit rng: random.Rng, below: Int) -> List<(u8, Bool)> {
   List.filled_by(1 + rng.below(2), _ => (u8(rng.below(below)), rng.below(4) > 0))
 }
@@ -143,8 +164,11 @@ fn Run.check_work(self, before: Model, work: Work) {
   expect work.marked.map(resource => @position(resource)).sorted() == marked
   expect removals.sorted() == removed
   expect work.cleanups.map(each => (@position(each.resource), each.hold)).sorted() == cleanups
-  for turn, at in removals {
-    expect before.waits_for(at).all(child => removals[..turn].has(child))
+
+  // These include the waits that began and ended within this call.
+  for (owner, child) in @model.waits {
+    turn = removals.find(owner) else continue
+    expect before.things[child].status == :removed or removals[..turn].has(child)
   }
 }
 

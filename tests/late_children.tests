@@ -14,6 +14,17 @@ test "a child that appears midway joins a foreground delete, and is waited for" 
   expect finish(edit registry, "file", "erase") == "remove file, remove folder, remove project"
 }
 
+test "a late child with no holds goes at once, after its own blocking children" {
+  var registry = Registry.new()
+  project = registry.add("project", holds: ["bill"])
+  _ = registry.delete(project, :foreground)
+
+  folder = registry.add("folder")
+  _ = add_child(edit registry, "file", [folder])
+  expect summary(registry.link(folder, [Owner { id: project, is_blocking: each(true, false) }]))
+    == "mark folder, mark file, remove file, remove folder"
+}
+
 test "a child that appears midway joins a background delete" {
   var registry = Registry.new()
   project = registry.add("project", holds: ["bill"])

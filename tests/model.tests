@@ -7,7 +7,11 @@ pub data Thing { status: Status = :live, holds: Set<Text>, is_cleaning: Bool = f
 pub data Link { child: Int, owner: Int, is_blocking: Bool }
 
 // A resource is known by its position. The methods that return a Bool say if the call is accepted.
-pub data Model { things: List<Thing> = [], links: List<Link> = [] }
+pub data Model {
+  things: List<Thing> = [],
+  links: List<Link> = [],
+  waits: Set<(Int, Int)> = Set(),  // Each owner that has ever had to wait, and for which child.
+}
 
 pub fn Model.is_live(self, at: Int) -> Bool { @things[at].status == :live }
 pub fn Model.is_marked(self, at: Int) -> Bool { @things[at].status is :deleting(_) }
@@ -90,6 +94,10 @@ fn Model.settle(edit self) {
     @is_in(link.owner, :foreground) and @is_in(link.child, :background)
   }) is some(link) {
     @things[link.child].status = :deleting(:foreground)
+  }
+
+  for at in 0..@things.size {
+    for child in @waits_for(at) { @waits.add((at, child)) }
   }
 
   for _ in 0..@things.size {
