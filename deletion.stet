@@ -183,6 +183,15 @@ pub fn Registry.link(edit self, child: Id, owners: [Owner]) -> Work fails Proble
     identical(self, old self)
   }
 
+  // Only the child and what's below it can go, and under a foreground owner, children go first.
+  claim keeps_marked(old @graph, @graph)
+  claim if succeeds and (old @graph).is_late_child(child, owners) {
+    extends_foreground(old @graph, @graph, result.removals)
+      and if any owner in owners { (old @graph).mode(owner.id) == :foreground } {
+        is_foreground_from(old @graph, @graph, result.removals, child)
+      }
+  }
+
   // A child with no children of its own can be linked to anything else that's still there.
   claim if (old @graph).is_live(child)
       and (every other: Id { not (old @graph).owns(child, other) })
@@ -205,6 +214,7 @@ pub fn Registry.link(edit self, child: Id, owners: [Owner]) -> Work fails Proble
 
   work = @start_deleting(child, :background)
   proof roots_owners_dont_matter(old @graph, linked, @graph, child, owners)
+  proof new_links_keep_order(old @graph, linked, @graph, work.removals, child, owners)
   work
 }
 
@@ -248,6 +258,13 @@ pub fn Registry.delete(edit self, id: Id, mode: Mode) -> Work fails Problem {
     }
   }
 
+  // The order also holds for whatever this call adds to an earlier foreground deletion.
+  claim if succeeds and (old @graph).is_live(id) and mode != :orphan {
+    extends_foreground(old @graph, @graph, result.removals)
+      and if mode == :foreground { is_foreground_from(old @graph, @graph, result.removals, id) }
+  }
+
+  claim keeps_marked(old @graph, @graph)
   claim if (old @graph).is_live(id) {
     succeeds and spreads(old @graph, @graph, id, mode)
   } else {
@@ -325,12 +342,26 @@ fn Registry.start_deleting(edit self, id: Id, mode: Mode) -> Work {
     }
   }
 
+  claim if mode != :orphan {
+    extends_foreground(old @graph, @graph, result.removals)
+      and if mode == :foreground or (old @graph).is_under_foreground(id) {
+        is_foreground_from(old @graph, @graph, result.removals, id)
+      }
+  }
+
+  claim keeps_marked(old @graph, @graph)
   claim spreads(old @graph, @graph, id, mode) and keeps_links(old @graph, @graph)
   claim keeps_holds(old @graph, @graph) and lists_removals(old @graph, @graph, result.removals)
 
   marked = @graph.cascade(id, mode)
   var work = Work { marked: marked.map(each => @graph.resource(each)) }
+  spec spread = @graph
   @graph.settle(marked, edit work)
+  proof marking_frees_nothing(old @graph, spread, @graph, work.removals, work.removals.size)
+  proof if mode != :orphan {
+    foreground_reaches_down(old @graph, spread, @graph, work.removals)
+  }
+
   @free_names(work)
   work
 }

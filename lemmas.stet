@@ -1,4 +1,4 @@
-// The steps of the proofs about `link`.
+// The steps of the proofs that are too long to stand in the code.
 
 part of deletion
 
@@ -43,4 +43,117 @@ proof fn roots_owners_dont_matter(
   prove every id: Id { linked.is_live(id) == before.is_live(id) }
   prove spares_strangers(before, after, root)
   prove strands_nothing(before, after)
+}
+
+// The two halves of a deletion: a cascade from `before` to `spread`, and then the removals.
+spec fn spread_and_settled(
+  before: Graph,
+  spread: Graph,
+  after: Graph,
+  removals: [Resource],
+) -> Bool {
+  same_resources(before, spread)
+    and same_links(before, spread)
+    and keeps_modes(before, spread)
+    and only_removed(spread, after)
+    and lists_removals(spread, after, removals)
+    and children_went_first(spread, after, removals)
+}
+
+// Of the resources that were already marked, the first to go would have had a hold, or a child that
+// had to go earlier still.
+proof fn marking_frees_nothing(
+  before: Graph,
+  spread: Graph,
+  after: Graph,
+  removals: [Resource],
+  count: Int,
+) {
+  require spread_and_settled(before, spread, after, removals) and 0 <= count <= removals.size
+  require every id: Id { not before.is_stalled(id) }
+  claim every i in 0..count { not before.is_marked(removals[i].id) }
+  decreases count
+
+  if count > 0 {
+    marking_frees_nothing(before, spread, after, removals, count - 1)
+    id = removals[count - 1].id
+    prove every child: Id {
+      if before.mode(id) == :foreground and before.blocks(child, id) { not before.is_marked(child) }
+    } by {
+      prove went_last(spread, after, removals, id)
+      prove not after.is_marked(child)
+      prove every j in 0..removals.size {
+        if removals[j].id == child { j < count - 1 }
+      }
+    }
+
+    prove not before.is_stalled(id)
+  }
+}
+
+proof fn foreground_reaches_down(before: Graph, spread: Graph, after: Graph, removals: [Resource]) {
+  require spread_and_settled(before, spread, after, removals) and spread.is_promoted()
+  require every id: Id {
+    if spread.mode(id) == :orphan { before.mode(id) == :orphan }
+  }
+
+  claim every top: Id {
+    if spread.mode(top) == :foreground { is_foreground_from(before, after, removals, top) }
+  }
+
+  prove every id: Id {
+    if spread.mode(id) == :foreground { is_foreground_or_went_last(before, after, removals, id) }
+  }
+
+  prove every chain: List<Id> {
+    if is_deleted_chain(before, after, chain) and spread.mode(chain[0]) == :foreground {
+      spread.mode(chain[chain.size - 1]) == :foreground
+    }
+  } by {
+    chain_is_promoted(spread, chain)
+  }
+}
+
+proof fn chain_is_promoted(graph: Graph, chain: [Id]) {
+  require graph.is_promoted() and graph.is_chain(chain) and graph.mode(chain[0]) == :foreground
+  require every id in chain { not graph.is_live(id) and graph.mode(id) != :orphan }
+  claim graph.mode(chain[chain.size - 1]) == :foreground
+
+  if chain.size > 1 {
+    chain_is_promoted(graph, chain[..chain.size - 1])
+    prove not graph.needs_promoting(chain[chain.size - 2], chain[chain.size - 1])
+  }
+}
+
+// A late child's new owners all stay, so its links to them make no difference to the order.
+proof fn new_links_keep_order(
+  before: Graph,
+  linked: Graph,
+  after: Graph,
+  removals: [Resource],
+  child: Id,
+  owners: [Owner],
+) {
+  require only_linked(before, linked, child, owners) and lists_removals(linked, after, removals)
+  require every owner in owners { after.has(owner.id) }
+  claim every top: Id {
+    if is_foreground_from(linked, after, removals, top) {
+      is_foreground_from(before, after, removals, top)
+    }
+  }
+
+  prove every above: Id, below: Id {
+    if before.owns(above, below) { linked.owns(above, below) }
+  }
+
+  prove every above: Id, below: Id { after.has(above) or same_link(before, linked, above, below) }
+  prove every id: Id {
+    if is_foreground_or_went_last(linked, after, removals, id) {
+      is_foreground_or_went_last(before, after, removals, id)
+    }
+  }
+
+  prove every chain: List<Id> {
+    if is_deleted_chain(before, after, chain) { is_deleted_chain(linked, after, chain) }
+  }
 }

@@ -27,6 +27,10 @@ fn Graph.cascade(edit self, root: Id, mode: Mode) -> List<Id> {
     if mode == :foreground and is_taken(old self, self, id) { @mode(id) == :foreground }
   }
 
+  claim every id: Id {
+    if is_taken(old self, self, id) { (@mode(id) == :orphan) == (mode == :orphan) }
+  }
+
   if mode == :orphan {
     @mark(root, :orphan)
     return [root]

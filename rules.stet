@@ -209,6 +209,44 @@ spec fn is_foreground_or_went_last(
   if after.has(id) { after.mode(id) == :foreground } else { went_last(before, after, removals, id) }
 }
 
+// Each of these resources owns the next.
+spec fn Graph.is_chain(self, chain: [Id]) -> Bool {
+  chain.size > 0 and every i in 1..chain.size { @owns(chain[i - 1], chain[i]) }
+}
+
+// A foreground deletion reaches down a chain until it meets a spared or an orphaning resource.
+spec fn is_deleted_chain(before: Graph, after: Graph, chain: [Id]) -> Bool {
+  before.is_chain(chain)
+    and every id in chain { not after.is_live(id) and before.mode(id) != :orphan }
+}
+
+// The foreground order holds for this resource and for all that its deletion reaches, whenever and
+// however they were marked.
+spec fn is_foreground_from(before: Graph, after: Graph, removals: [Resource], top: Id) -> Bool {
+  every chain: List<Id> {
+    if is_deleted_chain(before, after, chain) and chain[0] == top {
+      is_foreground_or_went_last(before, after, removals, chain[chain.size - 1])
+    }
+  }
+}
+
+spec fn extends_foreground(before: Graph, after: Graph, removals: [Resource]) -> Bool {
+  every top: Id {
+    if before.mode(top) == :foreground { is_foreground_from(before, after, removals, top) }
+  }
+}
+
+// Nothing that was already marked has been removed.
+spec fn keeps_marked(before: Graph, after: Graph) -> Bool {
+  every id: Id {
+    if before.is_marked(id) { after.has(id) }
+  }
+}
+
+spec fn Graph.is_under_foreground(self, child: Id) -> Bool {
+  any owner: Id { @owns(owner, child) and @mode(owner) == :foreground }
+}
+
 spec fn Graph.needs_promoting(self, owner: Id, child: Id) -> Bool {
   @owns(owner, child) and @mode(owner) == :foreground and @mode(child) == :background
 }
