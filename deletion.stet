@@ -6,10 +6,10 @@
 pub module
 
 import bytes { Bytes }
-import graph { dependency_order, first_reachable }
+import graph { dependency_order, reachable }
 import json { Json }
 
-part graph, marking, removal, explaining, saving, rules, lemmas
+part graph, cycles, marking, removal, explaining, saving, rules, lemmas
 
 must only panic explicitly
 
@@ -71,6 +71,7 @@ Problem is Shown {
 // The terms in these claims, and in the methods' own, are defined in rules.stet.
 pub type Registry { graph: Graph, ids: Map<Text, Id>, last_number: Size }
   claim @graph.is_consistent() and @graph.is_promoted()
+  claim @graph.is_acyclic()
   claim every id: Id { not @graph.is_stalled(id) }
   claim every id, _ in @graph.nodes { 1 <= id.number <= @last_number }
   // What has been marked never becomes live again, and what has been removed never comes back.
@@ -192,6 +193,11 @@ pub fn Registry.link(edit self, child: Id, owners: [Owner]) -> Work fails Proble
       }
   }
 
+  claim succeeds
+    == ((old @graph).is_live(child)
+      and (every owner in owners { (old @graph).has(owner.id) })
+      and not (old @graph).is_at_or_above(child, owners))
+
   // A child with no children of its own can be linked to anything else that's still there.
   claim if (old @graph).is_live(child)
       and (every other: Id { not (old @graph).owns(child, other) })
@@ -204,12 +210,14 @@ pub fn Registry.link(edit self, child: Id, owners: [Owner]) -> Work fails Proble
     if @status(owner.id) == :removed { fail :removed(owner.id) }
   }
 
+  proof childless_is_above_nothing(@graph, child, owners)
   if @graph.would_own_itself(child, owners) { fail :cycle(@graph.resource(child)) }
 
   joins_deletion = @graph.joins_deletion(child, owners)
   @graph.connect_all(child, owners)
   spec linked = @graph
   proof linking_stalls_nothing(old @graph, linked, child, owners)
+  proof new_links_make_no_cycle(old @graph, linked, child, owners)
   if not joins_deletion { return Work {} }
 
   work = @start_deleting(child, :background)

@@ -56,6 +56,12 @@ fn Graph.child_ids(self, id: Id) -> List<Id> {
   @node(id).children.keys()
 }
 
+fn Graph.owner_ids(self, id: Id) -> List<Id> {
+  claim every owner: Id { result.has(owner) == @owns(owner, id) }
+
+  @node(id).owners.keys()
+}
+
 fn Graph.resource(self, id: Id) -> Resource { Resource { id, name: @node(id).name } }
 
 fn Graph.cleanups(self, id: Id) -> List<Cleanup> {
@@ -99,19 +105,6 @@ fn Graph.disconnect(edit self, child: Id, owner: Id) {
   @nodes[owner].children.swap_remove(child)
   @nodes[child].live_owners.swap_remove(owner)
   @nodes[owner].blockers.swap_remove(child)
-}
-
-fn Graph.would_own_itself(self, child: Id, owners: [Owner]) -> Bool {
-  proved require @is_consistent()
-  claim if (every other: Id { not @owns(child, other) }) and result {
-    owners.any(owner => owner.id == child)
-  }
-
-  ids = owners.map(owner => owner.id)
-
-  // Most children are new when they're linked, and then there's no need to visit every ancestor.
-  if @node(child).children.is_empty() { return ids.has(child) }
-  first_reachable(ids, id => id == child, id => @node(id).owners.keys()) is not none
 }
 
 fn oldest_first(ids: [Id]) -> List<Id> { ids.sorted_by(id => id.number) }

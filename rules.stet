@@ -214,6 +214,36 @@ spec fn Graph.is_chain(self, chain: [Id]) -> Bool {
   chain.size > 0 and every i in 1..chain.size { @owns(chain[i - 1], chain[i]) }
 }
 
+// Each of these resources owns one of them. A cycle is a knot, and every knot has a cycle in it.
+spec fn Graph.is_knot(self, group: [Id]) -> Bool {
+  group.size > 0 and every owner in group {
+    any child in group { @owns(owner, child) }
+  }
+}
+
+spec fn Graph.is_acyclic(self) -> Bool {
+  opaque
+  every group: List<Id> { not @is_knot(group) }
+}
+
+spec fn Graph.has_all_owners(self, group: [Id]) -> Bool {
+  every owner: Id, child: Id {
+    if @owns(owner, child) and group.has(child) { group.has(owner) }
+  }
+}
+
+// This group has these owners, and their owners, and so on up.
+spec fn Graph.covers_ancestors(self, group: [Id], owners: [Owner]) -> Bool {
+  @has_all_owners(group) and every owner in owners { group.has(owner.id) }
+}
+
+// Whether a resource is one of these owners, or an ancestor of one.
+spec fn Graph.is_at_or_above(self, id: Id, owners: [Owner]) -> Bool {
+  every group: List<Id> {
+    if @covers_ancestors(group, owners) { group.has(id) }
+  }
+}
+
 // A foreground deletion reaches down a chain until it meets a spared or an orphaning resource.
 spec fn is_deleted_chain(before: Graph, after: Graph, chain: [Id]) -> Bool {
   before.is_chain(chain)

@@ -68,12 +68,6 @@ pub Registry is StandIn {
   }
 }
 
-fn Graph.has_cycle(self) -> Bool {
-  ids = @nodes.keys()
-  links = ids.flat_map(id => @nodes[id].owners.map((owner, _) => (id, owner)))
-  dependency_order(ids, links) is :cycle(_)
-}
-
 // Whether a call could have left a resource like this. If one were due to move on, nothing would
 // come along to move it.
 fn Graph.is_at_rest(self, id: Id) -> Bool {

@@ -41,6 +41,7 @@ test "a damaged registry is refused" {
     (`"team"`, `"file"`),
     (`{"number":1},"is_blocking"`, `{"number":4},"is_blocking"`),
     (`["bill"],"owners":[]`, `["bill"],"owners":[{"id":{"number":2}}]`),
+    (`[],"owners":[]`, `[],"owners":[{"id":{"number":3}}]`),
     (`"is_cleaning":true`, `"is_cleaning":false`),
     (`["erase"]`, `[]`),
     (`"team","is_cleaning":false`, `"team","is_cleaning":true`),
