@@ -83,7 +83,9 @@ pub type Registry { graph: Graph, ids: Map<Text, Id>, last_number: Size }
       }
     }
   }
-  claim every method { keeps_modes(old @graph, @graph) }
+  claim every method {
+    keeps_modes(old @graph, @graph) and same_names(old @graph, @graph)
+  }
   // Only these calls change a hold, so no other removes a resource that has one.
   claim every pub method except [add, add_hold, drop_hold, finish] {
     keeps_holds(old @graph, @graph)
@@ -183,6 +185,8 @@ pub fn Registry.link(edit self, child: Id, owners: [Owner]) -> Work fails Proble
   } else {
     identical(self, old self)
   }
+
+  claim if succeeds { lists_marked(old @graph, @graph, result.marked) }
 
   // Only the child and what's below it can go, and under a foreground owner, children go first.
   claim keeps_marked(old @graph, @graph)
@@ -285,6 +289,8 @@ pub fn Registry.delete(edit self, id: Id, mode: Mode) -> Work fails Problem {
     identical(self, old self)
   }
 
+  claim if succeeds { lists_marked(old @graph, @graph, result.marked) }
+
   match @status(id) {
     :live => {}
     :removed => return Work {}
@@ -310,6 +316,7 @@ pub fn Registry.finish(edit self, cleanup: Cleanup) -> Work fails Problem {
   }
 
   claim if succeeds { children_went_first(old @graph, @graph, result.removals) }
+  claim if succeeds { result.marked.is_empty() }
   claim every other: Id, hold: Text {
     @graph.has_hold(other, hold)
       == ((old @graph).has_hold(other, hold)
@@ -358,13 +365,16 @@ fn Registry.start_deleting(edit self, id: Id, mode: Mode) -> Work {
   }
 
   claim keeps_marked(old @graph, @graph)
+  claim lists_marked(old @graph, @graph, result.marked)
   claim spreads(old @graph, @graph, id, mode) and keeps_links(old @graph, @graph)
   claim keeps_holds(old @graph, @graph) and lists_removals(old @graph, @graph, result.removals)
 
   marked = @graph.cascade(id, mode)
   var work = Work { marked: marked.map(each => @graph.resource(each)) }
   spec spread = @graph
+  prove lists_marked(old @graph, spread, work.marked)
   @graph.settle(marked, edit work)
+  prove every other: Id { @graph.is_live(other) == spread.is_live(other) }
   proof marking_frees_nothing(old @graph, spread, @graph, work.removals, work.removals.size)
   proof if mode != :orphan {
     foreground_reaches_down(old @graph, spread, @graph, work.removals)

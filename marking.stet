@@ -22,6 +22,7 @@ fn Graph.cascade(edit self, root: Id, mode: Mode) -> List<Id> {
   claim @is_consistent() and same_resources(old self, self) and same_links(old self, self)
   claim none_revived(old self, self) and spreads(old self, self, root, mode)
   claim every id: Id { result.has(id) == is_taken(old self, self, id) }
+  claim result.all_distinct(id => id)
   claim keeps_modes(old self, self) and if (old self).is_promoted() { @is_promoted() }
   claim every id: Id {
     if mode == :foreground and is_taken(old self, self, id) { @mode(id) == :foreground }
@@ -48,7 +49,9 @@ fn Graph.cascade(edit self, root: Id, mode: Mode) -> List<Id> {
     }
 
     invariant every owner: Id, child: Id {
-      if (old self).is_promoted() and @needs_promoting(owner, child) { marked[at..].has(child) }
+      if (old self).is_promoted() and @needs_promoting(owner, child) {
+        marked.has(child) and not marked[..at].has(child)
+      }
     }
 
     if mode == :foreground or @has_foreground_owner(@nodes[id]) { @promote(id) }
@@ -61,12 +64,14 @@ fn Graph.mark_with_descendants(edit self, root: Id) -> List<Id> {
   proved require @is_consistent() and @is_live(root)
   claim @is_consistent() and same_resources(old self, self) and same_links(old self, self)
   claim only_marked(old self, self, result) and spreads(old self, self, root, :background)
+  claim result.all_distinct(id => id)
 
   @mark(root, :background)
   var marked: List<Id> = [root], candidates = @child_ids(root), done = 0
   while done < candidates.size {
     invariant @is_consistent() and same_resources(old self, self) and same_links(old self, self)
     invariant only_marked(old self, self, marked) and is_taken(old self, self, root)
+    invariant marked.all_distinct(id => id)
     invariant spares_shared(old self, self, root) and spares_strangers(old self, self, root)
     invariant every id in candidates { has_taken_owner(old self, self, id) }
     invariant every id: Id {

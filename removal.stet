@@ -14,6 +14,7 @@ fn Graph.settle(edit self, changed: [Id], edit work: Work) {
     and lists_removals(old self, self, work.removals)
   claim children_went_first(old self, self, work.removals)
   claim every id: Id { not @is_stalled(id) }
+  claim identical(work.marked, (old work).marked)
 
   var to_visit = copy changed, done = 0
   while done < to_visit.size {

@@ -4,6 +4,11 @@ part of deletion
 
 spec fn Graph.has(self, id: Id) -> Bool { @nodes.has(id) }
 
+// Whether this resource is there, under this name.
+spec fn Graph.has_resource(self, resource: Resource) -> Bool {
+  @has(resource.id) and @nodes[resource.id].name == resource.name
+}
+
 spec fn Graph.mode(self, id: Id) -> Mode? {
   if @has(id) { @nodes[id].mode } else { none }
 }
@@ -47,9 +52,10 @@ spec fn Graph.is_consistent(self) -> Bool {
     })
 }
 
-// The resources are the same ones, with the same holds, and no cleanup has been handed out.
+// The resources are the same ones, with the same names and holds, and no cleanup was handed out.
 spec fn same_resources(before: Graph, after: Graph) -> Bool {
   (every id: Id { after.has(id) == before.has(id) })
+    and same_names(before, after)
     and same_holds(before, after)
     and same_cleaning(before, after)
 }
@@ -60,6 +66,12 @@ spec fn same_holds(before: Graph, after: Graph) -> Bool {
     if after.has(id) {
       before.has(id) and identical(after.nodes[id].holds, before.nodes[id].holds)
     }
+  }
+}
+
+spec fn same_names(before: Graph, after: Graph) -> Bool {
+  every id: Id {
+    if before.has(id) and after.has(id) { after.nodes[id].name == before.nodes[id].name }
   }
 }
 
@@ -158,7 +170,8 @@ spec fn keeps_links(before: Graph, after: Graph) -> Bool {
 
 // Nothing has changed but that some marked resources with no holds are gone, with their links.
 spec fn only_removed(before: Graph, after: Graph) -> Bool {
-  same_holds(before, after)
+  same_names(before, after)
+    and same_holds(before, after)
     and (every id: Id {
       if after.has(id) {
         after.mode(id) == before.mode(id)
@@ -171,9 +184,21 @@ spec fn only_removed(before: Graph, after: Graph) -> Bool {
     and keeps_links(before, after)
 }
 
-// The removals are exactly the resources that have gone.
+// These are exactly the resources that are no longer live, each once.
+spec fn lists_marked(before: Graph, after: Graph, marked: [Resource]) -> Bool {
+  (every resource in marked {
+    before.has_resource(resource) and is_taken(before, after, resource.id)
+  })
+    and marked.all_distinct(resource => resource.id)
+    and (every id: Id {
+      if is_taken(before, after, id) { marked.any(resource => resource.id == id) }
+    })
+}
+
+// The removals are exactly the resources that have gone, each once.
 spec fn lists_removals(before: Graph, after: Graph, removals: [Resource]) -> Bool {
-  (every resource in removals { before.has(resource.id) and not after.has(resource.id) })
+  (every resource in removals { before.has_resource(resource) and not after.has(resource.id) })
+    and removals.all_distinct(resource => resource.id)
     and (every id: Id {
       if before.has(id) and not after.has(id) { removals.any(resource => resource.id == id) }
     })
