@@ -72,6 +72,7 @@ Problem is Shown {
 pub type Registry { graph: Graph, ids: Map<Text, Id>, last_number: Size }
   claim @graph.is_consistent() and @graph.is_promoted()
   claim @graph.is_acyclic()
+  claim @graph.cleans_only_marked()
   claim every id: Id { not @graph.is_stalled(id) }
   claim every id, _ in @graph.nodes { 1 <= id.number <= @last_number }
   // What has been marked never becomes live again, and what has been removed never comes back.
@@ -85,6 +86,11 @@ pub type Registry { graph: Graph, ids: Map<Text, Id>, last_number: Size }
   }
   claim every method {
     keeps_modes(old @graph, @graph) and same_names(old @graph, @graph)
+  }
+  claim every method { keeps_cleaning(old @graph, @graph) }
+  // Only the calls that return Work change which cleanups are due.
+  claim every pub method except [delete, link, finish] {
+    every id: Id, hold: Text { @graph.is_due(id, hold) == (old @graph).is_due(id, hold) }
   }
   // Only these calls change a hold, so no other removes a resource that has one.
   claim every pub method except [add, add_hold, drop_hold, finish] {
@@ -187,6 +193,7 @@ pub fn Registry.link(edit self, child: Id, owners: [Owner]) -> Work fails Proble
   }
 
   claim if succeeds { lists_marked(old @graph, @graph, result.marked) }
+  claim if succeeds { hands_out(old @graph, @graph, result.cleanups) }
 
   // Only the child and what's below it can go, and under a foreground owner, children go first.
   claim keeps_marked(old @graph, @graph)
@@ -290,6 +297,7 @@ pub fn Registry.delete(edit self, id: Id, mode: Mode) -> Work fails Problem {
   }
 
   claim if succeeds { lists_marked(old @graph, @graph, result.marked) }
+  claim if succeeds { hands_out(old @graph, @graph, result.cleanups) }
 
   match @status(id) {
     :live => {}
@@ -317,6 +325,7 @@ pub fn Registry.finish(edit self, cleanup: Cleanup) -> Work fails Problem {
 
   claim if succeeds { children_went_first(old @graph, @graph, result.removals) }
   claim if succeeds { result.marked.is_empty() }
+  claim if succeeds { hands_out(old @graph, @graph, result.cleanups) }
   claim every other: Id, hold: Text {
     @graph.has_hold(other, hold)
       == ((old @graph).has_hold(other, hold)
@@ -344,8 +353,25 @@ pub fn Registry.finish(edit self, cleanup: Cleanup) -> Work fails Problem {
 
 // Returns each cleanup that has been handed out and not finished, so that you can try it again.
 pub fn Registry.pending_cleanups(self) -> List<Cleanup> {
-  ids = @graph.nodes.filter_map((id, node) => if node.is_cleaning { some(id) } else { none })
-  oldest_first(ids).flat_map(id => @graph.cleanups(id))
+  claim @graph.are_due(result)
+  claim every id: Id, hold: Text {
+    if @graph.is_due(id, hold) { names_hold(result, id, hold) }
+  }
+
+  ids = @graph.cleaning_ids()
+  var pending = List<Cleanup>()
+  for at, id in ids {
+    invariant @graph.are_due(pending)
+    invariant every cleanup in pending { ids[..at].has(cleanup.resource.id) }
+    invariant every other: Id, hold: Text {
+      if ids[..at].has(other) and @graph.is_due(other, hold) { names_hold(pending, other, hold) }
+    }
+
+    prove not ids[..at].has(id) and @graph.is_cleaning(id)
+    pending.append(@graph.cleanups(id))
+  }
+
+  pending
 }
 
 fn Registry.start_deleting(edit self, id: Id, mode: Mode) -> Work {
@@ -366,6 +392,7 @@ fn Registry.start_deleting(edit self, id: Id, mode: Mode) -> Work {
 
   claim keeps_marked(old @graph, @graph)
   claim lists_marked(old @graph, @graph, result.marked)
+  claim hands_out(old @graph, @graph, result.cleanups)
   claim spreads(old @graph, @graph, id, mode) and keeps_links(old @graph, @graph)
   claim keeps_holds(old @graph, @graph) and lists_removals(old @graph, @graph, result.removals)
 

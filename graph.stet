@@ -17,7 +17,12 @@ type Node {
   blockers: Set<Id> = Set(),  // The children that are marked and have a blocking link.
 }
 
-fn Node.hold_list(self) -> List<Text> { @holds.keys().sorted() }
+fn Node.hold_list(self) -> List<Text> {
+  claim result.all_distinct(hold => hold)
+    and every hold: Text { result.has(hold) == @holds.has(hold) }
+
+  @holds.keys().sorted()
+}
 
 fn Node.owner_list(self) -> List<Owner> {
   @owners.map((id, is_blocking) => Owner { id, is_blocking }).sorted_by(owner => owner.id.number)
@@ -62,9 +67,34 @@ fn Graph.owner_ids(self, id: Id) -> List<Id> {
   @node(id).owners.keys()
 }
 
+fn Graph.cleaning_ids(self) -> List<Id> {
+  claim result.all_distinct(id => id) and every id: Id { result.has(id) == @is_cleaning(id) }
+
+  var ids = List<Id>()
+  for id, node in @nodes {
+    invariant ids.all_distinct(other => other)
+    invariant every other: Id {
+      ids.has(other) == (@is_cleaning(other) and not _rest.has(other))
+    }
+
+    if node.is_cleaning { ids.push(id) }
+  }
+
+  oldest_first(ids)
+}
+
 fn Graph.resource(self, id: Id) -> Resource { Resource { id, name: @node(id).name } }
 
 fn Graph.cleanups(self, id: Id) -> List<Cleanup> {
+  claim result.all_distinct(cleanup => cleanup)
+  claim every cleanup in result {
+    cleanup.resource.id == id and @has_resource(cleanup.resource) and @has_hold(id, cleanup.hold)
+  }
+
+  claim every hold: Text {
+    if @has_hold(id, hold) { names_hold(result, id, hold) }
+  }
+
   @node(id).hold_list().map(hold => Cleanup { resource: @resource(id), hold })
 }
 

@@ -4,7 +4,8 @@ part of deletion
 
 // Takes these resources as far as they can go, and then each owner that was waiting for them.
 fn Graph.settle(edit self, changed: [Id], edit work: Work) {
-  proved require @is_consistent() and work.removals.is_empty()
+  proved require @is_consistent() and work.removals.is_empty() and work.cleanups.is_empty()
+  proved require @cleans_only_marked()
   proved require every id: Id {
     if @is_stalled(id) { changed.has(id) }
   }
@@ -14,6 +15,8 @@ fn Graph.settle(edit self, changed: [Id], edit work: Work) {
     and lists_removals(old self, self, work.removals)
   claim children_went_first(old self, self, work.removals)
   claim every id: Id { not @is_stalled(id) }
+  claim hands_out(old self, self, work.cleanups)
+  claim keeps_cleaning(old self, self) and @cleans_only_marked()
   claim identical(work.marked, (old work).marked)
 
   var to_visit = copy changed, done = 0
@@ -21,6 +24,8 @@ fn Graph.settle(edit self, changed: [Id], edit work: Work) {
     invariant @is_consistent()
       and only_removed(old self, self)
       and lists_removals(old self, self, work.removals)
+    invariant hands_out(old self, self, work.cleanups)
+    invariant keeps_cleaning(old self, self) and @cleans_only_marked()
     invariant children_went_first(old self, self, work.removals)
     invariant every other: Id {
       if @is_stalled(other) { to_visit[done..].has(other) }

@@ -20,6 +20,9 @@ spec fn Graph.is_cleaning(self, id: Id) -> Bool { @has(id) and @nodes[id].is_cle
 
 spec fn Graph.has_hold(self, id: Id, hold: Str) -> Bool { @has(id) and @nodes[id].holds.has(hold) }
 
+// Whether this hold's cleanup has been handed out, and not finished.
+spec fn Graph.is_due(self, id: Id, hold: Str) -> Bool { @is_cleaning(id) and @has_hold(id, hold) }
+
 spec fn Graph.owns(self, owner: Id, child: Id) -> Bool {
   @has(child) and @nodes[child].owners.has(owner)
 }
@@ -202,6 +205,43 @@ spec fn lists_removals(before: Graph, after: Graph, removals: [Resource]) -> Boo
     and (every id: Id {
       if before.has(id) and not after.has(id) { removals.any(resource => resource.id == id) }
     })
+}
+
+spec fn names_hold(cleanups: [Cleanup], id: Id, hold: Str) -> Bool {
+  any cleanup in cleanups { cleanup.resource.id == id and cleanup.hold == hold }
+}
+
+// Each of these cleanups is due, is for a marked resource, and is listed once.
+spec fn Graph.are_due(self, cleanups: [Cleanup]) -> Bool {
+  cleanups.all_distinct(cleanup => cleanup) and every cleanup in cleanups {
+    @has_resource(cleanup.resource)
+      and @is_marked(cleanup.resource.id)
+      and @is_due(cleanup.resource.id, cleanup.hold)
+  }
+}
+
+// These are exactly the cleanups that have become due, and none has a child left to wait for.
+spec fn hands_out(before: Graph, after: Graph, cleanups: [Cleanup]) -> Bool {
+  after.are_due(cleanups)
+    and (every cleanup in cleanups {
+      not before.is_cleaning(cleanup.resource.id) and not after.waits_for_child(cleanup.resource.id)
+    })
+    and (every id: Id, hold: Text {
+      if after.is_due(id, hold) and not before.is_due(id, hold) { names_hold(cleanups, id, hold) }
+    })
+}
+
+// A cleanup that was handed out is never taken back, so it can't be handed out again.
+spec fn keeps_cleaning(before: Graph, after: Graph) -> Bool {
+  every id: Id {
+    if before.is_cleaning(id) and after.has(id) { after.is_cleaning(id) }
+  }
+}
+
+spec fn Graph.cleans_only_marked(self) -> Bool {
+  every id: Id {
+    if @is_cleaning(id) { @is_marked(id) }
+  }
 }
 
 // If this owner has gone, so has each of its blocking children that wasn't spared, and they come
