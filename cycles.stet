@@ -160,6 +160,6 @@ pub proof fn nothing_owns_itself(registry: Registry, chain: List<Id>) {
   require registry.graph.is_chain(chain)
   claim not registry.graph.owns(chain[chain.size - 1], chain[0])
 
-  prove not registry.graph.is_knot(chain)
+  if registry.graph.is_knot(chain) { knot_is_cycle(registry.graph, chain) }
   prove every i in 0..chain.size - 1 { registry.graph.owns(chain[i], chain[i + 1]) }
 }

@@ -260,7 +260,7 @@ pub fn Registry.owners(self, id: Id) -> List<Owner> fails Problem {
 pub fn Registry.children(self, id: Id) -> List<Resource> fails Problem {
   @check_known(id)
   node = @graph.nodes.get(id) else return []
-  oldest_first(node.children.keys()).map(child => @graph.resource(child))
+  @graph.resources(oldest_first(node.children.keys()))
 }
 
 // Marks a resource for deletion, whether or not it has live owners. Unless the mode is orphan, this
@@ -397,7 +397,7 @@ fn Registry.start_deleting(edit self, id: Id, mode: Mode) -> Work {
   claim keeps_holds(old @graph, @graph) and lists_removals(old @graph, @graph, result.removals)
 
   marked = @graph.cascade(id, mode)
-  var work = Work { marked: marked.map(each => @graph.resource(each)) }
+  var work = Work { marked: @graph.resources(marked) }
   spec spread = @graph
   prove lists_marked(old @graph, spread, work.marked)
   @graph.settle(marked, edit work)

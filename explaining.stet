@@ -17,24 +17,82 @@ pub type Explanation { pub readonly blockers: List<Blocker>, reached_from: Map<I
 // Returns each resource that's marked and not yet removed, oldest first.
 pub fn Registry.unfinished(self) -> List<Resource> {
   ids = @graph.nodes.filter_map((id, node) => if node.mode is none { none } else { some(id) })
-  oldest_first(ids).map(id => @graph.resource(id))
+  @graph.resources(oldest_first(ids))
 }
 
 // Says why a marked resource hasn't been removed. A live or removed one has no blockers.
 pub fn Registry.explain(self, id: Id) -> Explanation fails Problem {
-  var blockers = List<Blocker>(), reached_from = Map<Id, Resource>(), to_visit = Deque<Id>()
-  if @status(id) is :deleting(_) { to_visit.push_back(id) }
-  while to_visit.pop_front() is some(next) {
-    blocker = @graph.blocker(next)
-    for child in blocker.children {
+  claim succeeds == (1 <= id.number <= @last_number)
+  claim if succeeds {
+    if @graph.is_marked(id) {
+      @graph.lists_waits(id, result.blockers.map(blocker => blocker.resource.id))
+    } else {
+      result.blockers.is_empty()
+    }
+  }
+
+  claim if succeeds {
+    every blocker in result.blockers { @graph.is_described_by(blocker) }
+  }
+
+  // A deletion is only ever stuck on a cleanup that was handed out, and the explanation names it.
+  claim if succeeds and @graph.is_marked(id) {
+    any blocker in result.blockers { not blocker.running.is_empty() }
+  }
+
+  if @status(id) is not :deleting(_) { return Explanation { blockers: [], reached_from: Map() } }
+
+  var blockers = List<Blocker>(), reached_from = Map<Id, Resource>(), found: List<Id> = [id]
+  while blockers.size < found.size {
+    invariant blockers.size <= found.size and found.size > 0 and found[0] == id
+    invariant every at, blocker in blockers { blocker.resource.id == found[at] }
+    invariant every blocker in blockers { @graph.is_described_by(blocker) }
+    invariant every other in found { @graph.is_marked(other) }
+    invariant every other: Id {
+      if reached_from.has(other) { found.has(other) }
+    }
+
+    invariant every at in 1..found.size {
+      any earlier in 0..at { @graph.waits_for(found[earlier], found[at]) }
+    }
+
+    invariant every at in 0..blockers.size {
+      every child: Id {
+        if @graph.waits_for(found[at], child) { reached_from.has(child) }
+      }
+    }
+
+    blocker = @graph.blocker(found[blockers.size])
+    spec found_before = found
+    spec reached_before = reached_from
+    for turn, child in blocker.children {
+      invariant found_before.is_prefix_of(found)
+      invariant every other in found { @graph.is_marked(other) }
+      invariant every other: Id {
+        if reached_from.has(other) { found.has(other) }
+      }
+
+      invariant every other: Id {
+        if reached_before.has(other) { reached_from.has(other) }
+      }
+
+      invariant every at in 1..found.size {
+        any earlier in 0..at { @graph.waits_for(found[earlier], found[at]) }
+      }
+
+      invariant every at in 0..turn { reached_from.has(blocker.children[at].id) }
+
       if reached_from.has(child.id) { continue }
+      prove @graph.waits_for(found[blockers.size], child.id)
       reached_from[child.id] = blocker.resource
-      to_visit.push_back(child.id)
+      found.push(child.id)
     }
 
     blockers.push(blocker)
   }
 
+  prove blockers.map(blocker => blocker.resource.id) == found
+  proof waits_end_at_a_cleanup(@graph, id, found)
   Explanation { blockers, reached_from }
 }
 
@@ -47,16 +105,18 @@ pub fn Explanation.chain_to(self, blocker: Blocker) -> List<Resource> {
 }
 
 fn Graph.blocker(self, id: Id) -> Blocker {
-  proved require @is_consistent()
+  proved require @is_consistent() and @is_marked(id)
+  claim result.resource.id == id and @is_described_by(result)
 
   node = @node(id)
   holds = node.hold_list()
   children: List<Id> = if @is_waiting(id) { oldest_first(node.blockers.keys()) } else { [] }
+  prove every child: Id { children.has(child) == @waits_for(id, child) }
   Blocker {
     resource: @resource(id),
     running: if node.is_cleaning { holds } else { [] },
     queued: if node.is_cleaning { [] } else { holds },
-    children: children.map(child => @resource(child)),
+    children: @resources(children),
   }
 }
 

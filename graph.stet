@@ -85,6 +85,13 @@ fn Graph.cleaning_ids(self) -> List<Id> {
 
 fn Graph.resource(self, id: Id) -> Resource { Resource { id, name: @node(id).name } }
 
+fn Graph.resources(self, ids: [Id]) -> List<Resource> {
+  claim every resource in result { @has_resource(resource) and ids.has(resource.id) }
+  claim every id in ids { result.any(resource => resource.id == id) }
+
+  ids.map(id => @resource(id))
+}
+
 fn Graph.cleanups(self, id: Id) -> List<Cleanup> {
   claim result.all_distinct(cleanup => cleanup)
   claim every cleanup in result {

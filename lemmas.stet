@@ -157,3 +157,18 @@ proof fn new_links_keep_order(
     if is_deleted_chain(before, after, chain) { is_deleted_chain(linked, after, chain) }
   }
 }
+
+// If none of these had a cleanup that's due, each would wait for another, and they'd make a knot.
+proof fn waits_end_at_a_cleanup(graph: Graph, root: Id, ids: List<Id>) {
+  require graph.is_acyclic() and graph.lists_waits(root, ids)
+  require every id in ids { graph.is_marked(id) and not graph.is_stalled(id) }
+  claim any id in ids {
+    any hold: Text { graph.is_due(id, hold) }
+  }
+
+  if graph.is_knot(ids) { knot_is_cycle(graph, ids) }
+  prove any id in ids { not graph.waits_for_child(id) }
+  prove every id in ids {
+    if not graph.waits_for_child(id) { graph.is_due(id, graph.nodes[id].holds.keys()[0]) }
+  }
+}

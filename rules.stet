@@ -408,6 +408,10 @@ spec fn links_added(before: Graph, after: Graph, child: Id, owners: [Owner]) -> 
     })
 }
 
+spec fn Graph.waits_for(self, id: Id, child: Id) -> Bool {
+  @mode(id) == :foreground and @blocks(child, id) and @is_marked(child)
+}
+
 spec fn Graph.waits_for_child(self, id: Id) -> Bool {
   @mode(id) == :foreground and any child: Id { @blocks(child, id) and @is_marked(child) }
 }
@@ -423,4 +427,33 @@ spec fn keeps_holds_except(before: Graph, after: Graph, id: Id, hold: Str) -> Bo
   every other: Id, name: Text {
     (other == id and name == hold) or after.has_hold(other, name) == before.has_hold(other, name)
   }
+}
+
+// A blocker is a marked resource, with exactly the holds and the children that it's waiting for.
+spec fn Graph.is_described_by(self, blocker: Blocker) -> Bool {
+  id = blocker.resource.id
+  @has_resource(blocker.resource)
+    and @is_marked(id)
+    and (every hold: Text { blocker.running.has(hold) == @is_due(id, hold) })
+    and (every hold: Text {
+      blocker.queued.has(hold) == (@has_hold(id, hold) and not @is_due(id, hold))
+    })
+    and (every child in blocker.children { @has_resource(child) and @waits_for(id, child.id) })
+    and (every child: Id {
+      if @waits_for(id, child) { blocker.children.any(each => each.id == child) }
+    })
+}
+
+// These are a resource and all that it waits for, directly or through others, and nothing else.
+spec fn Graph.lists_waits(self, root: Id, ids: [Id]) -> Bool {
+  ids.size > 0
+    and ids[0] == root
+    and (every id in ids {
+      every child: Id {
+        if @waits_for(id, child) { ids.has(child) }
+      }
+    })
+    and (every at in 1..ids.size {
+      any earlier in 0..at { @waits_for(ids[earlier], ids[at]) }
+    })
 }
