@@ -109,13 +109,18 @@ pub fn Registry.add(edit self, name: Str, holds: [Str] = []) -> Id fails Problem
   claim if succeeds {
     @graph.is_live(result)
       and not (old @graph).has(result)
-      and every hold in holds { @graph.has_hold(result, hold) }
+      and (every hold in holds { @graph.has_hold(result, hold) })
+      and every hold: Text {
+        if @graph.has_hold(result, hold) { holds.any(given => given == hold) }
+      }
   } else {
     identical(self, old self)
   }
 
   claim every other: Id, hold: Text {
-    if (old @graph).has_hold(other, hold) { @graph.has_hold(other, hold) }
+    if (old @graph).has(other) {
+      @graph.has_hold(other, hold) == (old @graph).has_hold(other, hold)
+    }
   }
 
   if @ids.has(name) { fail :name_taken(name) }
@@ -239,6 +244,7 @@ pub fn Registry.link(edit self, child: Id, owners: [Owner]) -> Work fails Proble
 
 // Ends a live child's link to an owner, if it has one. The child stays live, even with no owners.
 pub fn Registry.unlink(edit self, child: Id, owner: Id) fails Problem {
+  claim succeeds == ((old @graph).is_live(child) and 1 <= owner.number <= @last_number)
   claim if succeeds { not @graph.owns(owner, child) } else { identical(self, old self) }
   claim every above: Id, below: Id {
     (above == owner and below == child) or same_link(old @graph, @graph, above, below)
@@ -268,6 +274,17 @@ pub fn Registry.children(self, id: Id) -> List<Resource> fails Problem {
 //
 // Asking again does nothing, except that foreground replaces background.
 pub fn Registry.delete(edit self, id: Id, mode: Mode) -> Work fails Problem {
+  spec earlier = old @graph.mode(id)
+
+  claim succeeds
+    == (1 <= id.number <= @last_number
+      and (earlier is none or (earlier == :orphan) == (mode == :orphan)))
+  claim if succeeds and @graph.has(id) { (@graph.mode(id) == :orphan) == (mode == :orphan) }
+  claim if succeeds and not (old @graph).is_live(id) {
+    result == Work {}
+      and (identical(self, old self) or (earlier == :background and mode == :foreground))
+  }
+
   claim if succeeds { children_went_first(old @graph, @graph, result.removals) }
   claim if succeeds and mode == :foreground {
     every other: Id {
@@ -307,7 +324,7 @@ pub fn Registry.delete(edit self, id: Id, mode: Mode) -> Work fails Problem {
         fail :other_mode(@graph.resource(id), current)
       }
 
-      if mode == :foreground { @graph.promote(id) }
+      if current == :background and mode == :foreground { @graph.promote(id) }
       return Work {}
     }
   }
@@ -321,6 +338,8 @@ pub fn Registry.finish(edit self, cleanup: Cleanup) -> Work fails Problem {
     succeeds == (old @graph).is_cleaning(cleanup.resource.id)
   } else {
     identical(self, old self)
+      and succeeds == (1 <= cleanup.resource.id.number <= @last_number)
+      and if succeeds { result == Work {} }
   }
 
   claim if succeeds { children_went_first(old @graph, @graph, result.removals) }
@@ -391,6 +410,7 @@ fn Registry.start_deleting(edit self, id: Id, mode: Mode) -> Work {
   }
 
   claim keeps_marked(old @graph, @graph)
+  claim if @graph.has(id) { (@graph.mode(id) == :orphan) == (mode == :orphan) }
   claim lists_marked(old @graph, @graph, result.marked)
   claim hands_out(old @graph, @graph, result.cleanups)
   claim spreads(old @graph, @graph, id, mode) and keeps_links(old @graph, @graph)
