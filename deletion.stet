@@ -73,6 +73,7 @@ pub type Registry { graph: Graph, ids: Map<Text, Id>, last_number: Size }
   claim @graph.is_consistent() and @graph.is_promoted()
   claim @graph.is_acyclic()
   claim @graph.cleans_only_marked()
+  claim @graph.is_indexed_by(@ids)
   claim every id: Id { not @graph.is_stalled(id) }
   claim every id, _ in @graph.nodes { 1 <= id.number <= @last_number }
   // What has been marked never becomes live again, and what has been removed never comes back.
@@ -108,6 +109,7 @@ pub fn Registry.add(edit self, name: Str, holds: [Str] = []) -> Id fails Problem
   claim succeeds == ((old self).find(name) is none and old @last_number < max_id_number)
   claim if succeeds {
     @graph.is_live(result)
+      and @graph.is_named(result, name)
       and not (old @graph).has(result)
       and (every hold in holds { @graph.has_hold(result, hold) })
       and every hold: Text {
@@ -134,7 +136,11 @@ pub fn Registry.add(edit self, name: Str, holds: [Str] = []) -> Id fails Problem
 }
 
 // Returns the id of the resource that has this name now.
-pub fn Registry.find(self, name: Str) -> Id? { try @ids.get(name) }
+pub fn Registry.find(self, name: Str) -> Id? {
+  claim every id: Id { (result == id) == @graph.is_named(id, name) }
+
+  try @ids.get(name)
+}
 
 pub fn Registry.status(self, id: Id) -> Status fails Problem {
   claim fails == not 1 <= id.number <= @last_number
@@ -366,7 +372,7 @@ pub fn Registry.finish(edit self, cleanup: Cleanup) -> Work fails Problem {
   node.holds.swap_remove(cleanup.hold)
   var work = Work {}
   @graph.settle([id], edit work)
-  @free_names(work)
+  free_names(edit @ids, work.removals)
   work
 }
 
@@ -427,12 +433,24 @@ fn Registry.start_deleting(edit self, id: Id, mode: Mode) -> Work {
     foreground_reaches_down(old @graph, spread, @graph, work.removals)
   }
 
-  @free_names(work)
+  free_names(edit @ids, work.removals)
   work
 }
 
-fn Registry.free_names(edit self, work: Work) {
-  for resource in work.removals { @ids.swap_remove(resource.name) }
+fn free_names(edit ids: Map<Text, Id>, removals: [Resource]) {
+  claim every name: Text {
+    ids.get(name)
+      == if removals.any(resource => resource.name == name) { none } else { (old ids).get(name) }
+  }
+
+  for at, resource in removals {
+    invariant every name: Text {
+      ids.get(name)
+        == if removals[..at].any(each => each.name == name) { none } else { (old ids).get(name) }
+    }
+
+    ids.swap_remove(resource.name)
+  }
 }
 
 fn Registry.check_live(self, id: Id) fails Problem {

@@ -4,9 +4,15 @@ part of deletion
 
 spec fn Graph.has(self, id: Id) -> Bool { @nodes.has(id) }
 
-// Whether this resource is there, under this name.
+spec fn Graph.is_named(self, id: Id, name: Str) -> Bool { @has(id) and @nodes[id].name == name }
+
 spec fn Graph.has_resource(self, resource: Resource) -> Bool {
-  @has(resource.id) and @nodes[resource.id].name == resource.name
+  @is_named(resource.id, resource.name)
+}
+
+// Each name leads to the resource that has it, so no two can have the same one.
+spec fn Graph.is_indexed_by(self, ids: Map<Text, Id>) -> Bool {
+  every id: Id, name: Text { (ids.get(name) == id) == @is_named(id, name) }
 }
 
 spec fn Graph.mode(self, id: Id) -> Mode? {

@@ -36,7 +36,7 @@ pub Registry is StandIn {
   fn from_stand_in(take saved: SavedRegistry) -> Registry? {
     var graph = Graph {}, ids = Map<Text, Id>()
     for at, each in saved.resources {
-      invariant graph.is_consistent()
+      invariant graph.is_consistent() and graph.is_indexed_by(ids)
       invariant every i in 0..at { graph.is_live(saved.resources[i].id) }
       invariant every j in 0..at {
         every i in 0..j { saved.resources[i].id != saved.resources[j].id }
@@ -55,6 +55,7 @@ pub Registry is StandIn {
     spec added = graph
     for at, each in saved.resources {
       invariant graph.is_consistent() and every id: Id { graph.has(id) == added.has(id) }
+      invariant same_names(added, graph)
       invariant every i in at..saved.resources.size { graph.is_live(saved.resources[i].id) }
 
       if not each.owners.all(owner => graph.nodes.has(owner.id)) { return none }
