@@ -463,3 +463,31 @@ spec fn Graph.lists_waits(self, root: Id, ids: [Id]) -> Bool {
       any earlier in 0..at { @waits_for(ids[earlier], ids[at]) }
     })
 }
+
+// This has a resource's name, its holds, and how far its deletion has got. It leaves out the links.
+spec fn Graph.agrees_with(self, saved: SavedResource) -> Bool {
+  @is_named(saved.id, saved.name)
+    and @mode(saved.id) == saved.mode
+    and @is_cleaning(saved.id) == saved.is_cleaning
+    and every hold: Text { @has_hold(saved.id, hold) == saved.holds.has(hold) }
+}
+
+spec fn Registry.agrees_with(self, saved: SavedRegistry) -> Bool {
+  @last_number == saved.last_number
+    and (every each in saved.resources { @graph.agrees_with(each) })
+    and (every id: Id {
+      if @graph.has(id) { saved.resources.any(each => each.id == id) }
+    })
+}
+
+// The graph has each of these once, with its name and holds, and has no others.
+spec fn Graph.has_just(self, resources: [SavedResource]) -> Bool {
+  resources.all_distinct(each => each.id)
+    and (every each in resources { @is_named(each.id, each.name) })
+    and (every each in resources {
+      every hold: Text { @has_hold(each.id, hold) == each.holds.has(hold) }
+    })
+    and (every id: Id {
+      if @has(id) { resources.any(each => each.id == id) }
+    })
+}

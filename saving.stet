@@ -16,57 +16,98 @@ pub data SavedResource {
 
 pub Registry is StandIn {
   fn stand_in(self) -> SavedRegistry {
-    resources = oldest_first(@graph.nodes.keys()).map(id => {
-      node = @graph.nodes[id]
-      SavedResource {
-        id,
-        name: node.name,
-        mode: node.mode,
-        is_cleaning: node.is_cleaning,
-        holds: node.hold_list(),
-        owners: node.owner_list(),
-      }
-    })
+    claim @agrees_with(result)
 
+    ids = oldest_first(@graph.nodes.keys())
+    prove every id: Id { ids.has(id) == @graph.has(id) }
+    resources = ids.map(id => @graph.saved(id))
+    prove every id in ids { resources.any(each => each.id == id) }
     SavedRegistry { last_number: @last_number, resources }
   }
 
   rejection = "must have distinct ids and names, no missing owner or cycle, and no stalled deletion"
 
   fn from_stand_in(take saved: SavedRegistry) -> Registry? {
-    var graph = Graph {}, ids = Map<Text, Id>()
-    for at, each in saved.resources {
-      invariant graph.is_consistent() and graph.is_indexed_by(ids)
-      invariant every i in 0..at { graph.is_live(saved.resources[i].id) }
-      invariant every j in 0..at {
-        every i in 0..j { saved.resources[i].id != saved.resources[j].id }
-      }
+    claim if result is some(registry) { registry.agrees_with(saved) }
 
-      invariant every id: Id {
-        if graph.has(id) { 1 <= id.number <= saved.last_number }
-      }
-
-      if not 1 <= each.id.number <= saved.last_number { return none }
-      if graph.nodes.has(each.id) or ids.has(each.name) { return none }
-      graph.nodes[each.id] = Node { name: each.name, holds: Set.of(each.holds) }
-      ids[each.name] = each.id
-    }
-
-    spec added = graph
-    for at, each in saved.resources {
-      invariant graph.is_consistent() and every id: Id { graph.has(id) == added.has(id) }
-      invariant same_names(added, graph)
-      invariant every i in at..saved.resources.size { graph.is_live(saved.resources[i].id) }
-
-      if not each.owners.all(owner => graph.nodes.has(owner.id)) { return none }
-      graph.connect_all(each.id, each.owners)
-      if each.mode is some(mode) { graph.mark(each.id, mode) }
-      graph.nodes[each.id].is_cleaning = each.is_cleaning
-    }
-
+    var graph = Graph {}
+    ids = try graph.load_resources(saved)
+    if not graph.load_links_and_marks(saved.resources) { return none }
     if graph.has_cycle() or not graph.nodes.all((id, _) => graph.is_at_rest(id)) { return none }
     Registry { graph, ids, last_number: saved.last_number }
   }
+}
+
+fn Graph.saved(self, id: Id) -> SavedResource {
+  claim result.id == id and @agrees_with(result)
+
+  node = @node(id)
+  SavedResource {
+    id,
+    name: node.name,
+    mode: node.mode,
+    is_cleaning: node.is_cleaning,
+    holds: node.hold_list(),
+    owners: node.owner_list(),
+  }
+}
+
+// Adds the resources, live and unlinked, and returns their ids by name. It returns none if an id is
+// out of range, or an id or a name is repeated.
+fn Graph.load_resources(edit self, saved: SavedRegistry) -> Map<Text, Id>? {
+  proved require @nodes.is_empty()
+  claim if result is some(ids) {
+    @is_consistent()
+      and @is_indexed_by(ids)
+      and @has_just(saved.resources)
+      and (every id: Id {
+        if @has(id) { @is_live(id) and 1 <= id.number <= saved.last_number }
+      })
+  }
+
+  var ids = Map<Text, Id>()
+  for at, each in saved.resources {
+    invariant @is_consistent() and @is_indexed_by(ids)
+    invariant @has_just(saved.resources[..at])
+    invariant every id: Id {
+      if @has(id) { @is_live(id) and 1 <= id.number <= saved.last_number }
+    }
+
+    if not 1 <= each.id.number <= saved.last_number { return none }
+    if @nodes.has(each.id) or ids.has(each.name) { return none }
+    @nodes[each.id] = Node { name: each.name, holds: Set.of(each.holds) }
+    ids[each.name] = each.id
+  }
+
+  ids
+}
+
+// Returns false if an owner is missing.
+fn Graph.load_links_and_marks(edit self, resources: [SavedResource]) -> Bool {
+  proved require @is_consistent() and @has_just(resources)
+  proved require every each in resources { @is_live(each.id) }
+  claim @is_consistent() and same_names(old self, self)
+  claim every id: Id { @has(id) == (old self).has(id) }
+  claim if result {
+    every each in resources { @agrees_with(each) }
+  }
+
+  for at, each in resources {
+    invariant @is_consistent() and same_names(old self, self) and same_holds(old self, self)
+    invariant every id: Id { @has(id) == (old self).has(id) }
+    invariant every i in at..resources.size { @is_live(resources[i].id) }
+    invariant every i in 0..at {
+      @mode(resources[i].id) == resources[i].mode
+        and @is_cleaning(resources[i].id) == resources[i].is_cleaning
+    }
+
+    if not each.owners.all(owner => @nodes.has(owner.id)) { return false }
+    @connect_all(each.id, each.owners)
+    if each.mode is some(mode) { @mark(each.id, mode) }
+    @nodes[each.id].is_cleaning = each.is_cleaning
+  }
+
+  true
 }
 
 // Whether a call could have left a resource like this. If one were due to move on, nothing would
