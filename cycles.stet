@@ -6,60 +6,51 @@ fn Graph.would_own_itself(self, child: Id, owners: [Owner]) -> Bool {
   proved require @is_consistent() and every owner in owners { @has(owner.id) }
   claim result == @is_at_or_above(child, owners)
 
-  ids = owners.map(owner => owner.id)
-
   // Most children are new when they're linked, and then there's no need to visit every ancestor.
   if @node(child).children.is_empty() {
     proof childless_is_above_nothing(self, child, owners)
-    return ids.has(child)
+    return owners.any(owner => owner.id == child)
   }
 
-  ancestors = @with_ancestors(ids)
-  prove @covers_ancestors(ancestors.keys(), owners)
-  ancestors.has(child)
+  @finds_above(child, owners)
 }
 
-fn Graph.with_ancestors(self, ids: [Id]) -> Set<Id> {
-  claim (every id in ids { result.has(id) }) and @has_all_owners(result.keys())
-  claim every group: List<Id> {
-    if @has_all_owners(group) and (every id in ids { group.has(id) }) {
-      every id in result.keys() { group.has(id) }
+// Searches up from the owners, nearest first. graph.first_reachable would do, but has no claims.
+fn Graph.finds_above(self, goal: Id, owners: [Owner]) -> Bool {
+  claim result == @is_at_or_above(goal, owners)
+
+  var found = owners.map(owner => owner.id), done = 0
+  var seen = Set.of(found)
+  while done < found.size {
+    invariant done <= found.size and every owner in owners { seen.has(owner.id) }
+    invariant every id: Id { seen.has(id) == found.has(id) }
+    invariant every id in found { @is_at_or_above(id, owners) }
+    invariant every at in 0..done {
+      found[at] != goal and every owner: Id {
+        if @owns(owner, found[at]) { seen.has(owner) }
+      }
     }
-  }
 
-  found = reachable(ids, id => @owner_ids(id))
-  prove every below in found.keys() {
-    every above in @owner_ids(below) { found.has(above) }
-  }
+    next = found[done]
+    if next == goal { return true }
 
-  prove every above: Id, below: Id {
-    if @owns(above, below) and found.has(below) { found.has(above) }
-  } by {
-    prove @owner_ids(below).has(above)
-  }
+    spec found_before = found
+    links = @node(next).owners
+    for above, _ in links {
+      invariant found_before.is_prefix_of(found)
+      invariant every id: Id { seen.has(id) == found.has(id) }
+      invariant every id: Id {
+        seen.has(id) == (found_before.has(id) or (@owns(id, next) and not _rest.has(id)))
+      }
 
-  prove every group: List<Id> {
-    if @has_all_owners(group) and (every id in ids { group.has(id) }) {
-      every id in found.keys() { group.has(id) }
+      if seen.add(above) { found.push(above) }
     }
-  } by {
-    search_stays_inside(self, ids, found.keys(), group, found.size)
+
+    done += 1
   }
 
-  found
-}
-
-proof fn search_stays_inside(graph: Graph, starts: [Id], found: [Id], group: [Id], count: Int) {
-  require graph.has_all_owners(group) and every id in starts { group.has(id) }
-  require every at, id in found {
-    starts.has(id) or any earlier in 0..at { graph.owns(id, found[earlier]) }
-  }
-
-  require 0 <= count <= found.size
-  claim every at in 0..count { group.has(found[at]) }
-  decreases count
-
-  if count > 0 { search_stays_inside(graph, starts, found, group, count - 1) }
+  prove @covers_ancestors(found, owners) and not found.has(goal)
+  false
 }
 
 proof fn childless_is_above_nothing(graph: Graph, child: Id, owners: [Owner]) {

@@ -6,7 +6,7 @@
 pub module
 
 import bytes { Bytes }
-import graph { dependency_order, reachable }
+import graph { dependency_order }
 import json { Json }
 
 part graph, cycles, marking, removal, explaining, saving, rules, lemmas

@@ -61,12 +61,6 @@ fn Graph.child_ids(self, id: Id) -> List<Id> {
   @node(id).children.keys()
 }
 
-fn Graph.owner_ids(self, id: Id) -> List<Id> {
-  claim every owner: Id { result.has(owner) == @owns(owner, id) }
-
-  @node(id).owners.keys()
-}
-
 fn Graph.cleaning_ids(self) -> List<Id> {
   claim result.all_distinct(id => id) and every id: Id { result.has(id) == @is_cleaning(id) }
 

@@ -15,6 +15,7 @@ fn build(shape: Shape, size: Int) -> (Registry, Id) {
   for n in 0..size {
     child = registry.add("resource {n}", holds: ["erase"])
     _ = registry.link(child, [Owner { id: parent }])
+    insist(refuses_cycle(edit registry, parent, child), "a short cycle")
     match shape {
       :wide => {}
       :deep => parent = child
@@ -24,7 +25,13 @@ fn build(shape: Shape, size: Int) -> (Registry, Id) {
 
   last = registry.add("last", holds: ["erase"])
   _ = registry.link(last, members + [Owner { id: parent }])
+  insist(refuses_cycle(edit registry, root, last), "a long cycle")
   (registry, root)
+}
+
+fn refuses_cycle(edit registry: Registry, child: Id, owner: Id) -> Bool {
+  _ = registry.link(child, [Owner { id: owner }]) catch problem { return problem is :cycle(_) }
+  false
 }
 
 fn run(shape: Shape, mode: Mode, size: Int) {
