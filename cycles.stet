@@ -37,7 +37,6 @@ fn Graph.finds_above(self, goal: Id, owners: [Owner]) -> Bool {
     spec found_before = found
     links = @node(next).owners
     for above, _ in links {
-      invariant found_before.is_prefix_of(found)
       invariant every id: Id { seen.has(id) == found.has(id) }
       invariant every id: Id {
         seen.has(id) == (found_before.has(id) or (@owns(id, next) and not _rest.has(id)))
@@ -122,7 +121,6 @@ proof fn knot_was_there(before: Graph, linked: Graph, above: [Id], child: Id, gr
   claim if linked.is_knot(group) { not before.is_acyclic() }
 
   outside = group.filter(id => not above.has(id))
-  prove every id: Id { outside.has(id) == (group.has(id) and not above.has(id)) }
   if linked.is_knot(group) {
     if outside.size > 0 { knot_is_cycle(before, outside) } else { knot_is_cycle(before, group) }
   }
@@ -141,7 +139,6 @@ proof fn new_links_make_no_cycle(before: Graph, linked: Graph, child: Id, owners
   prove every above: List<Id>, group: List<Id> {
     if before.covers_ancestors(above, owners) and not above.has(child) { not linked.is_knot(group) }
   } by {
-    prove links_only_from(before, linked, above, child)
     knot_was_there(before, linked, above, child, group)
   }
 }

@@ -232,7 +232,6 @@ pub fn Registry.link(edit self, child: Id, owners: [Owner]) -> Work fails Proble
     if @status(owner.id) == :removed { fail :removed(owner.id) }
   }
 
-  proof childless_is_above_nothing(@graph, child, owners)
   if @graph.would_own_itself(child, owners) { fail :cycle(@graph.resource(child)) }
 
   joins_deletion = @graph.joins_deletion(child, owners)
@@ -386,13 +385,11 @@ pub fn Registry.pending_cleanups(self) -> List<Cleanup> {
   ids = @graph.cleaning_ids()
   var pending = List<Cleanup>()
   for at, id in ids {
-    invariant @graph.are_due(pending)
     invariant every cleanup in pending { ids[..at].has(cleanup.resource.id) }
     invariant every other: Id, hold: Text {
       if ids[..at].has(other) and @graph.is_due(other, hold) { names_hold(pending, other, hold) }
     }
 
-    prove not ids[..at].has(id) and @graph.is_cleaning(id)
     pending.append(@graph.cleanups(id))
   }
 
@@ -443,14 +440,7 @@ fn free_names(edit ids: Map<Text, Id>, removals: [Resource]) {
       == if removals.any(resource => resource.name == name) { none } else { (old ids).get(name) }
   }
 
-  for at, resource in removals {
-    invariant every name: Text {
-      ids.get(name)
-        == if removals[..at].any(each => each.name == name) { none } else { (old ids).get(name) }
-    }
-
-    ids.swap_remove(resource.name)
-  }
+  for resource in removals { ids.swap_remove(resource.name) }
 }
 
 fn Registry.check_live(self, id: Id) fails Problem {

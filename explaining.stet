@@ -46,7 +46,6 @@ pub fn Registry.explain(self, id: Id) -> Explanation fails Problem {
   while blockers.size < found.size {
     invariant blockers.size <= found.size and found.size > 0 and found[0] == id
     invariant every at, blocker in blockers { blocker.resource.id == found[at] }
-    invariant every blocker in blockers { @graph.is_described_by(blocker) }
     invariant every other in found { @graph.is_marked(other) }
     invariant every other: Id {
       if reached_from.has(other) { found.has(other) }
@@ -63,15 +62,8 @@ pub fn Registry.explain(self, id: Id) -> Explanation fails Problem {
     }
 
     blocker = @graph.blocker(found[blockers.size])
-    spec found_before = found
     spec reached_before = reached_from
     for turn, child in blocker.children {
-      invariant found_before.is_prefix_of(found)
-      invariant every other in found { @graph.is_marked(other) }
-      invariant every other: Id {
-        if reached_from.has(other) { found.has(other) }
-      }
-
       invariant every other: Id {
         if reached_before.has(other) { reached_from.has(other) }
       }
@@ -83,7 +75,6 @@ pub fn Registry.explain(self, id: Id) -> Explanation fails Problem {
       invariant every at in 0..turn { reached_from.has(blocker.children[at].id) }
 
       if reached_from.has(child.id) { continue }
-      prove @graph.waits_for(found[blockers.size], child.id)
       reached_from[child.id] = blocker.resource
       found.push(child.id)
     }

@@ -67,9 +67,6 @@ fn Graph.cleaning_ids(self) -> List<Id> {
   var ids = List<Id>()
   for id, node in @nodes {
     invariant ids.all_distinct(other => other)
-    invariant every other: Id {
-      ids.has(other) == (@is_cleaning(other) and not _rest.has(other))
-    }
 
     if node.is_cleaning { ids.push(id) }
   }

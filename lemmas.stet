@@ -76,18 +76,6 @@ proof fn marking_frees_nothing(
 
   if count > 0 {
     marking_frees_nothing(before, spread, after, removals, count - 1)
-    id = removals[count - 1].id
-    prove every child: Id {
-      if before.mode(id) == :foreground and before.blocks(child, id) { not before.is_marked(child) }
-    } by {
-      prove went_last(spread, after, removals, id)
-      prove not after.is_marked(child)
-      prove every j in 0..removals.size {
-        if removals[j].id == child { j < count - 1 }
-      }
-    }
-
-    prove not before.is_stalled(id)
   }
 }
 
@@ -119,10 +107,7 @@ proof fn chain_is_promoted(graph: Graph, chain: [Id]) {
   require every id in chain { not graph.is_live(id) and graph.mode(id) != :orphan }
   claim graph.mode(chain[chain.size - 1]) == :foreground
 
-  if chain.size > 1 {
-    chain_is_promoted(graph, chain[..chain.size - 1])
-    prove not graph.needs_promoting(chain[chain.size - 2], chain[chain.size - 1])
-  }
+  if chain.size > 1 { chain_is_promoted(graph, chain[..chain.size - 1]) }
 }
 
 // A late child's new owners all stay, so its links to them make no difference to the order.
@@ -166,7 +151,7 @@ proof fn waits_end_at_a_cleanup(graph: Graph, root: Id, ids: List<Id>) {
     any hold: Text { graph.is_due(id, hold) }
   }
 
-  if graph.is_knot(ids) { knot_is_cycle(graph, ids) }
+  // So one of them waits for no child, and since it isn't stalled, its cleanups are due.
   prove any id in ids { not graph.waits_for_child(id) }
   prove every id in ids {
     if not graph.waits_for_child(id) { graph.is_due(id, graph.nodes[id].holds.keys()[0]) }

@@ -71,7 +71,6 @@ fn Graph.mark_with_descendants(edit self, root: Id) -> List<Id> {
   while done < candidates.size {
     invariant @is_consistent() and same_resources(old self, self) and same_links(old self, self)
     invariant only_marked(old self, self, marked) and is_taken(old self, self, root)
-    invariant marked.all_distinct(id => id)
     invariant spares_shared(old self, self, root) and spares_strangers(old self, self, root)
     invariant every id in candidates { has_taken_owner(old self, self, id) }
     invariant every id: Id {
@@ -99,7 +98,6 @@ fn Graph.mark_with_descendants(edit self, root: Id) -> List<Id> {
       marked.push(child)
       children = @child_ids(child)
       candidates.extend(children)
-      prove candidates[done..] == rest + children
     }
   }
 

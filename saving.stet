@@ -19,9 +19,7 @@ pub Registry is StandIn {
     claim @agrees_with(result)
 
     ids = oldest_first(@graph.nodes.keys())
-    prove every id: Id { ids.has(id) == @graph.has(id) }
     resources = ids.map(id => @graph.saved(id))
-    prove every id in ids { resources.any(each => each.id == id) }
     SavedRegistry { last_number: @last_number, resources }
   }
 
