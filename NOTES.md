@@ -14,6 +14,8 @@
 5. A cascade leaves nothing behind: it takes every child whose last live owner it marks, even one that appears midway.
 6. A deletion is only ever stuck on a cleanup that I was told to run, and the explanation names it.
 7. A refused call changes nothing, and a repeated request or report does no harm.
+8. No resource owns itself, directly or through others.
+9. Each removal and each cleanup is handed out once, and never for a live resource.
 
 ## Other rules that a user would notice
 - Deleting a resource by its id marks it even if it has live owners. Only a cascade spares.

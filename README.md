@@ -38,7 +38,7 @@ demo/main.stet is a longer example, with a shared child, a failed cleanup and a 
 ## The calls
 | Call | What it does |
 |-|-|
-| `add(name, holds)`, `find(name)` | Registers a resource and returns its id, or looks one up. Ids are never reused. A name is free again after a removal. |
+| `add(name, holds)`, `find(name)` | Registers a resource and returns its id, or looks one up. Ids are never reused. A name that's in use is refused, and is free again after a removal. |
 | `add_hold(id, hold)`, `drop_hold(id, hold)` | Changes a live resource's holds. |
 | `link(child, owners)`, `unlink(child, owner)` | Changes a live child's owners. A link is blocking unless it says `is_blocking: false`. Cycles are refused. |
 | `delete(id, mode)` | Marks a resource, and whatever goes with it. |
@@ -63,20 +63,40 @@ demo/main.stet is a longer example, with a shared child, a failed cleanup and a 
 A deletion takes time in proportion to the resources and links that it touches. Linking a child that has children of its own searches its new ancestors for a cycle. Building, deleting, explaining, saving and loading a million resources took 2 to 7 seconds in all, depending on their shape, and about 2 GB at its peak.
 
 ## What's proved
+These hold for every call that returns, on a new registry or a loaded one. A cleanup is *due* from when it's handed out until you report it.
+
+**Holds and marks**
 - No resource is removed while it has a hold. A hold only goes when you drop it from a live resource, or report its cleanup once that's due.
 - A marked resource never becomes live again, and a removed one never comes back.
 - A cascade takes a child exactly when it takes one of the child's owners and none of them survives. An orphaning delete takes only the resource that you named. A child that appears midway joins a deletion as described above, and no other call marks anything.
-- When `delete` or `finish` removes a resource that was already being deleted in the foreground, or that this foreground `delete` has just marked, each of its blocking children has been spared or removed. Those removed by the same call come earlier in its removals.
-- The ids in a call's removals are exactly those of the resources that it removed.
-- Every marked resource has either an unfinished cleanup that's due, or a marked child to wait for. That holds for a loaded registry too.
-- A refused call changes nothing.
+- A call's `marked` and `removals` are exactly the resources that it marked and removed, each once, with the right names.
+
+**Order**
+- When a resource in a foreground deletion is removed, each of its blocking children has been spared or removed. Those removed by the same call come earlier in its removals. That includes whatever a `link` or a background `delete` adds to an earlier foreground deletion and removes at once.
+- Only `finish` removes a resource that was marked before the call.
+
+**Cleanups, and stuck deletions**
+- A call's `cleanups` are exactly those that it made due, and `pending_cleanups()` is exactly those that are due. Neither lists one twice, and no call's `cleanups` repeat an earlier call's.
+- No cleanup is due for a live resource. None is handed out while its resource is waiting for a blocking child.
+- No resource owns itself, directly or through others.
+- Every marked resource has a cleanup that's due, or waits for a descendant that has one. Its explanation names that cleanup.
+- An explanation's `blockers` are the resource and all that it waits for, and nothing else. Each has exactly its due cleanups as `running`, its other holds as `queued`, and the children that it waits for.
+
+**Refusals, repeats and restarts**
+- A refused call changes nothing. The calls that change the registry are refused only for the reasons given here and in NOTES.md. For instance, `link` accepts any owners that are still there for a live child, unless that would make a cycle.
+- A repeated `delete` or `finish` returns no work and changes nothing, except that foreground replaces background.
+- No two resources have the same name, and `find` returns the one that has it.
+- `add` never panics, even if a saved registry has used up its ids.
+- Turning a registry into a `SavedRegistry`, or one of those into a registry, keeps the last id, and each resource with its name, mode, holds and due cleanups.
 
 ## What's only tested
-These are tested by examples, and by comparing generated histories with a plain model.
-- The order of removals where a `link` or a background `delete` adds resources to an earlier foreground deletion, and removes them in that same call.
-- That each cleanup is handed out once, at the right time, and that `marked` and the names in `Work` are right.
-- That cycles and duplicate names are refused, and so that running the cleanups ends every deletion.
-- Explanations, and the calls that read the registry, apart from `status`.
-- That a saved registry loads as it was.
+These are tested by examples, by comparing generated histories with a plain model, and on large registries.
+- That every call returns, and does so quickly.
+- That a background deletion stays in the background unless a foreground one reaches it.
+- Which `Problem` a refused call fails with.
+- An explanation's text, `chain_to`, and that its lists have no repeats and put the nearest blockers first.
+- `unfinished`, `holds`, `owners` and `children`, and the order of `pending_cleanups()`.
+- The JSON and the bytes themselves, that a save keeps the links, and that whatever was saved is accepted by a load.
 
-Some lookups of a stored id are checked at run time, and would panic on a bug in this package.
+## What's checked at run time
+Some lookups of a stored id are checked on every call. Each load also checks the order that the `graph` library gives to show that there's no cycle. These would panic on a bug in this package or in that library.
