@@ -24,6 +24,17 @@ test "a deletion carries on after a restart, and no id is given out again" {
   expect registry.add("draft") == Id { number: 5 }
 }
 
+test "a report from before a crash doesn't release another resource that now has its id" {
+  var registry = Registry.new()
+  saved = json.encode(registry)
+  lost = registry.delete(registry.add("draft", holds: ["erase"]), :background).cleanups[0]
+
+  registry = json.decode<Registry>(saved)
+  due = registry.delete(registry.add("photo", holds: ["erase"]), :background).cleanups
+  expect registry.finish(lost) fails :not_due(_)
+  expect registry.pending_cleanups() == due
+}
+
 test "the saved form stays the same" {
   expect json.encode(midway())
     == `{"last_number":4,"resources":[`
