@@ -339,6 +339,9 @@ pub fn Registry.delete(edit self, id: Id, mode: Mode) -> Work fails Problem {
 
 // Reports that a cleanup has succeeded, which releases its hold. Reporting it again does nothing.
 pub fn Registry.finish(edit self, cleanup: Cleanup) -> Work fails Problem {
+  // A report changes nothing unless it's exactly a cleanup that was handed out.
+  claim identical(self, old self) or (old @graph).are_due([cleanup])
+
   claim if (old @graph).has_hold(cleanup.resource.id, cleanup.hold) {
     succeeds == (old @graph).is_cleaning(cleanup.resource.id)
   } else {
