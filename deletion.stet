@@ -49,7 +49,7 @@ pub type Problem =
   // It's being deleted in this mode, which rules out the one asked for.
   | other_mode(Resource, Mode)
   | removed(Id)
-  | not_due(Cleanup)  // The hold is there, but its cleanup hasn't been handed out.
+  | not_due(Cleanup)  // The hold is there, but this cleanup hasn't been handed out.
   | cycle(Resource)   // It would own itself, and a foreground delete of it would wait forever.
   | out_of_ids        // The last id has been given out, as a saved registry may say.
 
@@ -61,7 +61,7 @@ Problem is Shown {
       :being_deleted(resource) => "{resource.name} is being deleted"
       :other_mode(resource, mode) => "{resource.name} is already being deleted in {mode.name} mode"
       :removed(id) => "resource {id.number} has been removed"
-      :not_due(cleanup) => "the cleanup {cleanup.hold} of {cleanup.resource.name} isn't due yet"
+      :not_due(cleanup) => "the cleanup {cleanup.hold} of {cleanup.resource.name} isn't due"
       :cycle(resource) => "{resource.name} would own itself, directly or through others"
       :out_of_ids => "there are no ids left to give out"
     }
@@ -343,7 +343,7 @@ pub fn Registry.finish(edit self, cleanup: Cleanup) -> Work fails Problem {
   claim identical(self, old self) or (old @graph).are_due([cleanup])
 
   claim if (old @graph).has_hold(cleanup.resource.id, cleanup.hold) {
-    succeeds == (old @graph).is_cleaning(cleanup.resource.id)
+    succeeds == (old @graph).are_due([cleanup])
   } else {
     identical(self, old self)
       and succeeds == (1 <= cleanup.resource.id.number <= @last_number)
@@ -369,7 +369,7 @@ pub fn Registry.finish(edit self, cleanup: Cleanup) -> Work fails Problem {
   @check_known(id)
   edit node = @graph.nodes.get(id) else return Work {}
   if not node.holds.has(cleanup.hold) { return Work {} }
-  if not node.is_cleaning { fail :not_due(cleanup) }
+  if not node.is_cleaning or node.name != cleanup.resource.name { fail :not_due(cleanup) }
 
   node.holds.swap_remove(cleanup.hold)
   var work = Work {}
