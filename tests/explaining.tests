@@ -64,3 +64,14 @@ test "a shared blocker is listed once, however many chains lead to it" {
   why = registry.explain(top)
   expect why.blockers.size == 122 and why.chain_to(why.blockers[121]).size == 62
 }
+
+test "there's no chain to a blocker that has since gone" {
+  var registry = Registry.new()
+  project = registry.add("project", holds: ["bill"])
+  _ = add_child(edit registry, "file", [project], ["erase"])
+  _ = registry.delete(project, :foreground)
+  file = registry.explain(project).blockers[1]
+
+  _ = finish(edit registry, "file", "erase")
+  expect registry.explain(project).chain_to(file) == []
+}
