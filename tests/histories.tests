@@ -1,6 +1,6 @@
 // Runs whole histories through a Registry and the model, and compares all that a caller can see.
 
-import deletion { Cleanup, Id, Mode, Owner, Registry, Resource, Work }
+import deletion { Blocker, Cleanup, Id, Mode, Owner, Registry, Resource, Work }
 import json
 import random
 import ./model { Link, Model, Thing }
@@ -80,6 +80,7 @@ fn play(steps: [Step]) {
   var run = Run { registry: Registry.new() }
   run.take_step(:add([:bill]))
   for step in steps { run.take_step(step) }
+  for at in 0..run.resources.size { run.check_chain_sizes(at) }
 
   // Whatever has happened, running the cleanups that were handed out finishes every deletion.
   while run.registry.pending_cleanups().first() is some(cleanup) {
@@ -220,5 +221,15 @@ fn Run.check_explanation(self, at: Int) {
     chain = why.chain_to(blocker).map(resource => @position(resource))
     expect chain.first() == at and chain.last() == listed[turn]
     for i in 1..chain.size { expect @model.waits_for(chain[i - 1]).has(chain[i]) }
+  }
+}
+
+// There's a chain to just what's waited for, it's a shortest one, and the nearest are listed first.
+fn Run.check_chain_sizes(self, at: Int) {
+  why = @registry.explain(@resources[at].id)
+  expect why.blockers.map(blocker => why.chain_to(blocker).size).is_sorted()
+  for other, resource in @resources {
+    blocker = Blocker { resource, running: [], queued: [], children: [] }
+    expect why.chain_to(blocker).size == @model.chain_size(at, other)
   }
 }

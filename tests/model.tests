@@ -27,6 +27,14 @@ pub fn Model.waits_for(self, at: Int) -> List<Int> {
   blocking.map(link => link.child).sorted()
 }
 
+// How many resources are on a shortest chain of waits between these two, or 0 if there's none.
+pub fn Model.chain_size(self, top: Int, bottom: Int) -> Int {
+  if not @is_marked(top) { return 0 }
+  if top == bottom { return 1 }
+  sizes = @waits_for(top).map(child => @chain_size(child, bottom))
+  sizes.filter(size => size > 0).min().map(size => size + 1) else 0
+}
+
 fn Model.owns(self, owner: Int, child: Int) -> Bool {
   owner == child or @links.any(link => link.child == child and @owns(owner, link.owner))
 }
