@@ -44,7 +44,7 @@ demo/main.stet is a longer example, with a shared child, a failed cleanup and a 
 | `delete(id, mode)` | Marks a resource, and whatever goes with it. |
 | `finish(cleanup)` | Reports that a cleanup has succeeded. It's safe to report one twice. |
 | `pending_cleanups()` | Lists the cleanups that were handed out and aren't finished, for retries. |
-| `explain(id)` | Lists the resources and holds that a deletion waits for. Print it, read its `blockers`, or get the `chain_to` one of them. |
+| `explain(id)` | Lists the resources and holds that a deletion waits for. Print it, read its `blockers`, or get the `chain_to` one of them. The chain to any other resource is empty. |
 | `unfinished()` | Lists everything that's marked, including what a background delete left behind. |
 | `status(id)`, `holds(id)`, `owners(id)`, `children(id)` | Reads one resource. |
 

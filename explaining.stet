@@ -88,11 +88,12 @@ pub fn Registry.explain(self, id: Id) -> Explanation fails Problem {
 }
 
 // Returns a shortest chain from the resource that was asked about down to one of its blockers, with
-// both ends. Each waits for the next.
+// both ends. Each waits for the next. It's empty if this explanation doesn't list that resource.
 pub fn Explanation.chain_to(self, blocker: Blocker) -> List<Resource> {
   var chain: List<Resource> = [blocker.resource]
   while @reached_from.get(chain[chain.size - 1].id) is some(parent) { chain.push(parent) }
-  chain.reversed()
+  chain.reverse()
+  if @blockers.first()?.resource == chain[0] { chain } else { [] }
 }
 
 fn Graph.blocker(self, id: Id) -> Blocker {
