@@ -75,3 +75,19 @@ test "there's no chain to a blocker that has since gone" {
   _ = finish(edit registry, "file", "erase")
   expect registry.explain(project).chain_to(file) == []
 }
+
+test "a name can't add a line to an explanation, or pass for a cleanup or two children" {
+  var registry = Registry.new()
+  project = registry.add("project")
+  for name in ["a\nb", "cleanup bill", "c, d"] {
+    _ = add_child(edit registry, name, [project], ["erase"])
+  }
+
+  _ = registry.delete(project, :foreground)
+  expect "{registry.explain(project)}".lines() == [
+    `project waits for "a\nb", "cleanup bill", "c, d"`,
+    `"a\nb" waits for cleanup erase`,
+    `"cleanup bill" waits for cleanup erase`,
+    `"c, d" waits for cleanup erase`,
+  ]
+}
