@@ -1,0 +1,67 @@
+// Reads printed text back, with names that are made to look like the words around them.
+
+import deletion { Cleanup, Id, Problem, Registry, Resource }
+import json
+import ./helpers { add_child }
+
+table Mark  | text: Str {
+  nothing   | ""
+  space     | " "
+  comma     | ","
+  newline   | "\n"
+  quote     | "\""
+  backslash | "\\"
+}
+
+type Name { start: Text, mark: Mark, end: Text }
+
+fn Name.spelling(self) -> Text { "{@start}{@mark.text}{@end}" }
+
+// Splits a line at its spaces and commas. What's in quotes is one word, written as in JSON.
+fn read_words(line: Str) -> List<Text> {
+  var words = List<Text>(), word = "", is_quoted = false, is_escaped = false
+  for c in "{line} ".chars {
+    if is_quoted or c is not ' ' | ',' {
+      word.push_char(c)
+      if c == '"' and not is_escaped { is_quoted = not is_quoted }
+      is_escaped = c == '\\' and not is_escaped
+    } else if word != "" {
+      words.push(if word.starts_with("\"") { json.decode<Text>(word) } else { word })
+      word = ""
+    }
+  }
+
+  words
+}
+
+test "any names can be read back from an explanation" (first: Name, second: Name, third: Name) {
+  (parent, child, hold) = (first.spelling(), second.spelling(), third.spelling())
+  if parent == child { return }
+
+  var registry = Registry.new()
+  id = registry.add(parent, holds: [hold])
+  _ = add_child(edit registry, child, [id], [hold])
+  _ = registry.delete(id, :foreground)
+  text = "{registry.explain(id)}"
+  lines = text.lines()
+  expect lines.size == 2
+  expect read_words(lines[0]) == [parent, "waits", "for", child, "then", "cleanup", hold]
+  expect read_words(lines[1]) == [child, "waits", "for", "cleanup", hold]
+}
+
+test "any name can be read back from a problem" (drawn: Name) {
+  name = drawn.spelling()
+  resource = Resource { id: Id { number: 1 }, name }
+  problems: List<Problem> = [
+    :name_taken(name),
+    :being_deleted(resource),
+    :other_mode(resource, :orphan),
+    :not_due(Cleanup { resource, hold: "erase" }),
+    :not_due(Cleanup { resource: Resource { ..resource, name: "file" }, hold: name }),
+    :cycle(resource),
+  ]
+
+  for problem in problems {
+    expect "{problem}".lines().size == 1 and read_words("{problem}").has(name)
+  }
+}
