@@ -56,13 +56,15 @@ pub type Problem =
 Problem is Shown {
   fn text(self) -> Text {
     match self {
-      :name_taken(name) => "there's already a resource named {name}"
+      :name_taken(name) => "there's already a resource named {as_word(name)}"
       :unknown(id) => "there has never been a resource {id.number}"
-      :being_deleted(resource) => "{resource.name} is being deleted"
-      :other_mode(resource, mode) => "{resource.name} is already being deleted in {mode.name} mode"
+      :being_deleted(resource) => "{as_word(resource.name)} is being deleted"
+      :other_mode(resource, mode) =>
+        "{as_word(resource.name)} is already being deleted in {mode.name} mode"
       :removed(id) => "resource {id.number} has been removed"
-      :not_due(cleanup) => "the cleanup {cleanup.hold} of {cleanup.resource.name} isn't due"
-      :cycle(resource) => "{resource.name} would own itself, directly or through others"
+      :not_due(cleanup) =>
+        "the cleanup {as_word(cleanup.hold)} of {as_word(cleanup.resource.name)} isn't due"
+      :cycle(resource) => "{as_word(resource.name)} would own itself, directly or through others"
       :out_of_ids => "there are no ids left to give out"
     }
   }

@@ -114,9 +114,11 @@ fn Graph.blocker(self, id: Id) -> Blocker {
 
 Blocker is Shown {
   fn text(self) -> Text {
-    waits = @running.map(hold => "cleanup {hold}") + @children.map(child => child.name)
-    later = @queued.map(hold => "cleanup {hold}").join(", ")
-    "{@resource.name} waits for {waits.join(", ")}{if later == "" { "" } else { ", then {later}" }}"
+    running = @running.map(hold => "cleanup {as_word(hold)}")
+    children = @children.map(child => as_word(child.name))
+    queued = @queued.map(hold => "cleanup {as_word(hold)}")
+    later = if queued.is_empty() { "" } else { ", then {queued.join(", ")}" }
+    "{as_word(@resource.name)} waits for {(running + children).join(", ")}{later}"
   }
 }
 
@@ -126,4 +128,10 @@ pub Explanation is Shown {
     if @blockers.is_empty() { return "nothing to wait for" }
     @blockers.map(blocker => blocker.text()).join("\n")
   }
+}
+
+// Quotes a name if it could be mistaken for the text around it.
+fn as_word(name: Str) -> Text {
+  is_odd = name.chars.any(c => c.is_space() or c.is_unsafe_to_print() or c is ',' | '"')
+  if name.is_empty() or is_odd { json.quote(name) } else { name }
 }
