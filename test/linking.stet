@@ -1,9 +1,12 @@
 // Links large registries, and fails if the searches for a cycle grow with the square of the size.
 
 import deletion { Id, Owner, Registry }
+import random
 
 const size = 200_000
 const time_limit = 60s  // A shape takes about a second, or else many minutes.
+
+type Shape = top_down | bottom_up | shuffled | owners_first | children_first
 
 type Builder { registry: Registry, deadline: MonotonicTime }
 
@@ -23,8 +26,29 @@ fn Builder.add_folder(edit self, name: Str) -> Id {
   folder
 }
 
+// Returns the links to make in turn, as the positions of a child and its owner. They form a chain,
+// or else give one folder many owners and many children.
+fn plan(shape: Shape) -> List<(Int, Int)> {
+  var chain = List.filled_by(size, at => (at + 1, at)), rng = random.new(1)
+  owners = List.filled_by(size / 2, at => (size, at))
+  children = List.filled_by(size / 2, at => (size / 2 + at, size))
+  match shape {
+    :top_down => {}
+    :bottom_up => chain.reverse()
+    :shuffled => rng.shuffle(edit chain)
+    :owners_first => return owners + children
+    :children_first => return children + owners
+  }
+
+  chain
+}
+
 fn main() {
-  var builder = Builder.new()
-  folders = List.filled_by(size + 1, n => builder.add_folder("folder {n}"))
-  for at in 0..size { builder.link(folders[at + 1], folders[at]) }
+  for shape in Shape.all {
+    start = Clock.monotonic()
+    var builder = Builder.new()
+    folders = List.filled_by(size + 1, n => builder.add_folder("folder {n}"))
+    for (child, owner) in plan(shape) { builder.link(folders[child], folders[owner]) }
+    Console.print("{size} links, {shape.name}: {Clock.monotonic() - start}")
+  }
 }
