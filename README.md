@@ -60,7 +60,7 @@ demo/main.stet is a longer example, with a shared child, a failed cleanup and a 
 
 **To survive a restart,** save the registry with `json.encode(registry)` or `bytes.encode(registry)`. A removal is handed out only once, so remove the records in the same transaction as that save. After loading, run `pending_cleanups()`. A cleanup may then run twice, so make that harmless.
 
-A deletion takes time in proportion to the resources and links that it touches. Linking a child that has children of its own searches its new ancestors for a cycle. Building, deleting, explaining, saving and loading a million resources took 2 to 7 seconds in all, depending on their shape, and about 2 GB at its peak.
+A deletion takes time in proportion to the resources and links that it touches. A link's search for a cycle takes time in proportion to the links above its owners or those below the child, whichever are fewer. Building, deleting, explaining, saving and loading a million resources took 2 to 7 seconds in all, depending on their shape, and about 2 GB at its peak.
 
 ## What's proved
 These hold for every call that returns, on a new registry or a loaded one. A cleanup is *due* from when it's handed out until you report it.

@@ -2,68 +2,108 @@
 
 part of deletion
 
-fn Graph.would_own_itself(self, child: Id, owners: [Owner]) -> Bool {
-  proved require @is_consistent() and every owner in owners { @has(owner.id) }
-  claim result == @is_at_or_above(child, owners)
+// A breadth-first search, which has followed the links of the first `done` that it found.
+type Search { found: List<Id>, seen: Set<Id>, done: Size = 0, links_followed: Size = 0 }
+  claim @done <= @found.size and every id: Id { @seen.has(id) == @found.has(id) }
 
-  // Most children are new when they're linked, and then there's no need to visit every ancestor.
-  if @node(child).children.is_empty() {
-    proof childless_is_above_nothing(self, child, owners)
-    return owners.any(owner => owner.id == child)
+fn Search.new(take starts: List<Id>) -> Search { Search { seen: Set.of(starts), found: starts } }
+
+fn Search.next(self) -> Id? { try @found.get(@done) }
+
+// Moves past the next resource, whose links lead to these.
+fn Search.follow(edit self, ids: [Id]) {
+  proved require @done < @found.size
+  claim @done == old @done + 1
+  claim @found.size >= old @found.size and @found[..old @found.size] == old @found
+  claim every id: Id { @seen.has(id) == ((old @seen).has(id) or ids.has(id)) }
+
+  for at, id in ids {
+    invariant every other: Id { @seen.has(other) == @found.has(other) }
+    invariant every other: Id {
+      @seen.has(other) == ((old @seen).has(other) or ids[..at].has(other))
+    }
+
+    @links_followed += 1
+    if @seen.add(id) { @found.push(id) }
   }
 
-  @finds_above(child, owners)
+  @done += 1
 }
 
-// Searches up from the owners, nearest first. graph.first_reachable would do, but has no claims.
-fn Graph.finds_above(self, goal: Id, owners: [Owner]) -> Bool {
-  claim result == @is_at_or_above(goal, owners)
+// Searches up from the owners and down from the child, until the two meet or either runs out. Each
+// step goes to the one that will have followed fewer links, so only the smaller side sets the cost.
+fn Graph.would_own_itself(self, child: Id, owners: [Owner]) -> Bool {
+  proved require @is_consistent() and @has(child) and every owner in owners { @has(owner.id) }
+  spec is_leaf_under_others = (every other: Id { not @owns(child, other) })
+    and every owner in owners { owner.id != child }
 
-  var found = owners.map(owner => owner.id), done = 0
-  var seen = Set.of(found)
-  while done < found.size {
-    invariant done <= found.size and every owner in owners { seen.has(owner.id) }
-    invariant every id: Id { seen.has(id) == found.has(id) }
-    invariant every id in found { @is_at_or_above(id, owners) }
-    invariant every at in 0..done {
-      found[at] != goal and every owner: Id {
-        if @owns(owner, found[at]) { seen.has(owner) }
+  claim result == @is_at_or_above(child, owners)
+  claim if is_leaf_under_others { not result }
+
+  proof if is_leaf_under_others { descendants_lack_owners(self, [child], child, owners) }
+  var up = Search.new(owners.map(owner => owner.id)), down = Search.new([child])
+  while up.next() is some(above) and down.next() is some(below) {
+    invariant down.seen.has(child) and every owner in owners { up.seen.has(owner.id) }
+    invariant every id: Id {
+      if up.seen.has(id) { @is_at_or_above(id, owners) }
+    }
+
+    invariant every id: Id {
+      if down.seen.has(id) { @is_at_or_below(id, child) }
+    }
+
+    invariant every at in 0..up.done {
+      up.found[at] != child and every owner: Id {
+        if @owns(owner, up.found[at]) { up.seen.has(owner) }
       }
     }
 
-    next = found[done]
-    if next == goal { return true }
-
-    spec found_before = found
-    links = @node(next).owners
-    for above, _ in links {
-      invariant every id: Id { seen.has(id) == found.has(id) }
-      invariant every id: Id {
-        seen.has(id) == (found_before.has(id) or (@owns(id, next) and not _rest.has(id)))
+    invariant every at in 0..down.done {
+      (every owner in owners { owner.id != down.found[at] }) and every id: Id {
+        if @owns(down.found[at], id) { down.seen.has(id) }
       }
-
-      if seen.add(above) { found.push(above) }
     }
 
-    done += 1
+    if down.seen.has(above) or up.seen.has(below) { return true }
+
+    up_links = @node(above).owners
+    down_links = @node(below).children
+    if up.links_followed + up_links.size < down.links_followed + down_links.size {
+      up.follow(up_links.keys())
+    } else {
+      down.follow(down_links.keys())
+    }
   }
 
-  prove @covers_ancestors(found, owners) and not found.has(goal)
+  proof if up.done == up.found.size {
+    prove @covers_ancestors(up.found, owners) and not up.found.has(child)
+  } else {
+    descendants_lack_owners(self, down.found, child, owners)
+  }
+
   false
 }
 
-proof fn childless_is_above_nothing(graph: Graph, child: Id, owners: [Owner]) {
-  require graph.is_consistent() and every owner in owners { graph.has(owner.id) }
-  claim if every other: Id { not graph.owns(child, other) } {
-    graph.is_at_or_above(child, owners) == owners.any(owner => owner.id == child)
+// Whether a resource is `top`, or a descendant of it.
+spec fn Graph.is_at_or_below(self, id: Id, top: Id) -> Bool {
+  every group: List<Id> {
+    if @has_all_owners(group) and group.has(id) { group.has(top) }
+  }
+}
+
+// If no link leads down out of a group, then none leads up into it from the other resources.
+proof fn descendants_lack_owners(graph: Graph, group: [Id], child: Id, owners: [Owner]) {
+  require graph.is_consistent() and group.has(child)
+  require every owner in owners { graph.has(owner.id) and not group.has(owner.id) }
+  require every above: Id, below: Id {
+    if graph.owns(above, below) and group.has(above) { group.has(below) }
   }
 
-  others = graph.nodes.keys().filter(id => id != child)
-  prove every id: Id { others.has(id) == (graph.has(id) and id != child) }
-  prove if (every other: Id { not graph.owns(child, other) })
-      and not owners.any(owner => owner.id == child) {
-    graph.covers_ancestors(others, owners)
-  }
+  claim not graph.is_at_or_above(child, owners)
+
+  others = graph.nodes.keys().filter(id => not group.has(id))
+  prove every id: Id { others.has(id) == (graph.has(id) and not group.has(id)) }
+  prove graph.covers_ancestors(others, owners)
 }
 
 // The library isn't proved to give a right order, so this checks the one that it gives.
