@@ -87,7 +87,7 @@ These hold for every call that returns, on a new registry or a loaded one. A cle
 - A repeated `delete` or `finish` returns no work and changes nothing, except that foreground replaces background.
 - No two resources have the same name, and `find` returns the one that has it.
 - `add` never panics, even if a saved registry has used up its ids.
-- Turning a registry into a `SavedRegistry`, or one of those into a registry, keeps the last id, and each resource with its name, mode, holds and due cleanups.
+- Turning a registry into a `SavedRegistry`, or one of those into a registry, keeps the last id, and each resource with its name, mode, holds, due cleanups and owners, and which links are blocking.
 
 ## What's only tested
 These are tested by examples, by comparing generated histories with a plain model, and on large registries.
@@ -96,7 +96,7 @@ These are tested by examples, by comparing generated histories with a plain mode
 - Which `Problem` a refused call fails with.
 - An explanation's text, `chain_to`, and that its lists have no repeats and put the nearest blockers first.
 - `unfinished`, `holds`, `owners` and `children`, and the order of `pending_cleanups()`.
-- The JSON and the bytes themselves, that a save keeps the links, and that whatever was saved is accepted by a load.
+- The JSON and the bytes themselves, and that whatever was saved is accepted by a load.
 
 ## What's checked at run time
 Some lookups of a stored id are checked on every call. Each load also checks the order that the `graph` library gives to show that there's no cycle. These would panic on a bug in this package or in that library.

@@ -25,6 +25,11 @@ fn Node.hold_list(self) -> List<Text> {
 }
 
 fn Node.owner_list(self) -> List<Owner> {
+  claim result.all_distinct(owner => owner.id)
+  claim every owner: Owner {
+    result.has(owner) == (@owners.get(owner.id) == owner.is_blocking)
+  }
+
   @owners.map((id, is_blocking) => Owner { id, is_blocking }).sorted_by(owner => owner.id.number)
 }
 

@@ -472,9 +472,18 @@ spec fn Graph.agrees_with(self, saved: SavedResource) -> Bool {
     and every hold: Text { @has_hold(saved.id, hold) == saved.holds.has(hold) }
 }
 
+// These are all of a resource's owners and no others, and each link is listed as it is.
+spec fn Graph.has_owners(self, child: Id, owners: [Owner]) -> Bool {
+  (every owner in owners { @owns(owner.id, child) })
+    and (every id: Id {
+      if @owns(id, child) { owners.has(Owner { id, is_blocking: @blocks(child, id) }) }
+    })
+}
+
 spec fn Registry.agrees_with(self, saved: SavedRegistry) -> Bool {
   @last_number == saved.last_number
     and (every each in saved.resources { @graph.agrees_with(each) })
+    and (every each in saved.resources { @graph.has_owners(each.id, each.owners) })
     and (every id: Id {
       if @graph.has(id) { saved.resources.any(each => each.id == id) }
     })

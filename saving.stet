@@ -17,6 +17,7 @@ pub data SavedResource {
 pub Registry is StandIn {
   fn stand_in(self) -> SavedRegistry {
     claim @agrees_with(result)
+    claim every each in result.resources { each.owners.all_distinct(owner => owner.id) }
 
     ids = oldest_first(@graph.nodes.keys())
     resources = ids.map(id => @graph.saved(id))
@@ -38,6 +39,7 @@ pub Registry is StandIn {
 
 fn Graph.saved(self, id: Id) -> SavedResource {
   claim result.id == id and @agrees_with(result)
+  claim @has_owners(id, result.owners) and result.owners.all_distinct(owner => owner.id)
 
   node = @node(id)
   SavedResource {
@@ -54,6 +56,7 @@ fn Graph.saved(self, id: Id) -> SavedResource {
 // out of range, or an id or a name is repeated.
 fn Graph.load_resources(edit self, saved: SavedRegistry) -> Map<Text, Id>? {
   proved require @nodes.is_empty()
+  claim every owner: Id, child: Id { not @owns(owner, child) }
   claim if result is some(ids) {
     @is_consistent()
       and @is_indexed_by(ids)
@@ -67,6 +70,7 @@ fn Graph.load_resources(edit self, saved: SavedRegistry) -> Map<Text, Id>? {
   for at, each in saved.resources {
     invariant @is_consistent() and @is_indexed_by(ids)
     invariant @has_just(saved.resources[..at])
+    invariant every owner: Id, child: Id { not @owns(owner, child) }
     invariant every id: Id {
       if @has(id) { @is_live(id) and 1 <= id.number <= saved.last_number }
     }
@@ -84,25 +88,41 @@ fn Graph.load_resources(edit self, saved: SavedRegistry) -> Map<Text, Id>? {
 fn Graph.load_links_and_marks(edit self, resources: [SavedResource]) -> Bool {
   proved require @is_consistent() and @has_just(resources)
   proved require every each in resources { @is_live(each.id) }
+  proved require every owner: Id, child: Id { not @owns(owner, child) }
   claim @is_consistent() and same_names(old self, self)
   claim every id: Id { @has(id) == (old self).has(id) }
   claim if result {
     every each in resources { @agrees_with(each) }
   }
 
+  claim if result {
+    every each in resources { @has_owners(each.id, each.owners) }
+  }
+
   for at, each in resources {
     invariant @is_consistent() and same_names(old self, self) and same_holds(old self, self)
     invariant every id: Id { @has(id) == (old self).has(id) }
     invariant every i in at..resources.size { @is_live(resources[i].id) }
+    invariant every i in at..resources.size {
+      every owner: Id { not @owns(owner, resources[i].id) }
+    }
+
+    invariant every i in 0..at { @has_owners(resources[i].id, resources[i].owners) }
     invariant every i in 0..at {
       @mode(resources[i].id) == resources[i].mode
         and @is_cleaning(resources[i].id) == resources[i].is_cleaning
     }
 
     if not each.owners.all(owner => @nodes.has(owner.id)) { return false }
+    spec unlinked = self
     @connect_all(each.id, each.owners)
     if each.mode is some(mode) { @mark(each.id, mode) }
     @nodes[each.id].is_cleaning = each.is_cleaning
+
+    // Only this resource has gained owners, so the earlier ones still have just theirs.
+    prove @has_owners(each.id, each.owners)
+    prove every above: Id, below: Id { below == each.id or same_link(unlinked, self, above, below) }
+    prove every i in 0..at { @has_owners(resources[i].id, resources[i].owners) }
   }
 
   true
