@@ -85,6 +85,7 @@ These hold for every call that returns, on a new registry or a loaded one. A cle
 **Refusals, repeats and restarts**
 - A refused call changes nothing. The calls that change the registry are refused only for the reasons given here and in NOTES.md. For instance, `link` accepts any owners that are still there for a live child, unless that would make a cycle.
 - A repeated `delete` or `finish` returns no work and changes nothing, except that foreground replaces background.
+- `unfinished`, `holds`, `owners` and `children` leave nothing out, and list nothing that isn't so.
 - No two resources have the same name, and `find` returns the one that has it.
 - `add` never panics, even if a saved registry has used up its ids.
 - Turning a registry into a `SavedRegistry`, or one of those into a registry, keeps the last id, and each resource with its name, mode, holds, due cleanups and owners, and which links are blocking.
@@ -95,7 +96,7 @@ These are tested by examples, by comparing generated histories with a plain mode
 - That a background deletion stays in the background unless a foreground one reaches it.
 - Which `Problem` a refused call fails with.
 - An explanation's text, `chain_to`, and that its lists have no repeats and put the nearest blockers first.
-- `unfinished`, `holds`, `owners` and `children`, and the order of `pending_cleanups()`.
+- The order of `pending_cleanups`, `unfinished`, `holds`, `owners` and `children`, and that `unfinished`, `holds` and `children` have no repeats.
 - The JSON and the bytes themselves, and that whatever was saved is accepted by a load.
 
 ## What's checked at run time

@@ -182,6 +182,11 @@ pub fn Registry.drop_hold(edit self, id: Id, hold: Str) fails Problem {
 
 // Returns the names of a resource's holds, in sorted order.
 pub fn Registry.holds(self, id: Id) -> List<Text> fails Problem {
+  claim succeeds == (1 <= id.number <= @last_number)
+  claim if succeeds {
+    every hold: Text { result.has(hold) == @graph.has_hold(id, hold) }
+  }
+
   @check_known(id)
   node = @graph.nodes.get(id) else return []
   node.hold_list()
@@ -264,6 +269,11 @@ pub fn Registry.unlink(edit self, child: Id, owner: Id) fails Problem {
 
 // Returns a resource's owners, oldest first.
 pub fn Registry.owners(self, id: Id) -> List<Owner> fails Problem {
+  claim succeeds == (1 <= id.number <= @last_number)
+  claim if succeeds {
+    @graph.has_owners(id, result) and result.all_distinct(owner => owner.id)
+  }
+
   @check_known(id)
   node = @graph.nodes.get(id) else return []
   node.owner_list()
@@ -271,9 +281,17 @@ pub fn Registry.owners(self, id: Id) -> List<Owner> fails Problem {
 
 // Returns a resource's children, oldest first.
 pub fn Registry.children(self, id: Id) -> List<Resource> fails Problem {
+  claim succeeds == (1 <= id.number <= @last_number)
+  claim if succeeds {
+    (every child in result { @graph.has_resource(child) and @graph.owns(id, child.id) })
+      and every child: Id {
+        if @graph.owns(id, child) { result.any(each => each.id == child) }
+      }
+  }
+
   @check_known(id)
-  node = @graph.nodes.get(id) else return []
-  @graph.resources(oldest_first(node.children.keys()))
+  if not @graph.nodes.has(id) { return [] }
+  @graph.resources(oldest_first(@graph.child_ids(id)))
 }
 
 // Marks a resource for deletion, whether or not it has live owners. Unless the mode is orphan, this

@@ -16,7 +16,13 @@ pub type Explanation { pub readonly blockers: List<Blocker>, reached_from: Map<I
 
 // Returns each resource that's marked and not yet removed, oldest first.
 pub fn Registry.unfinished(self) -> List<Resource> {
+  claim every each in result { @graph.has_resource(each) and @graph.is_marked(each.id) }
+  claim every id: Id {
+    if @graph.is_marked(id) { result.any(each => each.id == id) }
+  }
+
   ids = @graph.nodes.filter_map((id, node) => if node.mode is none { none } else { some(id) })
+  prove every id: Id { ids.has(id) == @graph.is_marked(id) }
   @graph.resources(oldest_first(ids))
 }
 

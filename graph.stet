@@ -140,4 +140,8 @@ fn Graph.disconnect(edit self, child: Id, owner: Id) {
   @nodes[owner].blockers.swap_remove(child)
 }
 
-fn oldest_first(ids: [Id]) -> List<Id> { ids.sorted_by(id => id.number) }
+fn oldest_first(ids: [Id]) -> List<Id> {
+  claim every id: Id { result.has(id) == ids.has(id) }
+
+  ids.sorted_by(id => id.number)
+}
