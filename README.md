@@ -68,7 +68,7 @@ These hold for every call that returns, on a new registry or a loaded one. A cle
 **Holds and marks**
 - No resource is removed while it has a hold. A hold only goes when you drop it from a live resource, or report its cleanup once that's due.
 - A marked resource never becomes live again, and a removed one never comes back.
-- A cascade takes a child exactly when it takes one of the child's owners and none of them survives. An orphaning delete takes only the resource that you named. A child that appears midway joins a deletion as described above, and no other call marks anything.
+- A cascade takes a child exactly when it takes one of the child's owners and none of them survives. An orphaning delete takes only the resource that you named. `link` marks a child exactly when it has no live owner, and a new one is being deleted along with its children. No other call marks anything, and nothing is in orphan mode unless you asked for that.
 - A call's `marked` and `removals` are exactly the resources that it marked and removed, each once, with the right names.
 
 **Order**
@@ -93,7 +93,7 @@ These hold for every call that returns, on a new registry or a loaded one. A cle
 ## What's only tested
 These are tested by examples, by comparing generated histories with a plain model, and on large registries.
 - That every call returns, and does so quickly.
-- That a background deletion stays in the background unless a foreground one reaches it.
+- That a background deletion, and a child that joins one, stay in the background unless a foreground one reaches them.
 - Which `Problem` a refused call fails with.
 - An explanation's text, `chain_to`, and that its lists have no repeats and put the nearest blockers first.
 - The order of `pending_cleanups`, `unfinished`, `holds`, `owners` and `children`, and that `unfinished`, `holds` and `children` have no repeats.

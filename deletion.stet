@@ -203,6 +203,7 @@ pub fn Registry.link(edit self, child: Id, owners: [Owner]) -> Work fails Proble
     takes_nothing(old @graph, @graph)
   }
 
+  claim orphans_as_asked(old @graph, @graph, :background)
   claim if succeeds {
     links_added(old @graph, @graph, child, owners)
       and lists_removals(old @graph, @graph, result.removals)
@@ -305,6 +306,7 @@ pub fn Registry.delete(edit self, id: Id, mode: Mode) -> Work fails Problem {
     == (1 <= id.number <= @last_number
       and (earlier is none or (earlier == :orphan) == (mode == :orphan)))
   claim if succeeds and @graph.has(id) { (@graph.mode(id) == :orphan) == (mode == :orphan) }
+  claim orphans_as_asked(old @graph, @graph, mode)
   claim if succeeds and not (old @graph).is_live(id) {
     result == Work {}
       and (identical(self, old self) or (earlier == :background and mode == :foreground))
@@ -436,7 +438,7 @@ fn Registry.start_deleting(edit self, id: Id, mode: Mode) -> Work {
   }
 
   claim keeps_marked(old @graph, @graph)
-  claim if @graph.has(id) { (@graph.mode(id) == :orphan) == (mode == :orphan) }
+  claim orphans_as_asked(old @graph, @graph, mode)
   claim lists_marked(old @graph, @graph, result.marked)
   claim hands_out(old @graph, @graph, result.cleanups)
   claim spreads(old @graph, @graph, id, mode) and keeps_links(old @graph, @graph)

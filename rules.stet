@@ -366,6 +366,16 @@ spec fn keeps_modes(before: Graph, after: Graph) -> Bool {
   }
 }
 
+// What has been marked is in orphan mode just if that was asked for. Its mode decides whether a
+// child that appears later is deleted or kept.
+spec fn orphans_as_asked(before: Graph, after: Graph, mode: Mode) -> Bool {
+  every id: Id {
+    if before.is_live(id) and after.is_marked(id) {
+      (after.mode(id) == :orphan) == (mode == :orphan)
+    }
+  }
+}
+
 spec fn only_promoted(before: Graph, after: Graph) -> Bool {
   every id: Id {
     after.mode(id) == before.mode(id)
