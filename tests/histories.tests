@@ -1,5 +1,6 @@
 // Runs whole histories through a Registry and the model, and compares all that a caller can see.
 
+import bytes
 import deletion { Blocker, Cleanup, Id, Mode, Owner, Registry, Resource, Work }
 import json
 import random
@@ -24,17 +25,11 @@ test "any history agrees with the model" (steps: List<Step>) { play(steps) }
 
 // Generated steps seldom build much before they delete it, so these start from a tangle of links.
 test "histories of tangled resources agree with the model" {
-  for seed in 0..400 {
-    var rng = random.new(u64(seed)), steps = List<Step>()
-    for at in 1..10 {
-      steps.push(:add(Hold.all.filter(_ => rng.below(2) == 0)))
-      steps.push(:link(u8(at), random_owners(edit rng, at)))
-    }
-
-    for _ in 0..30 { steps.push(random_step(edit rng)) }
-    play(steps)
-  }
+  for seed in 0..400 { play(tangled_history(u64(seed))) }
 }
+
+// `stet test --for` keeps drawing new seeds for this one.
+test "any tangled history agrees with the model" (seed: u64) { play(tangled_history(seed)) }
 
 // Few of those add several resources to a foreground deletion and remove them in the same call.
 test "a tangle that joins a foreground deletion agrees with the model" {
@@ -55,6 +50,17 @@ test "a tangle that joins a foreground deletion agrees with the model" {
       play(steps + [:link(folder, [(team, true)]), to_project, start, :delete(target, :background)])
     }
   }
+}
+
+fn tangled_history(seed: u64) -> List<Step> {
+  var rng = random.new(seed), steps = List<Step>()
+  for at in 1..10 {
+    steps.push(:add(Hold.all.filter(_ => rng.below(2) == 0)))
+    steps.push(:link(u8(at), random_owners(edit rng, at)))
+  }
+
+  for _ in 0..30 { steps.push(random_step(edit rng)) }
+  steps
 }
 
 fn random_owners(edit rng: random.Rng, below: Int) -> List<(u8, Bool)> {
@@ -115,7 +121,10 @@ fn Run.call_registry(edit self, step: Step) -> Work {
     :add_hold(pick, hold) => @registry.add_hold(@id(pick), hold.name)
     :drop_hold(pick, hold) => @registry.drop_hold(@id(pick), hold.name)
     :unlink(child, owner) => @registry.unlink(@id(child), @id(owner))
-    :restart => @registry = json.decode<Registry>(json.encode(@registry))
+    :restart => {
+      loaded = json.decode_strict<Registry>(json.encode(@registry))
+      @registry = bytes.try_decode<Registry>(bytes.encode(loaded)) else panic("it was just written")
+    }
     :delete(pick, mode) => return @registry.delete(@id(pick), mode)
     :link(child, picks) => {
       owners = picks.map(((pick, is_blocking)) => Owner { id: @id(pick), is_blocking })
