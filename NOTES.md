@@ -5,6 +5,8 @@
 - **When do a parent's own cleanups run in a foreground delete?** Here they wait until its blocking children are gone, since the children may live in what those cleanups release.
 - **Does a foreground delete wait for a blocking child that it spares?** Here it doesn't, since it would wait forever. If that child is marked later, while the parent is still there, the parent waits for it after all.
 - **What about a child that appears after its owner has been removed?** Here the link is refused, and the caller decides whether to delete the child. The owner's mode is forgotten by then, and a guess could destroy what an orphaning delete was meant to keep.
+- **Should a spared child be deleted if its surviving owner then lets it go?** Here it stays, whether it's unlinked or orphaned, even if the first deletion is still under way. It ends up live with no owner. Deleting it would make its fate depend on how long that deletion's cleanups took.
+- **Should an id be tied to its registry?** Here it's just a number. So a report from another registry, or about a resource that was lost in a crash before it was saved, is accepted if its id, name and hold all match a due cleanup. Telling them apart would need a token from the caller, and a new saved form.
 
 ## Rules that must always hold
 1. Nothing is removed while it has a cleanup hold.
@@ -20,6 +22,7 @@
 ## Other rules that a user would notice
 - Deleting a resource by its id marks it even if it has live owners. Only a cascade spares.
 - A marked resource takes no new holds or owners, and can't drop a hold or be unlinked. The only way past a hold is to report its cleanup.
+- If one `link` names an owner twice, the last entry says whether the link is blocking.
 - Unlinking never deletes, even if it leaves a child with no live owner.
 - A spared child keeps its link to a marked owner until that owner is removed, and repeating the link doesn't delete it.
 - An owner that's being deleted in orphan mode isn't a surviving owner, so it doesn't save a child from another owner's cascade.
