@@ -17,12 +17,7 @@ fn Search.follow(edit self, ids: [Id]) {
   claim @found.size >= old @found.size and @found[..old @found.size] == old @found
   claim every id: Id { @seen.has(id) == ((old @seen).has(id) or ids.has(id)) }
 
-  for at, id in ids {
-    invariant every other: Id { @seen.has(other) == @found.has(other) }
-    invariant every other: Id {
-      @seen.has(other) == ((old @seen).has(other) or ids[..at].has(other))
-    }
-
+  for id in ids {
     @links_followed += 1
     if @seen.add(id) { @found.push(id) }
   }

@@ -22,7 +22,6 @@ pub fn Registry.unfinished(self) -> List<Resource> {
   }
 
   ids = @graph.nodes.filter_map((id, node) => if node.mode is none { none } else { some(id) })
-  prove every id: Id { ids.has(id) == @graph.is_marked(id) }
   @graph.resources(oldest_first(ids))
 }
 

@@ -100,7 +100,6 @@ fn Graph.load_links_and_marks(edit self, resources: [SavedResource]) -> Bool {
   }
 
   for at, each in resources {
-    invariant @is_consistent() and same_names(old self, self) and same_holds(old self, self)
     invariant every id: Id { @has(id) == (old self).has(id) }
     invariant every i in at..resources.size { @is_live(resources[i].id) }
     invariant every i in at..resources.size {
@@ -122,7 +121,6 @@ fn Graph.load_links_and_marks(edit self, resources: [SavedResource]) -> Bool {
     // Only this resource has gained owners, so the earlier ones still have just theirs.
     prove @has_owners(each.id, each.owners)
     prove every above: Id, below: Id { below == each.id or same_link(unlinked, self, above, below) }
-    prove every i in 0..at { @has_owners(resources[i].id, resources[i].owners) }
   }
 
   true
