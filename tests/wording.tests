@@ -65,3 +65,10 @@ test "any name can be read back from a problem" (drawn: Name) {
     expect "{problem}".lines().size == 1 and read_words("{problem}").has(name)
   }
 }
+
+test "a byte order mark at the start of a name isn't lost" {
+  var registry = Registry.new()
+  file = registry.add("\u{feff}file", holds: ["erase"])
+  _ = registry.delete(file, :foreground)
+  expect read_words("{registry.explain(file)}".lines()[0])[0] == "\u{feff}file"
+}
