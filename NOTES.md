@@ -31,5 +31,5 @@
 - If a blocking child appears after its parent's cleanups were handed out, they stay due, and only the parent's removal waits.
 - Deleting a removed resource, or reporting a hold that isn't there, does nothing. An id that was never given out is refused.
 - A registry has 2^56 ids. Once they're used up, as a saved one may say they are, `add` fails with `:out_of_ids`, and every other call still works.
-- Names of resources and holds are compared byte for byte, and can be any text. Explanations and problems print one as a JSON string if it's empty, or has a space, a comma, a double quote or a control character.
+- Names of resources and holds are compared byte for byte, and can be any text. Explanations and problems print one as a JSON string if it's empty, or has a space, a comma, a double quote, a byte order mark or a control character.
 - Nothing ties an id to its registry, so use it only with the one that it came from. A report releases a hold only if its resource's name matches too, and otherwise fails with `:not_due`.

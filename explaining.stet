@@ -135,8 +135,9 @@ pub Explanation is Shown {
   }
 }
 
-// Quotes a name if it could be mistaken for the text around it.
+// Quotes a name if it could be mistaken for the text around it, or lose a byte order mark.
 fn as_word(name: Str) -> Text {
-  is_odd = name.chars.any(c => c.is_space() or c.is_unsafe_to_print() or c is ',' | '"')
+  is_odd =
+    name.chars.any(c => c.is_space() or c.is_unsafe_to_print() or c is ',' | '"' | '\u{feff}')
   if name.is_empty() or is_odd { json.quote(name) } else { name }
 }
