@@ -60,7 +60,7 @@ demo/main.stet is a longer example, with a shared child, a failed cleanup and a 
 
 **To survive a restart,** save the registry with `json.encode(registry)` or `bytes.encode(registry)`. A removal is handed out only once, so remove the records in the same transaction as that save. Run a call's cleanups only once that save is done, or a crash could bring a resource back as live after they've run. After loading, run `pending_cleanups()`. A cleanup may then run twice, so make that harmless. Load JSON with `json.decode_strict<Registry>`, since `json.decode` skips a misspelled `mode` field, and a resource with no mode is live.
 
-A deletion takes time in proportion to the resources and links that it touches. A link's search for a cycle takes time in proportion to the links above its owners or those below the child, whichever are fewer. `pending_cleanups()` and `unfinished()` look at every resource, so don't call them after each report. Building, deleting, explaining, saving and loading a million resources took 2 to 7 seconds in all, depending on their shape, and about 2 GB at its peak.
+A deletion takes time in proportion to the resources and links that it touches. A link's search for a cycle takes time in proportion to the links above its owners or those below the child, whichever are fewer. `pending_cleanups()` and `unfinished()` look at every resource, so don't call them after each report. Building, deleting, explaining, saving and loading a million resources took 5 to 10 seconds in all, depending on their shape, and about 2 GB at its peak.
 
 ## What's proved
 These hold for every call that returns, on a new registry or a loaded one. A cleanup is *due* from when it's handed out until you report it.
