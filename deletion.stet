@@ -9,7 +9,7 @@ import bytes { Bytes }
 import graph { dependency_order }
 import json { Json }
 
-part graph, cycles, marking, removal, explaining, saving, rules, lemmas
+part graph, cycles, marking, removal, policy, explaining, saving, rules, lemmas
 
 must only panic explicitly
 
@@ -70,8 +70,25 @@ Problem is Shown {
   }
 }
 
+// These aren't cases of Problem, so that a caller with no retries needn't match them.
+pub type RetryProblem = invalid_policy(Policy)
+
+RetryProblem is Shown {
+  fn text(self) -> Text {
+    match self {
+      :invalid_policy(_) => "the first wait and the limit have to be at least 1, and the longest wait at least the first"
+    }
+  }
+}
+
 // The terms in these claims, and in the methods' own, are defined in rules.stet.
-pub type Registry { graph: Graph, ids: Map<Text, Id>, last_number: Size }
+pub type Registry {
+  graph: Graph,
+  ids: Map<Text, Id>,
+  last_number: Size,
+  pub readonly policy: Policy = Policy {},
+}
+  claim @policy.is_valid()
   claim @graph.is_consistent() and @graph.is_promoted()
   claim @graph.is_acyclic()
   claim @graph.cleans_only_marked()
