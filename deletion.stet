@@ -9,7 +9,7 @@ import bytes { Bytes }
 import graph { dependency_order }
 import json { Json }
 
-part graph, cycles, marking, removal, policy, explaining, saving, rules, lemmas
+part graph, cycles, marking, removal, policy, schedule, retrying, explaining, saving, rules, lemmas
 
 must only panic explicitly
 
@@ -32,8 +32,9 @@ pub type Mode =
 
 pub type Status = live | deleting(Mode) | removed
 
-// A job for the caller: release whatever this hold stands for, and then pass it to `finish`.
-pub data Cleanup { resource: Resource, hold: Text }
+// A job for the caller: release whatever this hold stands for, and then pass it to `finish`, or to
+// `report_failure`.
+pub data Cleanup { resource: Resource, hold: Text, attempt: Int = 1 }
 
 // What a call has made due. Act on the three lists in this order.
 pub data Work {
@@ -49,7 +50,7 @@ pub type Problem =
   // It's being deleted in this mode, which rules out the one asked for.
   | other_mode(Resource, Mode)
   | removed(Id)
-  | not_due(Cleanup)  // The hold is there, but this cleanup hasn't been handed out.
+  | not_due(Cleanup)  // The hold is there, but this cleanup or attempt hasn't been handed out.
   | cycle(Resource)   // It would own itself, and a foreground delete of it would wait forever.
   | out_of_ids        // The last id has been given out, as a saved registry may say.
 
@@ -62,8 +63,10 @@ Problem is Shown {
       :other_mode(resource, mode) =>
         "{as_word(resource.name)} is already being deleted in {mode.name} mode"
       :removed(id) => "resource {id.number} has been removed"
-      :not_due(cleanup) =>
-        "the cleanup {as_word(cleanup.hold)} of {as_word(cleanup.resource.name)} isn't due"
+      :not_due(cleanup) => {
+        attempt = if cleanup.attempt == 1 { "" } else { "attempt {cleanup.attempt} at " }
+        "{attempt}the cleanup {as_word(cleanup.hold)} of {as_word(cleanup.resource.name)} isn't due"
+      }
       :cycle(resource) => "{as_word(resource.name)} would own itself, directly or through others"
       :out_of_ids => "there are no ids left to give out"
     }
@@ -71,12 +74,17 @@ Problem is Shown {
 }
 
 // These aren't cases of Problem, so that a caller with no retries needn't match them.
-pub type RetryProblem = invalid_policy(Policy)
+pub type RetryProblem =
+  | invalid_policy(Policy)
+  | retry_time_too_large
+  | out_of_attempts  // No number is left for a retry, as a saved registry may say.
 
 RetryProblem is Shown {
   fn text(self) -> Text {
     match self {
       :invalid_policy(_) => "the first wait and the limit have to be at least 1, and the longest wait at least the first"
+      :retry_time_too_large => "the retry time is too large to store"
+      :out_of_attempts => "there are no attempt numbers left to give out"
     }
   }
 }
@@ -376,7 +384,8 @@ pub fn Registry.delete(edit self, id: Id, mode: Mode) -> Work fails Problem {
   @start_deleting(id, mode)
 }
 
-// Reports that a cleanup has succeeded, which releases its hold. Reporting it again does nothing.
+// Reports that a cleanup has succeeded, which releases its hold, whatever attempt it names and even
+// if it's waiting or parked. Reporting it again does nothing.
 pub fn Registry.finish(edit self, cleanup: Cleanup) -> Work fails Problem {
   // A report changes nothing unless it's exactly a cleanup that was handed out.
   claim identical(self, old self) or (old @graph).are_due([cleanup])
@@ -411,13 +420,14 @@ pub fn Registry.finish(edit self, cleanup: Cleanup) -> Work fails Problem {
   if not node.is_cleaning or node.name != cleanup.resource.name { fail :not_due(cleanup) }
 
   node.holds.swap_remove(cleanup.hold)
+  @graph.schedule.remove(id, cleanup.hold)
   var work = Work {}
   @graph.settle([id], edit work)
   free_names(edit @ids, work.removals)
   work
 }
 
-// Returns each cleanup that has been handed out and not finished, so that you can try it again.
+// Returns each attempt that's running: it has been handed out, and nothing has been reported since.
 pub fn Registry.pending_cleanups(self) -> List<Cleanup> {
   claim @graph.are_due(result)
   claim every id: Id, hold: Text {
@@ -432,7 +442,7 @@ pub fn Registry.pending_cleanups(self) -> List<Cleanup> {
       if ids[..at].has(other) and @graph.is_due(other, hold) { names_hold(pending, other, hold) }
     }
 
-    pending.append(@graph.cleanups(id))
+    pending.append(@graph.running_cleanups(id))
   }
 
   pending

@@ -1,8 +1,8 @@
-// The resources that haven't been removed yet, and the links between them.
+// The resources that haven't been removed yet, the links between them, and their failed cleanups.
 
 part of deletion
 
-type Graph { nodes: Map<Id, Node> = Map() }
+type Graph { nodes: Map<Id, Node> = Map(), schedule: Schedule = Schedule {} }
 
 type Node {
   name: Text,
@@ -88,7 +88,7 @@ fn Graph.resources(self, ids: [Id]) -> List<Resource> {
   ids.map(id => @resource(id))
 }
 
-fn Graph.cleanups(self, id: Id) -> List<Cleanup> {
+fn Graph.running_cleanups(self, id: Id) -> List<Cleanup> {
   claim result.all_distinct(cleanup => cleanup)
   claim every cleanup in result {
     cleanup.resource.id == id and @has_resource(cleanup.resource) and @has_hold(id, cleanup.hold)
@@ -98,7 +98,9 @@ fn Graph.cleanups(self, id: Id) -> List<Cleanup> {
     if @has_hold(id, hold) { names_hold(result, id, hold) }
   }
 
-  @node(id).hold_list().map(hold => Cleanup { resource: @resource(id), hold })
+  @node(id).hold_list().filter_map(hold => {
+    Cleanup { resource: @resource(id), hold, attempt: try @schedule.running_attempt(id, hold) }
+  })
 }
 
 fn Graph.connect_all(edit self, child: Id, owners: [Owner]) {

@@ -16,3 +16,20 @@ pub fn Registry.set_policy(edit self, policy: Policy) fails RetryProblem {
 }
 
 fn Policy.is_valid(self) -> Bool { 1 <= @first_wait <= @longest_wait and @limit >= 1 }
+
+// What becomes of a cleanup whose count of failures has just risen to `count`.
+fn Policy.state_after(self, count: Int, now: Int, is_permanent: Bool) -> AttemptState
+    fails RetryProblem {
+  if is_permanent or count >= @limit { return :parked }
+  :waiting(now.checked_add(@wait_after(count)) else fail :retry_time_too_large)
+}
+
+fn Policy.wait_after(self, count: Int) -> Int {
+  var wait = @first_wait
+  for _ in 1..count {
+    if wait > @longest_wait - wait { return @longest_wait }
+    wait *= 2
+  }
+
+  wait
+}

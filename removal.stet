@@ -59,7 +59,7 @@ fn Graph.settle(edit self, changed: [Id], edit work: Work) {
         }
       }
     } else if not node.is_cleaning {
-      work.cleanups.append(@cleanups(id))
+      work.cleanups.append(@running_cleanups(id))
       @nodes[id].is_cleaning = true
       prove same_links(previous, self) and same_modes(previous, self) and same_holds(previous, self)
       prove every other: Id {

@@ -1,4 +1,4 @@
-import deletion { Cleanup, Id, Owner, Registry, Resource, Work }
+import deletion { Cleanup, Id, Outlook, Owner, Registry, Resource, Work }
 
 // Puts work on one line, as in "mark a, mark b, remove a, clean b/erase".
 pub fn summary(work: Work) -> Text {
@@ -19,4 +19,13 @@ pub fn add_child(edit registry: Registry, name: Str, owners: [Id], holds: [Str] 
   child = registry.add(name, holds)
   expect registry.link(child, owners.map(id => Owner { id })) == Work {}
   child
+}
+
+// Adds a resource with one hold, deletes it in the foreground, and returns the first attempt.
+pub fn start_cleanup(edit registry: Registry, name: Str, hold: Str) -> Cleanup {
+  registry.delete(registry.add(name, holds: [hold]), :foreground).cleanups[0]
+}
+
+pub fn outlooks(registry: Registry) -> List<Outlook> {
+  registry.failures().map(failure => failure.outlook)
 }

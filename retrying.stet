@@ -1,0 +1,68 @@
+// Takes reports of failed cleanups, and hands those cleanups out again.
+
+part of deletion
+
+// The latest failure of an unfinished cleanup.
+pub data Failure {
+  cleanup: Cleanup,  // This has the attempt that failed.
+  reason: Text,
+  outlook: Outlook,
+}
+
+pub type Outlook =
+  | retry_at(Int)
+  | parked        // It isn't retried until it's resumed.
+  | running(Int)  // This attempt has been handed out since.
+
+// Reports that an attempt failed at the time `now`, in seconds. The hold stays, and the cleanup
+// waits for a retry or is parked. Reporting it again does nothing.
+pub fn Registry.report_failure(
+  edit self,
+  cleanup: Cleanup,
+  reason: Str,
+  now: Int,
+  is_permanent: Bool = false,
+) fails Problem | RetryProblem {
+  id = cleanup.resource.id
+  @check_known(id)
+  node = @graph.nodes.get(id) else return
+  if not node.holds.has(cleanup.hold) { return }
+  if not node.is_cleaning or node.name != cleanup.resource.name { fail Problem.not_due(cleanup) }
+
+  latest = @graph.schedule.get(id, cleanup.hold)
+  if 1 <= cleanup.attempt <= (latest?.attempt else 0) { return }
+  if @graph.schedule.running_attempt(id, cleanup.hold) != cleanup.attempt {
+    fail Problem.not_due(cleanup)
+  }
+
+  if cleanup.attempt == Int.max_value() { fail RetryProblem.out_of_attempts }
+
+  count = (latest?.count else 0) + 1
+  state = @policy.state_after(count, now, is_permanent)
+  @graph.schedule.put(id, cleanup.hold, Setback { attempt: cleanup.attempt, reason, count, state })
+}
+
+// Returns each unfinished cleanup that has ever failed, by oldest resource and then hold name.
+pub fn Registry.failures(self) -> List<Failure> {
+  oldest_first(@graph.schedule.resources.keys()).flat_map(id => @graph.failures(id))
+}
+
+fn Graph.failures(self, id: Id) -> List<Failure> {
+  @schedule.holds(id).map(hold => @failure(id, hold))
+}
+
+fn Graph.failure(self, id: Id, hold: Str) -> Failure {
+  setback = @setback(id, hold)
+  outlook: Outlook = match setback.state {
+    :waiting(time) => :retry_at(time)
+    :parked => :parked
+    :running => :running(setback.attempt + 1)
+  }
+
+  cleanup = Cleanup { resource: @resource(id), hold, attempt: setback.attempt }
+  Failure { cleanup, reason: setback.reason, outlook }
+}
+
+fn Graph.setback(self, id: Id, hold: Str) -> read Setback {
+  @schedule.get(id, hold) else panic("the hold comes from the schedule")
+}
