@@ -8,6 +8,7 @@ pub module
 import bytes { Bytes }
 import graph { dependency_order }
 import json { Json }
+import sorted { SortedMap }
 
 part graph, cycles, marking, removal, policy, schedule, retrying, explaining, saving, rules, lemmas
 
@@ -420,7 +421,7 @@ pub fn Registry.finish(edit self, cleanup: Cleanup) -> Work fails Problem {
   if not node.is_cleaning or node.name != cleanup.resource.name { fail :not_due(cleanup) }
 
   node.holds.swap_remove(cleanup.hold)
-  @graph.schedule.remove(id, cleanup.hold)
+  @graph.schedule.set(id, cleanup.hold, none)
   var work = Work {}
   @graph.settle([id], edit work)
   free_names(edit @ids, work.removals)

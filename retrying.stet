@@ -39,12 +39,33 @@ pub fn Registry.report_failure(
 
   count = (latest?.count else 0) + 1
   state = @policy.state_after(count, now, is_permanent)
-  @graph.schedule.put(id, cleanup.hold, Setback { attempt: cleanup.attempt, reason, count, state })
+  @graph.schedule.set(id, cleanup.hold, Setback { attempt: cleanup.attempt, reason, count, state })
 }
+
+// Hands out the next attempts of up to `maximum` waiting cleanups whose time has come: earliest
+// retry time first, then oldest resource, then hold name.
+pub fn Registry.take_retries(edit self, now: Int, maximum: Int) -> List<Cleanup> {
+  var retries = List<Cleanup>()
+  while retries.size < maximum and @graph.schedule.first() is some(next) and next.time <= now {
+    retries.push(@graph.start_retry(next.id, next.hold))
+  }
+
+  retries
+}
+
+// Returns the earliest time at which `take_retries` has something to hand out.
+pub fn Registry.next_retry_time(self) -> Int? { @graph.schedule.first()?.time }
 
 // Returns each unfinished cleanup that has ever failed, by oldest resource and then hold name.
 pub fn Registry.failures(self) -> List<Failure> {
   oldest_first(@graph.schedule.resources.keys()).flat_map(id => @graph.failures(id))
+}
+
+fn Graph.start_retry(edit self, id: Id, hold: Str) -> Cleanup {
+  setback = Setback { ..@setback(id, hold), state: :running }
+  attempt = setback.attempt + 1
+  @schedule.set(id, hold, setback)
+  Cleanup { resource: @resource(id), hold, attempt }
 }
 
 fn Graph.failures(self, id: Id) -> List<Failure> {

@@ -1,4 +1,4 @@
-// Keeps the latest failure of each unfinished cleanup.
+// Keeps the latest failure of each unfinished cleanup, and the order of their retries.
 
 part of deletion
 
@@ -15,25 +15,59 @@ pub data Setback {
   state: AttemptState,
 } where 1 <= attempt < Int.max_value() and 0 <= count <= attempt
 
-// A resource only has an entry while it has a setback.
-type Schedule { resources: Map<Id, Setbacks> = Map() }
+fn Setback.retry_time(self) -> Int? {
+  if @state is :waiting(time) { time } else { none }
+}
 
-// Those of one resource.
-type Setbacks { by_hold: Map<Text, Setback> = Map() }
+// The setbacks of one resource, with the waiting ones in order of retry time and then hold.
+type Setbacks {
+  by_hold: Map<Text, Setback> = Map(),
+  by_time: SortedMap<(Int, Text), ()> = SortedMap.new(),
+}
+
+// Replaces a hold's setback, or removes it.
+fn Setbacks.set(edit self, hold: Str, take setback: Setback?) {
+  if @by_hold.get(hold)?.retry_time() is some(time) { _ = @by_time.remove((time, hold)) }
+  if setback?.retry_time() is some(time) { _ = @by_time.put((time, hold), ()) }
+  if take setback is some(latest) { @by_hold[hold] = latest } else { @by_hold.swap_remove(hold) }
+}
+
+fn Setbacks.next_time(self) -> Int? { @by_time.first()?.key.0 }
+
+type Schedule {
+  resources: Map<Id, Setbacks> = Map(),  // A resource is only here while it has a setback.
+  queue: SortedMap<(Int, Int), ()> = SortedMap.new(),  // Each one's next time, and its id's number.
+}
+
+type Retry { time: Int, id: Id, hold: Text }
 
 fn Schedule.get(self, id: Id, hold: Str) -> read Setback? {
   setbacks = try @resources.get(id)
   setbacks.by_hold.get(hold)
 }
 
-fn Schedule.put(edit self, id: Id, hold: Str, take setback: Setback) {
-  @resources.get_or_insert(id, Setbacks {}).by_hold[hold] = setback
+// Replaces a cleanup's setback, or removes it.
+fn Schedule.set(edit self, id: Id, hold: Str, take setback: Setback?) {
+  if setback is none and not @resources.has(id) { return }
+
+  edit setbacks = @resources.get_or_insert_by(id, () => Setbacks {})
+  earlier = setbacks.next_time()
+  setbacks.set(hold, setback)
+  requeue(edit @queue, id, earlier, setbacks.next_time())
+  if setbacks.by_hold.is_empty() { @resources.swap_remove(id) }
 }
 
-fn Schedule.remove(edit self, id: Id, hold: Str) {
-  edit setbacks = @resources.get(id) else return
-  setbacks.by_hold.swap_remove(hold)
-  if setbacks.by_hold.is_empty() { @resources.swap_remove(id) }
+fn requeue(edit queue: SortedMap<(Int, Int), ()>, id: Id, earlier: Int?, next: Int?) {
+  if earlier is some(time) { _ = queue.remove((time, id.number)) }
+  if next is some(time) { _ = queue.put((time, id.number), ()) }
+}
+
+// Returns the retry that comes first: by time, then oldest resource, then hold name.
+fn Schedule.first(self) -> Retry? {
+  (time, number) = (try @queue.first()).key
+  id = Id { number }
+  first = @resources.get(id)?.by_time.first() else panic("a resource in the queue has a retry")
+  Retry { time, id, hold: first.key.1 }
 }
 
 // Returns the holds of a resource that have a setback, in sorted order.

@@ -29,3 +29,8 @@ pub fn start_cleanup(edit registry: Registry, name: Str, hold: Str) -> Cleanup {
 pub fn outlooks(registry: Registry) -> List<Outlook> {
   registry.failures().map(failure => failure.outlook)
 }
+
+// Puts attempts on one line, as in "a/erase 2, b/erase 3".
+pub fn attempts(cleanups: [Cleanup]) -> Text {
+  cleanups.map(each => "{each.resource.name}/{each.hold} {each.attempt}").join(", ")
+}
