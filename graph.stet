@@ -17,6 +17,8 @@ type Node {
   blockers: Set<Id> = Set(),  // The children that are marked and have a blocking link.
 }
 
+fn Node.is_waiting(self) -> Bool { @mode == :foreground and not @blockers.is_empty() }
+
 fn Node.hold_list(self) -> List<Text> {
   claim result.all_distinct(hold => hold)
     and every hold: Text { result.has(hold) == @holds.has(hold) }
@@ -46,9 +48,12 @@ fn Graph.is_waiting(self, id: Id) -> Bool {
   proved require @is_consistent()
   claim result == @waits_for_child(id)
 
-  node = @node(id)
-  node.mode == :foreground and not node.blockers.is_empty()
+  @node(id).is_waiting()
 }
+
+// Tells the schedule whether a resource is waiting, after a change that may have started or ended
+// that.
+fn Graph.update_held_back(edit self, id: Id) { @schedule.set_held_back(id, @node(id).is_waiting()) }
 
 // Whether a resource is live, and has no live owner.
 fn Graph.is_unowned(self, id: Id) -> Bool {
@@ -140,6 +145,7 @@ fn Graph.disconnect(edit self, child: Id, owner: Id) {
   @nodes[owner].children.swap_remove(child)
   @nodes[child].live_owners.swap_remove(owner)
   @nodes[owner].blockers.swap_remove(child)
+  @update_held_back(owner)
 }
 
 fn oldest_first(ids: [Id]) -> List<Id> {

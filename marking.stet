@@ -138,7 +138,10 @@ fn Graph.mark(edit self, id: Id, mode: Mode) {
             or (below == id and start.blocks(id, above) and not _rest.has(above)))
     }
 
-    if is_blocking { @nodes[owner].blockers.add(id) }
+    if is_blocking {
+      @nodes[owner].blockers.add(id)
+      @update_held_back(owner)
+    }
   }
 }
 
@@ -164,6 +167,7 @@ fn Graph.promote(edit self, root: Id) {
 
     if @node(id).mode == :background {
       @nodes[id].mode = :foreground
+      @update_held_back(id)
       to_visit.append(@child_ids(id))
     }
   }

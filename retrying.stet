@@ -11,6 +11,7 @@ pub data Failure {
 
 pub type Outlook =
   | retry_at(Int)
+  | held_back     // It keeps its retry time, but its resource is waiting for a blocking child.
   | parked        // It isn't retried until it's resumed.
   | running(Int)  // This attempt has been handed out since.
 
@@ -40,10 +41,11 @@ pub fn Registry.report_failure(
   count = (latest?.count else 0) + 1
   state = @policy.state_after(count, now, is_permanent)
   @graph.schedule.set(id, cleanup.hold, Setback { attempt: cleanup.attempt, reason, count, state })
+  @graph.update_held_back(id)
 }
 
 // Hands out the next attempts of up to `maximum` waiting cleanups whose time has come: earliest
-// retry time first, then oldest resource, then hold name.
+// retry time first, then oldest resource, then hold name. It skips those that are held back.
 pub fn Registry.take_retries(edit self, now: Int, maximum: Int) -> List<Cleanup> {
   var retries = List<Cleanup>()
   while retries.size < maximum and @graph.schedule.first() is some(next) and next.time <= now {
@@ -75,7 +77,7 @@ fn Graph.failures(self, id: Id) -> List<Failure> {
 fn Graph.failure(self, id: Id, hold: Str) -> Failure {
   setback = @setback(id, hold)
   outlook: Outlook = match setback.state {
-    :waiting(time) => :retry_at(time)
+    :waiting(time) => if @is_waiting(id) { :held_back } else { :retry_at(time) }
     :parked => :parked
     :running => :running(setback.attempt + 1)
   }

@@ -23,6 +23,7 @@ fn Setback.retry_time(self) -> Int? {
 type Setbacks {
   by_hold: Map<Text, Setback> = Map(),
   by_time: SortedMap<(Int, Text), ()> = SortedMap.new(),
+  is_held_back: Bool = false,
 }
 
 // Replaces a hold's setback, or removes it.
@@ -32,8 +33,12 @@ fn Setbacks.set(edit self, hold: Str, take setback: Setback?) {
   if take setback is some(latest) { @by_hold[hold] = latest } else { @by_hold.swap_remove(hold) }
 }
 
-fn Setbacks.next_time(self) -> Int? { @by_time.first()?.key.0 }
+fn Setbacks.next_time(self) -> Int? {
+  if @is_held_back { none } else { @by_time.first()?.key.0 }
+}
 
+// The queue has only each resource's next retry, so holding one back takes a single step, however
+// many of its cleanups are waiting.
 type Schedule {
   resources: Map<Id, Setbacks> = Map(),  // A resource is only here while it has a setback.
   queue: SortedMap<(Int, Int), ()> = SortedMap.new(),  // Each one's next time, and its id's number.
@@ -55,6 +60,13 @@ fn Schedule.set(edit self, id: Id, hold: Str, take setback: Setback?) {
   setbacks.set(hold, setback)
   requeue(edit @queue, id, earlier, setbacks.next_time())
   if setbacks.by_hold.is_empty() { @resources.swap_remove(id) }
+}
+
+fn Schedule.set_held_back(edit self, id: Id, is_held_back: Bool) {
+  edit setbacks = @resources.get(id) else return
+  earlier = setbacks.next_time()
+  setbacks.is_held_back = is_held_back
+  requeue(edit @queue, id, earlier, setbacks.next_time())
 }
 
 fn requeue(edit queue: SortedMap<(Int, Int), ()>, id: Id, earlier: Int?, next: Int?) {
