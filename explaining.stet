@@ -8,6 +8,9 @@ pub data Blocker {
   running: List<Text>,       // Holds whose cleanups have been handed out, and not finished.
   queued: List<Text>,        // Holds whose cleanups will be handed out once the children are gone.
   children: List<Resource>,  // The children that have to go first.
+
+  // The latest failure of each hold in `running` that has had one. It may be waiting or parked.
+  failures: List<Failure> = [],
 }
 
 // The resource that was asked about, and then all that it waits for, nearest first. Each is listed
@@ -114,17 +117,30 @@ fn Graph.blocker(self, id: Id) -> Blocker {
     running: if node.is_cleaning { holds } else { [] },
     queued: if node.is_cleaning { [] } else { holds },
     children: @resources(children),
+    failures: @failures(id),
   }
 }
 
 Blocker is Shown {
   fn text(self) -> Text {
-    running = @running.map(hold => "cleanup {as_word(hold)}")
+    details = Map.of(@failures, failure => (failure.cleanup.hold, " ({failure.details()})"))
+    running = @running.map(hold => "cleanup {as_word(hold)}{details.get(hold) else ""}")
     children = @children.map(child => as_word(child.name))
     queued = @queued.map(hold => "cleanup {as_word(hold)}")
     later = if queued.is_empty() { "" } else { ", then {queued.join(", ")}" }
     "{as_word(@resource.name)} waits for {(running + children).join(", ")}{later}"
   }
+}
+
+fn Failure.details(self) -> Text {
+  ending = match @outlook {
+    :retry_at(time) => "retry at {time}"
+    :held_back => "held back"
+    :parked => "parked"
+    :running(attempt) => "attempt {attempt} running"
+  }
+
+  "attempt {@cleanup.attempt} failed: {json.quote(@reason)}; {ending}"
 }
 
 // There's a line for each blocker.

@@ -1,5 +1,5 @@
-import deletion { Id, Owner, Registry }
-import ./helpers { add_child, finish }
+import deletion { Id, Owner, Policy, Registry }
+import ./helpers { add_child, finish, start_cleanup }
 
 test "an explanation leads down to the cleanups that are running" {
   var registry = Registry.new()
@@ -90,4 +90,42 @@ test "a name can't add a line to an explanation, or pass for a cleanup or two ch
     `"cleanup bill" waits for cleanup erase`,
     `"c, d" waits for cleanup erase`,
   ]
+}
+
+test "an explanation shows a cleanup's latest failure, and what comes next" {
+  var registry = Registry.new()
+  registry.set_policy(Policy { limit: 2 })
+  erase = start_cleanup(edit registry, "file", "erase")
+  file = erase.resource.id
+  registry.report_failure(erase, "disk full", 100)
+  expect "{registry.explain(file)}"
+    == `file waits for cleanup erase (attempt 1 failed: "disk full"; retry at 110)`
+  expect registry.explain(file).blockers[0].failures == registry.failures()
+
+  retry = registry.take_retries(110, 100)[0]
+  expect "{registry.explain(file)}"
+    == `file waits for cleanup erase (attempt 1 failed: "disk full"; attempt 2 running)`
+
+  registry.report_failure(retry, "down", 115)
+  expect "{registry.explain(file)}"
+    == `file waits for cleanup erase (attempt 2 failed: "down"; parked)`
+}
+
+test "an explanation shows a retry that's held back, and the child that it waits for" {
+  var registry = Registry.new()
+  bill = start_cleanup(edit registry, "project", "bill")
+  registry.report_failure(bill, "busy", 0)
+  _ = registry.link(registry.add("file", holds: ["erase"]), [Owner { id: bill.resource.id }])
+  expect "{registry.explain(bill.resource.id)}".lines() == [
+    `project waits for cleanup bill (attempt 1 failed: "busy"; held back), file`,
+    `file waits for cleanup erase`,
+  ]
+}
+
+test "a failure is shown beside its own hold" {
+  var registry = Registry.new()
+  file = registry.add("file", holds: ["a", "b", "c"])
+  registry.report_failure(registry.delete(file, :foreground).cleanups[1], "", -20)
+  expect "{registry.explain(file)}"
+    == `file waits for cleanup a, cleanup b (attempt 1 failed: ""; retry at -10), cleanup c`
 }

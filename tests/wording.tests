@@ -2,7 +2,7 @@
 
 import deletion { Cleanup, Id, Problem, Registry, Resource }
 import json
-import ./helpers { add_child }
+import ./helpers { add_child, start_cleanup }
 
 table Mark  | text: Str {
   nothing   | ""
@@ -58,6 +58,7 @@ test "any name can be read back from a problem" (drawn: Name) {
     :other_mode(resource, :orphan),
     :not_due(Cleanup { resource, hold: "erase" }),
     :not_due(Cleanup { resource: Resource { ..resource, name: "file" }, hold: name }),
+    :not_due(Cleanup { resource, hold: "erase", attempt: 3 }),
     :cycle(resource),
   ]
 
@@ -71,4 +72,14 @@ test "a byte order mark at the start of a name isn't lost" {
   file = registry.add("\u{feff}file", holds: ["erase"])
   _ = registry.delete(file, :foreground)
   expect read_words("{registry.explain(file)}".lines()[0])[0] == "\u{feff}file"
+}
+
+test "any reason can be read back from an explanation" (drawn: Name) {
+  var registry = Registry.new()
+  erase = start_cleanup(edit registry, "file", "erase")
+  registry.report_failure(erase, drawn.spelling(), 0)
+  text = "{registry.explain(erase.resource.id)}"
+  quoted = text.trim_prefix("file waits for cleanup erase (attempt 1 failed: ")
+    .trim_suffix("; retry at 10)")
+  expect text.lines().size == 1 and json.decode<Text>(quoted) == drawn.spelling()
 }
