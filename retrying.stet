@@ -58,6 +58,13 @@ pub fn Registry.take_retries(edit self, now: Int, maximum: Int) -> List<Cleanup>
 // Returns the earliest time at which `take_retries` has something to hand out.
 pub fn Registry.next_retry_time(self) -> Int? { @graph.schedule.first()?.time }
 
+// Makes each waiting or parked cleanup in a deletion's explanation wait for `now`, or for its own
+// time if that's earlier, and clears its count of failures.
+pub fn Registry.resume(edit self, id: Id, now: Int) fails Problem {
+  explanation = @explain(id)
+  for blocker in explanation.blockers { @graph.resume(blocker.resource.id, now) }
+}
+
 // Returns each unfinished cleanup that has ever failed, by oldest resource and then hold name.
 pub fn Registry.failures(self) -> List<Failure> {
   oldest_first(@graph.schedule.resources.keys()).flat_map(id => @graph.failures(id))
@@ -68,6 +75,11 @@ fn Graph.start_retry(edit self, id: Id, hold: Str) -> Cleanup {
   attempt = setback.attempt + 1
   @schedule.set(id, hold, setback)
   Cleanup { resource: @resource(id), hold, attempt }
+}
+
+fn Graph.resume(edit self, id: Id, now: Int) {
+  holds = @schedule.holds(id)
+  for hold in holds { @schedule.set(id, hold, @setback(id, hold).resumed(now)) }
 }
 
 fn Graph.failures(self, id: Id) -> List<Failure> {

@@ -19,6 +19,11 @@ fn Setback.retry_time(self) -> Int? {
   if @state is :waiting(time) { time } else { none }
 }
 
+fn Setback.resumed(self, now: Int) -> Setback {
+  if @state == :running { return self }
+  Setback { ..self, count: 0, state: :waiting(min(@retry_time() else now, now)) }
+}
+
 // The setbacks of one resource, with the waiting ones in order of retry time and then hold.
 type Setbacks {
   by_hold: Map<Text, Setback> = Map(),
