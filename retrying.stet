@@ -40,8 +40,12 @@ pub fn Registry.report_failure(
 
   count = (latest?.count else 0) + 1
   state = @policy.state_after(count, now, is_permanent)
-  @graph.schedule.set(id, cleanup.hold, Setback { attempt: cleanup.attempt, reason, count, state })
-  @graph.update_held_back(id)
+  @graph.record_setback(id, cleanup.hold, Setback {
+    attempt: cleanup.attempt,
+    reason,
+    count,
+    state,
+  })
 }
 
 // Hands out the next attempts of up to `maximum` waiting cleanups whose time has come: earliest
@@ -67,7 +71,12 @@ pub fn Registry.resume(edit self, id: Id, now: Int) fails Problem {
 
 // Returns each unfinished cleanup that has ever failed, by oldest resource and then hold name.
 pub fn Registry.failures(self) -> List<Failure> {
-  oldest_first(@graph.schedule.resources.keys()).flat_map(id => @graph.failures(id))
+  @graph.schedule.keys().map(((id, hold)) => @graph.failure(id, hold))
+}
+
+fn Graph.record_setback(edit self, id: Id, hold: Str, take setback: Setback) {
+  @schedule.set(id, hold, setback)
+  @update_held_back(id)
 }
 
 fn Graph.start_retry(edit self, id: Id, hold: Str) -> Cleanup {

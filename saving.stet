@@ -3,7 +3,15 @@
 part of deletion
 
 // The last number is kept even if its resource is gone, so that no id is given out twice.
-pub data SavedRegistry is Bytes, Json { last_number: Size, resources: List<SavedResource> }
+pub data SavedRegistry is Bytes {
+  last_number: Size,
+  resources: List<SavedResource>,
+  policy: Policy? = none,  // This is none for the default.
+  failures: List<SavedFailure> = [],
+}
+
+// The JSON of a registry with no failures and the default policy is as it was before retries.
+SavedRegistry is Json { omits_defaults = true }
 
 pub data SavedResource {
   id: Id,
@@ -14,6 +22,8 @@ pub data SavedResource {
   owners: List<Owner>,
 }
 
+pub data SavedFailure { id: Id, hold: Text, latest: Setback }
+
 pub Registry is StandIn {
   fn stand_in(self) -> SavedRegistry {
     claim @agrees_with(result)
@@ -21,19 +31,29 @@ pub Registry is StandIn {
 
     ids = oldest_first(@graph.nodes.keys())
     resources = ids.map(id => @graph.saved(id))
-    SavedRegistry { last_number: @last_number, resources }
+    policy: Policy? = if @policy == Policy {} { none } else { @policy }
+    SavedRegistry {
+      last_number: @last_number,
+      resources,
+      policy,
+      failures: @graph.saved_failures(),
+    }
   }
 
-  rejection = "must have distinct ids and names, no missing owner or cycle, and no stalled deletion"
+  rejection = "must have distinct ids and names, a valid policy, and no missing owner, cycle, stalled deletion or stray failure"
 
   fn from_stand_in(take saved: SavedRegistry) -> Registry? {
     claim if result is some(registry) { registry.agrees_with(saved) }
+
+    policy = saved.policy else Policy {}
+    if not policy.is_valid() { return none }
 
     var graph = Graph {}
     ids = try graph.load_resources(saved)
     if not graph.load_links_and_marks(saved.resources) { return none }
     if graph.has_cycle() or not graph.nodes.all((id, _) => graph.is_at_rest(id)) { return none }
-    Registry { graph, ids, last_number: saved.last_number }
+    if not graph.load_failures(saved.failures) { return none }
+    Registry { graph, ids, last_number: saved.last_number, policy }
   }
 }
 
@@ -50,6 +70,10 @@ fn Graph.saved(self, id: Id) -> SavedResource {
     holds: node.hold_list(),
     owners: node.owner_list(),
   }
+}
+
+fn Graph.saved_failures(self) -> List<SavedFailure> {
+  @schedule.keys().map(((id, hold)) => SavedFailure { id, hold, latest: @setback(id, hold) })
 }
 
 // Adds the resources, live and unlinked, and returns their ids by name. It returns none if an id is
@@ -121,6 +145,18 @@ fn Graph.load_links_and_marks(edit self, resources: [SavedResource]) -> Bool {
     // Only this resource has gained owners, so the earlier ones still have just theirs.
     prove @has_owners(each.id, each.owners)
     prove every above: Id, below: Id { below == each.id or same_link(unlinked, self, above, below) }
+  }
+
+  true
+}
+
+// Returns false if a failure's cleanup isn't due, or is listed twice.
+fn Graph.load_failures(edit self, failures: [SavedFailure]) -> Bool {
+  for each in failures {
+    node = @nodes.get(each.id) else return false
+    if not node.is_cleaning or not node.holds.has(each.hold) { return false }
+    if @schedule.get(each.id, each.hold) is not none { return false }
+    @record_setback(each.id, each.hold, each.latest)
   }
 
   true

@@ -93,6 +93,11 @@ fn Schedule.holds(self, id: Id) -> List<Text> {
   setbacks.by_hold.keys().sorted()
 }
 
+// Returns each cleanup that has a setback, by oldest resource and then hold name.
+fn Schedule.keys(self) -> List<(Id, Text)> {
+  oldest_first(@resources.keys()).flat_map(id => @holds(id).map(hold => (id, hold)))
+}
+
 // Returns the number of a due cleanup's running attempt, or none if it's waiting or parked.
 fn Schedule.running_attempt(self, id: Id, hold: Str) -> Int? {
   setback = @get(id, hold) else return 1

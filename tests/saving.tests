@@ -70,6 +70,7 @@ test "whatever is accepted can be deleted to the end" (saved: SavedRegistry) {
     if registry.status(resource.id) == :live { _ = registry.delete(resource.id, :foreground) }
   }
 
+  for failure in registry.failures() { _ = registry.finish(failure.cleanup) }
   while registry.pending_cleanups().first() is some(cleanup) { _ = registry.finish(cleanup) }
   expect saved.resources.all(resource => registry.status(resource.id) == :removed)
 }
