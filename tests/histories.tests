@@ -1,10 +1,10 @@
 // Runs whole histories through a Registry and the model, and compares all that a caller can see.
 
 import bytes
-import deletion { Blocker, Cleanup, Id, Mode, Owner, Registry, Resource, Work }
+import deletion { Blocker, Cleanup, Failure, Id, Mode, Owner, Policy, Registry, Resource, Work }
 import json
 import random
-import ./model { Link, Model, Thing }
+import ./model { Job, Link, Model, Report, Thing }
 
 type Hold = erase | bill
 
@@ -18,8 +18,20 @@ type Step =
   | delete(u8, Mode)
   | finish(u8, Hold)
   | restart
+  | set_policy(Policy)
+  | report_failure(u8, Hold, Outcome)
+  | fail_running(u8, Outcome)  // The number picks a pending cleanup, and sets the attempt.
+  | take_retries(Int, u8)
+  | resume(u8, Int)
 
-type Run { registry: Registry, model: Model = Model {}, resources: List<Resource> = [] }
+type Outcome { attempt: i8, reason: Text, now: Int, is_permanent: Bool }
+
+type Run {
+  registry: Registry,
+  model: Model = Model {},
+  resources: List<Resource> = [],
+  retries: List<Cleanup> = [],  // What the registry last handed out again.
+}
 
 test "any history agrees with the model" (steps: List<Step>) { play(steps) }
 
@@ -49,6 +61,52 @@ test "a tangle that joins a foreground deletion agrees with the model" {
     for target in [team, folder, joiner] {
       play(steps + [:link(folder, [(team, true)]), to_project, start, :delete(target, :background)])
     }
+  }
+}
+
+// In these, cleanups mostly fail, so they build up counts and are held back by late children.
+test "troubled histories agree with the model" {
+  for seed in 0..100 { play(troubled_history(u64(seed))) }
+}
+
+test "any troubled history agrees with the model" (seed: u64) { play(troubled_history(seed)) }
+
+fn troubled_history(seed: u64) -> List<Step> {
+  var rng = random.new(seed), steps = List<Step>()
+  for at in 1..6 {
+    steps.push(:add(Hold.all.filter(_ => rng.below(4) > 0)))
+    steps.push(:link(u8(at), random_owners(edit rng, at)))
+  }
+
+  steps.push(:delete(u8(rng.below(3)), Mode.all[rng.below(2)]))
+  for _ in 0..80 {
+    steps.push(if rng.below(3) == 0 { random_step(edit rng) } else { random_retry_step(edit rng) })
+  }
+
+  steps
+}
+
+// The times are close together, so that there are ties, and they often go backwards.
+fn random_retry_step(edit rng: random.Rng) -> Step {
+  pick = u8(rng.below(256))
+  now = 5 * rng.below(8) - 10
+  outcome = Outcome {
+    attempt: i8(rng.below(4)),
+    reason: "reason {pick}",
+    now,
+    is_permanent: rng.below(8) == 0,
+  }
+
+  match rng.below(16) {
+    0 => :set_policy(Policy {
+      first_wait: 5 * rng.below(3),
+      longest_wait: 5 * rng.below(8),
+      limit: rng.below(5),
+    })
+    1 | 2 => :report_failure(pick, Hold.all[rng.below(2)], outcome)
+    3..=9 => :fail_running(pick, outcome)
+    10 => :resume(pick, now)
+    else => :take_retries(now + 15, u8(rng.below(4)))
   }
 }
 
@@ -89,12 +147,19 @@ fn play(steps: [Step]) {
   for at in 0..run.resources.size { run.check_chain_sizes(at) }
 
   // Whatever has happened, running the cleanups that were handed out finishes every deletion.
-  while run.registry.pending_cleanups().first() is some(cleanup) {
+  // Those that have failed come back by resuming and retrying.
+  while run.registry.unfinished().first() is some(stuck) {
+    if run.registry.pending_cleanups().is_empty() {
+      run.take_step(:resume(u8(run.position(stuck)), 0))
+      run.take_step(:take_retries(0, 255))
+    }
+
+    cleanup = run.registry.pending_cleanups()[0]
     hold = Hold.from_name(cleanup.hold) else panic("every hold is a Hold")
     run.take_step(:finish(u8(run.position(cleanup.resource)), hold))
   }
 
-  expect run.registry.unfinished().is_empty()
+  expect run.registry.pending_cleanups().is_empty() and run.registry.failures().is_empty()
 }
 
 fn Run.at(self, pick: u8) -> Int { Int(pick) % @resources.size }
@@ -102,6 +167,34 @@ fn Run.id(self, pick: u8) -> Id { @resources[@at(pick)].id }
 
 fn Run.position(self, resource: Resource) -> Int {
   @resources.find(resource) else panic("{resource.name} was never added")
+}
+
+fn Run.cleanup(self, job: Job) -> Cleanup {
+  Cleanup { resource: @resources[job.at], hold: job.hold, attempt: job.attempt }
+}
+
+fn Run.failures(self, jobs: [Job]) -> List<Failure> {
+  jobs.filter_map(job => {
+    (attempt, reason) = try job.failure
+    Failure { cleanup: Cleanup { ..@cleanup(job), attempt }, reason, outlook: @model.outlook(job) }
+  })
+}
+
+// Returns the failure that a step reports, if any.
+fn Run.report(self, step: Step) -> Report? {
+  (job, outcome) = match step {
+    :report_failure(pick, hold, given) =>
+      (Job { at: @at(pick), hold: hold.name, attempt: given.attempt }, given)
+    :fail_running(pick, given) => {
+      running = @model.jobs.filter(job => job.phase == :running)
+      if running.is_empty() { return none }
+      (running[Int(pick) % running.size], given)
+    }
+    else => return none
+  }
+
+  Outcome { reason, now, is_permanent, .. } = outcome
+  Report { at: job.at, hold: job.hold, attempt: job.attempt, reason, now, is_permanent }
 }
 
 fn Run.take_step(edit self, step: Step) {
@@ -125,6 +218,14 @@ fn Run.call_registry(edit self, step: Step) -> Work {
       loaded = json.decode_strict<Registry>(json.encode(@registry))
       @registry = bytes.try_decode<Registry>(bytes.encode(loaded)) else panic("it was just written")
     }
+    :set_policy(policy) => @registry.set_policy(policy)
+    :resume(pick, now) => @registry.resume(@id(pick), now)
+    :take_retries(now, maximum) => @retries = @registry.take_retries(now, maximum)
+    :report_failure(_, _, _) | :fail_running(_, _) => {
+      report = @report(step) else return Work {}
+      cleanup = @cleanup(Job { at: report.at, hold: report.hold, attempt: report.attempt })
+      @registry.report_failure(cleanup, report.reason, report.now, report.is_permanent)
+    }
     :delete(pick, mode) => return @registry.delete(@id(pick), mode)
     :link(child, picks) => {
       owners = picks.map(((pick, is_blocking)) => Owner { id: @id(pick), is_blocking })
@@ -146,6 +247,15 @@ fn Run.call_model(edit self, step: Step) -> Bool {
     :drop_hold(pick, hold) => @model.things[@at(pick)].holds.swap_remove(hold.name)
     :unlink(child, owner) => return @model.unlink(@at(child), @at(owner))
     :restart => {}
+    :set_policy(policy) => return @model.set_policy(policy)
+    :resume(pick, now) => @model.resume(@at(pick), now)
+    :take_retries(now, maximum) => {
+      jobs = @model.take_retries(now, maximum)
+      expect @retries == jobs.map(job => @cleanup(job))
+    }
+    :report_failure(_, _, _) | :fail_running(_, _) => {
+      return @model.report_failure(@report(step) else return true)
+    }
     :delete(pick, mode) => return @model.delete(@at(pick), mode)
     :finish(pick, hold) => return @model.finish(@at(pick), hold.name)
     :link(pick, picks) => {
@@ -174,6 +284,7 @@ fn Run.check_work(self, before: Model, work: Work) {
   expect work.marked.map(resource => @position(resource)).sorted() == marked
   expect removals.sorted() == removed
   expect work.cleanups.map(each => (@position(each.resource), each.hold)).sorted() == cleanups
+  expect work.cleanups.all(cleanup => cleanup.attempt == 1)
 
   // These include the waits that began and ended within this call.
   for (owner, child) in @model.waits {
@@ -183,7 +294,7 @@ fn Run.check_work(self, before: Model, work: Work) {
 }
 
 fn Run.check_state(self) {
-  var pending = List<Cleanup>(), unfinished = List<Resource>()
+  var unfinished = List<Resource>()
   for at, thing in @model.things {
     resource = @resources[at]
     holds = thing.holds.keys().sorted()
@@ -192,17 +303,16 @@ fn Run.check_state(self) {
     expect (@registry.find(resource.name) == resource.id) == (thing.status != :removed)
     @check_links(at)
 
-    if thing.is_cleaning {
-      pending.append(holds.map(hold => Cleanup { resource, hold }))
-    }
-
     if @model.is_marked(at) {
       unfinished.push(resource)
       @check_explanation(at)
     }
   }
 
+  pending = @model.jobs.filter(job => job.phase == :running).map(job => @cleanup(job))
   expect @registry.pending_cleanups() == pending and @registry.unfinished() == unfinished
+  expect @registry.failures() == @failures(@model.jobs) and @registry.policy == @model.policy
+  expect @registry.next_retry_time() == @model.retry_order().first()?.time
 }
 
 fn Run.check_links(self, at: Int) {
@@ -226,6 +336,7 @@ fn Run.check_explanation(self, at: Int) {
     expect children.all(child => listed.has(child))
     expect blocker.running + blocker.queued == thing.holds.keys().sorted()
     expect (if thing.is_cleaning { blocker.queued } else { blocker.running }).is_empty()
+    expect blocker.failures == @failures(@model.jobs.filter(job => job.at == listed[turn]))
 
     chain = why.chain_to(blocker).map(resource => @position(resource))
     expect chain.first() == at and chain.last() == listed[turn]
