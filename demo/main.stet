@@ -3,21 +3,26 @@
 
 import deletion { Cleanup, Owner, Registry, Work }
 
+const storage_returns_at = 10
+
 // Acts on the work that a call returned, and on all the work that follows from it.
-fn carry_out(edit registry: Registry, take first: Work, is_storage_up: Bool) {
+fn carry_out(edit registry: Registry, take first: Work, now: Int) {
   var queue = Deque.of([first])
   while queue.pop_front() is some(work) {
     for resource in work.marked { Console.print("  marked {resource.name}") }
     for resource in work.removals { Console.print("  removed {resource.name}") }
     for cleanup in work.cleanups {
-      // A cleanup that fails just isn't reported, so its hold stays.
-      if run_cleanup(cleanup, is_storage_up) { queue.push_back(registry.finish(cleanup)) }
+      if run_cleanup(cleanup, now) {
+        queue.push_back(registry.finish(cleanup))
+      } else {
+        registry.report_failure(cleanup, "storage is down", now)
+      }
     }
   }
 }
 
-fn run_cleanup(cleanup: Cleanup, is_storage_up: Bool) -> Bool {
-  is_done = is_storage_up or cleanup.hold != "erase-blob"
+fn run_cleanup(cleanup: Cleanup, now: Int) -> Bool {
+  is_done = now >= storage_returns_at or cleanup.hold != "erase-blob"
   outcome = if is_done { "ran" } else { "couldn't run" }
   Console.print("  {outcome} {cleanup.hold} for {cleanup.resource.name}")
   is_done
@@ -38,19 +43,21 @@ fn main() {
 
   Console.print("Deleting apollo, while storage is down:")
   deleting = registry.delete(apollo, :foreground)
-  carry_out(edit registry, deleting, is_storage_up: false)
+  carry_out(edit registry, deleting, now: 0)
 
   Console.print("An upload lands midway:")
   photo = registry.add("photo.png", holds: ["erase-blob"])
   joining = registry.link(photo, [Owner { id: lander }])
-  carry_out(edit registry, joining, is_storage_up: false)
+  carry_out(edit registry, joining, now: 5)
 
   Console.print("Why apollo is stuck:")
   for blocker in registry.explain(apollo).blockers { Console.print("  {blocker}") }
 
   Console.print("Storage is back:")
-  retries = Work { cleanups: registry.pending_cleanups() }
-  carry_out(edit registry, retries, is_storage_up: true)
+  while registry.next_retry_time() is some(now) {
+    retries = Work { cleanups: registry.take_retries(now, 100) }
+    carry_out(edit registry, retries, now)
+  }
 
   for kept in registry.children(gemini) { Console.print("gemini still has {kept.name}") }
 }

@@ -16,12 +16,12 @@ test "apollo goes last, and gemini keeps the shared address" {
     Why apollo is stuck:
       apollo waits for apollo/lander, then cleanup close-billing
       apollo/lander waits for plans.pdf, photo.png
-      plans.pdf waits for cleanup erase-blob
-      photo.png waits for cleanup erase-blob
+      plans.pdf waits for cleanup erase-blob (attempt 1 failed: "storage is down"; retry at 10)
+      photo.png waits for cleanup erase-blob (attempt 1 failed: "storage is down"; retry at 15)
     Storage is back:
       ran erase-blob for plans.pdf
-      ran erase-blob for photo.png
       removed plans.pdf
+      ran erase-blob for photo.png
       removed photo.png
       removed apollo/lander
       ran close-billing for apollo
