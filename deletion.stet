@@ -10,7 +10,18 @@ import graph { dependency_order }
 import json { Json }
 import sorted { SortedMap }
 
-part graph, cycles, marking, removal, policy, schedule, retrying, explaining, saving, rules, lemmas
+part graph
+part cycles
+part marking
+part removal
+part policy
+part schedule
+part retrying
+part explaining
+part saving
+part rules
+part retry_rules
+part lemmas
 
 must only panic explicitly
 

@@ -157,3 +157,11 @@ proof fn waits_end_at_a_cleanup(graph: Graph, root: Id, ids: List<Id>) {
     if not graph.waits_for_child(id) { graph.is_due(id, graph.nodes[id].holds.keys()[0]) }
   }
 }
+
+proof fn doubling_grows(first_wait: Int, fewer: Int, more: Int) {
+  require first_wait >= 0 and fewer <= more
+  claim doubled(first_wait, fewer) <= doubled(first_wait, more)
+  decreases more - fewer
+
+  if fewer < more { doubling_grows(first_wait, fewer, more - 1) }
+}

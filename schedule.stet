@@ -30,16 +30,47 @@ type Setbacks {
   by_time: SortedMap<(Int, Text), ()> = SortedMap.new(),
   is_held_back: Bool = false,
 }
+  claim @by_time.is_valid()
+  claim every time: Int, hold: Text { @by_time.has((time, hold)) == @waits_until(hold, time) }
 
 // Replaces a hold's setback, or removes it.
 fn Setbacks.set(edit self, hold: Str, take setback: Setback?) {
+  claim @latest(hold) == old setback and @is_held_back == old @is_held_back
+  claim every other: Text { other == hold or @latest(other) == (old self).latest(other) }
+
   if @by_hold.get(hold)?.retry_time() is some(time) { _ = @by_time.remove((time, hold)) }
   if setback?.retry_time() is some(time) { _ = @by_time.put((time, hold), ()) }
   if take setback is some(latest) { @by_hold[hold] = latest } else { @by_hold.swap_remove(hold) }
 }
 
+// Returns the time and the hold of the retry that comes first.
+fn Setbacks.first(self) -> (Int, Str)? {
+  claim if result is some((time, hold)) { @waits_until(hold, time) }
+  claim every other: Text, later: Int {
+    if @waits_until(other, later) {
+      result is some((time, hold)) and (time < later or (time == later and hold <= other))
+    }
+  }
+
+  prove every other: Text, later: Int {
+    if @waits_until(other, later) { @by_time.has((later, other)) }
+  }
+
+  entry = try @by_time.first()
+  prove @by_time.has((entry.key.0, entry.key.1))
+  (entry.key.0, entry.key.1[..])
+}
+
 fn Setbacks.next_time(self) -> Int? {
-  if @is_held_back { none } else { @by_time.first()?.key.0 }
+  claim if result is some(time) {
+    not @is_held_back and any hold: Text { @waits_until(hold, time) }
+  }
+
+  claim every hold: Text, later: Int {
+    if @waits_until(hold, later) and not @is_held_back { result is some(time) and time <= later }
+  }
+
+  if @is_held_back { none } else { @first()?.0 }
 }
 
 // The queue has only each resource's next retry, so holding one back takes a single step, however
@@ -48,6 +79,10 @@ type Schedule {
   resources: Map<Id, Setbacks> = Map(),  // A resource is only here while it has a setback.
   queue: SortedMap<(Int, Int), ()> = SortedMap.new(),  // Each one's next time, and its id's number.
 }
+  claim @queue.is_valid()
+  claim every time: Int, id: Id {
+    @queue.has((time, id.number)) == (@resources.has(id) and @resources[id].next_time() == time)
+  }
 
 type Retry { time: Int, id: Id, hold: Text }
 
@@ -58,6 +93,15 @@ fn Schedule.get(self, id: Id, hold: Str) -> read Setback? {
 
 // Replaces a cleanup's setback, or removes it.
 fn Schedule.set(edit self, id: Id, hold: Str, take setback: Setback?) {
+  claim @latest(id, hold) == old setback
+  claim every other: Id, name: Text {
+    (other == id and name == hold) or @latest(other, name) == (old self).latest(other, name)
+  }
+
+  claim every other: Id, name: Text {
+    if @latest(other, name) is not none { @is_held_back(other) == (old self).is_held_back(other) }
+  }
+
   if setback is none and not @resources.has(id) { return }
 
   edit setbacks = @resources.get_or_insert_by(id, () => Setbacks {})
@@ -68,6 +112,12 @@ fn Schedule.set(edit self, id: Id, hold: Str, take setback: Setback?) {
 }
 
 fn Schedule.set_held_back(edit self, id: Id, is_held_back: Bool) {
+  claim every other: Id, hold: Text { @latest(other, hold) == (old self).latest(other, hold) }
+  claim if @resources.has(id) { @is_held_back(id) == is_held_back }
+  claim every other: Id {
+    other == id or @is_held_back(other) == (old self).is_held_back(other)
+  }
+
   edit setbacks = @resources.get(id) else return
   earlier = setbacks.next_time()
   setbacks.is_held_back = is_held_back
@@ -75,26 +125,54 @@ fn Schedule.set_held_back(edit self, id: Id, is_held_back: Bool) {
 }
 
 fn requeue(edit queue: SortedMap<(Int, Int), ()>, id: Id, earlier: Int?, next: Int?) {
+  proved require queue.is_valid()
+  claim queue.is_valid()
+  claim every time: Int, number: Int {
+    queue.has((time, number))
+      == ((number == id.number and next == time)
+        or ((old queue).has((time, number)) and not (number == id.number and earlier == time)))
+  }
+
   if earlier is some(time) { _ = queue.remove((time, id.number)) }
   if next is some(time) { _ = queue.put((time, id.number), ()) }
 }
 
 // Returns the retry that comes first: by time, then oldest resource, then hold name.
 fn Schedule.first(self) -> Retry? {
-  (time, number) = (try @queue.first()).key
-  id = Id { number }
-  first = @resources.get(id)?.by_time.first() else panic("a resource in the queue has a retry")
-  Retry { time, id, hold: first.key.1 }
+  claim if result is some(first) { @offers(first.id, first.hold, first.time) }
+  claim every id: Id, hold: Text, time: Int {
+    if @offers(id, hold, time) {
+      result is some(first) and is_in_order(first.time, first.id, first.hold, time, id, hold)
+    }
+  }
+
+  prove every id: Id, hold: Text, later: Int {
+    if @offers(id, hold, later) {
+      @resources[id].next_time() is some(time) and time <= later and @queue.has((time, id.number))
+    }
+  }
+
+  entry = try @queue.first()
+  id = Id { number: entry.key.1 }
+  prove @queue.has((entry.key.0, id.number))
+  (time, hold) = @resources.get(id)?.first() else panic("a resource in the queue has a retry")
+  prove time == entry.key.0
+  Retry { time, id, hold }
 }
 
 // Returns the holds of a resource that have a setback, in sorted order.
 fn Schedule.holds(self, id: Id) -> List<Text> {
+  claim result.all_distinct(hold => hold)
+  claim every hold: Text { result.has(hold) == (@latest(id, hold) is not none) }
+
   setbacks = @resources.get(id) else return []
   setbacks.by_hold.keys().sorted()
 }
 
 // Returns each cleanup that has a setback, by oldest resource and then hold name.
 fn Schedule.keys(self) -> List<(Id, Text)> {
+  claim every id: Id, hold: Text { result.has((id, hold)) == (@latest(id, hold) is not none) }
+
   oldest_first(@resources.keys()).flat_map(id => @holds(id).map(hold => (id, hold)))
 }
 
