@@ -101,7 +101,8 @@ RetryProblem is Shown {
   }
 }
 
-// The terms in these claims, and in the methods' own, are defined in rules.stet.
+// The terms in these claims, and in the methods' own, are defined in rules.stet and
+// retry_rules.stet.
 pub type Registry {
   graph: Graph,
   ids: Map<Text, Id>,
@@ -139,6 +140,19 @@ pub type Registry {
   // Only these calls mark anything, and only these change a link that has both its ends.
   claim every pub method except [delete, link] { takes_nothing(old @graph, @graph) }
   claim every pub method except [link, unlink] { keeps_links(old @graph, @graph) }
+  // Only these calls touch a failure or the policy.
+  claim every pub method except [report_failure, take_retries, resume, finish] {
+    same_setbacks(old @graph, @graph)
+  }
+  claim every pub method except [set_policy] { @policy == old @policy }
+  // Only `take_retries` starts another attempt, and no attempt's number is ever taken back.
+  claim every pub method except [take_retries] {
+    every id: Id, hold: Text {
+      if (old @graph).is_due(id, hold) and @graph.is_due(id, hold) {
+        @graph.attempts(id, hold) == (old @graph).attempts(id, hold)
+      }
+    }
+  }
 
 pub fn Registry.new() -> Registry { Registry { graph: Graph {}, ids: Map(), last_number: 0 } }
 
@@ -412,6 +426,7 @@ pub fn Registry.finish(edit self, cleanup: Cleanup) -> Work fails Problem {
 
   claim if succeeds { children_went_first(old @graph, @graph, result.removals) }
   claim if succeeds { result.marked.is_empty() }
+  claim same_setbacks_except(old @graph, @graph, cleanup.resource.id, cleanup.hold)
   claim if succeeds { hands_out(old @graph, @graph, result.cleanups) }
   claim every other: Id, hold: Text {
     @graph.has_hold(other, hold)
@@ -441,9 +456,9 @@ pub fn Registry.finish(edit self, cleanup: Cleanup) -> Work fails Problem {
 
 // Returns each attempt that's running: it has been handed out, and nothing has been reported since.
 pub fn Registry.pending_cleanups(self) -> List<Cleanup> {
-  claim @graph.are_due(result)
+  claim @graph.are_due(result) and every cleanup in result { @graph.is_running_attempt(cleanup) }
   claim every id: Id, hold: Text {
-    if @graph.is_due(id, hold) { names_hold(result, id, hold) }
+    if @graph.is_running(id, hold) { names_hold(result, id, hold) }
   }
 
   ids = @graph.cleaning_ids()
@@ -451,7 +466,9 @@ pub fn Registry.pending_cleanups(self) -> List<Cleanup> {
   for at, id in ids {
     invariant every cleanup in pending { ids[..at].has(cleanup.resource.id) }
     invariant every other: Id, hold: Text {
-      if ids[..at].has(other) and @graph.is_due(other, hold) { names_hold(pending, other, hold) }
+      if ids[..at].has(other) and @graph.is_running(other, hold) {
+        names_hold(pending, other, hold)
+      }
     }
 
     pending.append(@graph.running_cleanups(id))
@@ -481,6 +498,7 @@ fn Registry.start_deleting(edit self, id: Id, mode: Mode) -> Work {
   claim lists_marked(old @graph, @graph, result.marked)
   claim hands_out(old @graph, @graph, result.cleanups)
   claim spreads(old @graph, @graph, id, mode) and keeps_links(old @graph, @graph)
+  claim same_setbacks(old @graph, @graph) and @policy == old @policy
   claim keeps_holds(old @graph, @graph) and lists_removals(old @graph, @graph, result.removals)
 
   marked = @graph.cascade(id, mode)

@@ -53,7 +53,18 @@ fn Graph.is_waiting(self, id: Id) -> Bool {
 
 // Tells the schedule whether a resource is waiting, after a change that may have started or ended
 // that.
-fn Graph.update_held_back(edit self, id: Id) { @schedule.set_held_back(id, @node(id).is_waiting()) }
+fn Graph.update_held_back(edit self, id: Id) {
+  claim identical(@nodes, old @nodes) and same_setbacks(old self, self)
+  claim every hold: Text {
+    if @latest(id, hold) is not none { @schedule.is_held_back(id) == @nodes[id].is_waiting() }
+  }
+
+  claim every other: Id {
+    other == id or @schedule.is_held_back(other) == (old @schedule).is_held_back(other)
+  }
+
+  @schedule.set_held_back(id, @node(id).is_waiting())
+}
 
 // Whether a resource is live, and has no live owner.
 fn Graph.is_unowned(self, id: Id) -> Bool {
@@ -94,13 +105,14 @@ fn Graph.resources(self, ids: [Id]) -> List<Resource> {
 }
 
 fn Graph.running_cleanups(self, id: Id) -> List<Cleanup> {
-  claim result.all_distinct(cleanup => cleanup)
+  proved require @is_cleaning(id)
+  claim result.all_distinct(cleanup => (cleanup.resource, cleanup.hold))
   claim every cleanup in result {
-    cleanup.resource.id == id and @has_resource(cleanup.resource) and @has_hold(id, cleanup.hold)
+    cleanup.resource.id == id and @has_resource(cleanup.resource) and @is_running_attempt(cleanup)
   }
 
   claim every hold: Text {
-    if @has_hold(id, hold) { names_hold(result, id, hold) }
+    if @is_running(id, hold) { names_hold(result, id, hold) }
   }
 
   @node(id).hold_list().filter_map(hold => {

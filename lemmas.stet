@@ -165,3 +165,20 @@ proof fn doubling_grows(first_wait: Int, fewer: Int, more: Int) {
 
   if fewer < more { doubling_grows(first_wait, fewer, more - 1) }
 }
+
+proof fn waiting_is_known(graph: Graph) {
+  require graph.is_consistent()
+  claim every id: Id {
+    if graph.has(id) { graph.nodes[id].is_waiting() == graph.waits_for_child(id) }
+  }
+
+  prove every id: Id {
+    if graph.has(id) and graph.nodes[id].is_waiting() {
+      graph.lists_blocker(id, graph.nodes[id].blockers.keys()[0])
+    }
+  }
+
+  prove every id: Id, child: Id {
+    if graph.waits_for(id, child) { graph.lists_blocker(id, child) }
+  }
+}

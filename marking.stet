@@ -116,6 +116,7 @@ fn Graph.mark(edit self, id: Id, mode: Mode) {
   children = @nodes[id].children
   for child in children {
     invariant same_resources(start, self) and same_modes(start, self) and same_links(start, self)
+    invariant @is_scheduled()
     invariant every above: Id, below: Id {
       @lists_child(above, below) == start.lists_child(above, below)
         and @lists_blocker(above, below) == start.lists_blocker(above, below)
@@ -130,6 +131,7 @@ fn Graph.mark(edit self, id: Id, mode: Mode) {
   owners = @nodes[id].owners
   for owner, is_blocking in owners {
     invariant same_resources(start, self) and same_modes(start, self) and same_links(start, self)
+    invariant @is_scheduled()
     invariant every above: Id, below: Id {
       @lists_child(above, below) == start.lists_child(above, below)
         and @lists_live_owner(above, below) == midway.lists_live_owner(above, below)

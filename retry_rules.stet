@@ -36,3 +36,160 @@ spec fn Schedule.offers(self, id: Id, hold: Str, time: Int) -> Bool {
 spec fn is_in_order(time: Int, id: Id, hold: Str, later: Int, other: Id, name: Str) -> Bool {
   time < later or (time == later and (id.number < other.number or (id == other and hold <= name)))
 }
+
+spec fn Graph.latest(self, id: Id, hold: Str) -> Setback? { @schedule.latest(id, hold) }
+
+// Only a due cleanup has a setback, and the schedule knows whether its resource is waiting.
+spec fn Graph.is_scheduled(self) -> Bool {
+  every id: Id, hold: Text {
+    if @latest(id, hold) is not none {
+      @is_due(id, hold) and @is_marked(id) and @schedule.is_held_back(id) == @nodes[id].is_waiting()
+    }
+  }
+}
+
+spec fn same_setbacks(before: Graph, after: Graph) -> Bool {
+  every id: Id, hold: Text { after.latest(id, hold) == before.latest(id, hold) }
+}
+
+spec fn same_setbacks_except(before: Graph, after: Graph, id: Id, hold: Str) -> Bool {
+  every other: Id, name: Text {
+    (other == id and name == hold) or after.latest(other, name) == before.latest(other, name)
+  }
+}
+
+// The number of a cleanup's attempts that have been reported as failed.
+spec fn Graph.failed(self, id: Id, hold: Str) -> Int {
+  if @latest(id, hold) is some(setback) { setback.attempt } else { 0 }
+}
+
+spec fn Graph.is_running(self, id: Id, hold: Str) -> Bool {
+  @is_due(id, hold) and if @latest(id, hold) is some(setback) { setback.state == :running }
+}
+
+// The number of a due cleanup's attempts that have been handed out.
+spec fn Graph.attempts(self, id: Id, hold: Str) -> Int {
+  @failed(id, hold) + if @is_running(id, hold) { 1 } else { 0 }
+}
+
+spec fn Graph.is_running_attempt(self, cleanup: Cleanup) -> Bool {
+  @is_running(cleanup.resource.id, cleanup.hold)
+    and cleanup.attempt == @attempts(cleanup.resource.id, cleanup.hold)
+}
+
+spec fn Graph.was_handed_out(self, cleanup: Cleanup) -> Bool {
+  @has_resource(cleanup.resource)
+    and @is_due(cleanup.resource.id, cleanup.hold)
+    and 1 <= cleanup.attempt <= @attempts(cleanup.resource.id, cleanup.hold)
+}
+
+// What a cleanup's count of failures would be after one more.
+spec fn Graph.next_count(self, id: Id, hold: Str) -> Int {
+  if @latest(id, hold) is some(setback) { setback.count + 1 } else { 1 }
+}
+
+// Whether a cleanup is waiting for this time, and its resource isn't waiting for a child.
+spec fn Graph.retries_at(self, id: Id, hold: Str, time: Int) -> Bool {
+  @latest(id, hold) is some(setback)
+    and setback.state == :waiting(time)
+    and not @waits_for_child(id)
+}
+
+// A waiting cleanup's retry time.
+spec fn Graph.time_of(self, cleanup: Cleanup) -> Int {
+  setback = @latest(cleanup.resource.id, cleanup.hold) else return 0
+  if setback.state is :waiting(time) { time } else { 0 }
+}
+
+// Whether a waiting cleanup's retry goes before this other one, or is the same.
+spec fn Graph.goes_before(self, cleanup: Cleanup, time: Int, id: Id, hold: Str) -> Bool {
+  is_in_order(@time_of(cleanup), cleanup.resource.id, cleanup.hold, time, id, hold)
+}
+
+spec fn Graph.are_in_order(self, retries: [Cleanup]) -> Bool {
+  every at, later in retries {
+    every earlier in 0..at {
+      @goes_before(retries[earlier], @time_of(later), later.resource.id, later.hold)
+    }
+  }
+}
+
+// This is the attempt after one that failed, its time has come, and it isn't held back.
+spec fn Graph.may_retry(self, retry: Cleanup, now: Int) -> Bool {
+  @has_resource(retry.resource)
+    and @is_due(retry.resource.id, retry.hold)
+    and @retries_at(retry.resource.id, retry.hold, @time_of(retry))
+    and @time_of(retry) <= now
+    and retry.attempt == @failed(retry.resource.id, retry.hold) + 1
+}
+
+spec fn is_retried(before: Setback?, after: Setback?) -> Bool {
+  before is some(setback) and after == Setback { ..setback, state: :running }
+}
+
+// Just these cleanups have been set running, and they keep their latest failures and their counts.
+spec fn starts_just(before: Graph, after: Graph, retries: [Cleanup]) -> Bool {
+  every id: Id, hold: Text {
+    if names_hold(retries, id, hold) {
+      is_retried(before.latest(id, hold), after.latest(id, hold))
+    } else {
+      after.latest(id, hold) == before.latest(id, hold)
+    }
+  }
+}
+
+spec fn is_resumed(before: Setback?, after: Setback?, now: Int) -> Bool {
+  setback = before else return after is none
+  match setback.state {
+    :running => after == setback
+    :parked => after == Setback { ..setback, count: 0, state: :waiting(now) }
+    :waiting(time) => after == Setback { ..setback, count: 0, state: :waiting(min(time, now)) }
+  }
+}
+
+// Every cleanup of these resources has been resumed, and no other has changed.
+spec fn resumes_just(before: Graph, after: Graph, ids: [Id], now: Int) -> Bool {
+  every id: Id, hold: Text {
+    if ids.has(id) {
+      is_resumed(before.latest(id, hold), after.latest(id, hold), now)
+    } else {
+      after.latest(id, hold) == before.latest(id, hold)
+    }
+  }
+}
+
+// This is a cleanup's latest failure, with what has become of it.
+spec fn Graph.has_failure(self, failure: Failure) -> Bool {
+  id = failure.cleanup.resource.id
+  setback = @latest(id, failure.cleanup.hold) else return false
+  @has_resource(failure.cleanup.resource)
+    and failure.cleanup.attempt == setback.attempt
+    and failure.reason == setback.reason
+    and match failure.outlook {
+      :retry_at(time) => setback.state == :waiting(time) and not @waits_for_child(id)
+      :held_back => setback.state is :waiting(_) and @waits_for_child(id)
+      :parked => setback.state == :parked
+      :running(attempt) => setback.state == :running and attempt == setback.attempt + 1
+    }
+}
+
+spec fn names_failure(failures: [Failure], id: Id, hold: Str) -> Bool {
+  any failure in failures {
+    failure.cleanup.resource.id == id and failure.cleanup.hold == hold
+  }
+}
+
+// These are the latest failures of all of one resource's cleanups.
+spec fn Graph.has_failures(self, id: Id, failures: [Failure]) -> Bool {
+  (every failure in failures { failure.cleanup.resource.id == id and @has_failure(failure) })
+    and every hold: Text {
+      if @latest(id, hold) is not none { names_failure(failures, id, hold) }
+    }
+}
+
+spec fn Graph.has_just_setbacks(self, saved: [SavedFailure]) -> Bool {
+  (every each in saved { @latest(each.id, each.hold) == each.latest })
+    and every id: Id, hold: Text {
+      if @latest(id, hold) is not none { saved.any(each => each.id == id and each.hold == hold) }
+    }
+}

@@ -24,6 +24,38 @@ pub fn Registry.report_failure(
   now: Int,
   is_permanent: Bool = false,
 ) fails Problem | RetryProblem {
+  spec target = cleanup.resource.id
+  spec is_news = (old @graph).was_handed_out(cleanup) and (old @graph).is_running_attempt(cleanup)
+  spec failures = (old @graph).next_count(target, cleanup.hold)
+  spec parks = is_permanent or failures >= (old @policy).limit
+  spec retry_time = now + (old @policy).wait(failures)
+
+  claim succeeds
+    == if is_news {
+      cleanup.attempt < Int.max_value() and (parks or retry_time <= Int.max_value())
+    } else if (old @graph).has_hold(target, cleanup.hold) {
+      (old @graph).was_handed_out(cleanup)
+    } else {
+      1 <= target.number <= @last_number
+    }
+
+  claim if succeeds and is_news {
+    @graph.latest(target, cleanup.hold) is some(setback)
+      and setback.attempt == cleanup.attempt
+      and setback.reason == reason
+      and setback.count == failures
+      and if parks {
+        setback.state == :parked
+      } else {
+        setback.state is :waiting(time) and time == retry_time and time > now
+      }
+  } else {
+    identical(self, old self)
+  }
+
+  claim identical(@graph.nodes, old @graph.nodes)
+  claim same_setbacks_except(old @graph, @graph, target, cleanup.hold)
+
   id = cleanup.resource.id
   @check_known(id)
   node = @graph.nodes.get(id) else return
@@ -51,8 +83,32 @@ pub fn Registry.report_failure(
 // Hands out the next attempts of up to `maximum` waiting cleanups whose time has come: earliest
 // retry time first, then oldest resource, then hold name. It skips those that are held back.
 pub fn Registry.take_retries(edit self, now: Int, maximum: Int) -> List<Cleanup> {
+  claim result.size <= max(maximum, 0) and @graph.are_due(result)
+  claim every retry in result { (old @graph).may_retry(retry, now) }
+  claim identical(@graph.nodes, old @graph.nodes) and starts_just(old @graph, @graph, result)
+  claim (old @graph).are_in_order(result)
+
+  // A retry is only left if it's early or there was no room, and it goes after all that were taken.
+  claim every id: Id, hold: Text, time: Int {
+    if @graph.retries_at(id, hold, time) {
+      (time > now or result.size >= maximum)
+        and every retry in result { (old @graph).goes_before(retry, time, id, hold) }
+    }
+  }
+
   var retries = List<Cleanup>()
-  while retries.size < maximum and @graph.schedule.first() is some(next) and next.time <= now {
+  while retries.size < maximum and @graph.first_retry() is some(next) and next.time <= now {
+    invariant retries.size <= max(maximum, 0) and @graph.is_consistent()
+    invariant retries.all_distinct(retry => (retry.resource, retry.hold))
+    invariant every retry in retries { (old @graph).may_retry(retry, now) }
+    invariant identical(@graph.nodes, old @graph.nodes) and starts_just(old @graph, @graph, retries)
+    invariant (old @graph).are_in_order(retries)
+    invariant every id: Id, hold: Text, time: Int {
+      if @graph.retries_at(id, hold, time) {
+        every retry in retries { (old @graph).goes_before(retry, time, id, hold) }
+      }
+    }
+
     retries.push(@graph.start_retry(next.id, next.hold))
   }
 
@@ -60,26 +116,85 @@ pub fn Registry.take_retries(edit self, now: Int, maximum: Int) -> List<Cleanup>
 }
 
 // Returns the earliest time at which `take_retries` has something to hand out.
-pub fn Registry.next_retry_time(self) -> Int? { @graph.schedule.first()?.time }
+pub fn Registry.next_retry_time(self) -> Int? {
+  claim if result is some(time) {
+    any id: Id, hold: Text { @graph.retries_at(id, hold, time) }
+  }
+
+  claim every id: Id, hold: Text, later: Int {
+    if @graph.retries_at(id, hold, later) { result is some(time) and time <= later }
+  }
+
+  @graph.first_retry()?.time
+}
 
 // Makes each waiting or parked cleanup in a deletion's explanation wait for `now`, or for its own
 // time if that's earlier, and clears its count of failures.
 pub fn Registry.resume(edit self, id: Id, now: Int) fails Problem {
-  explanation = @explain(id)
-  for blocker in explanation.blockers { @graph.resume(blocker.resource.id, now) }
+  claim succeeds == (1 <= id.number <= @last_number)
+  claim identical(@graph.nodes, old @graph.nodes)
+  claim if (old @graph).is_marked(id) {
+    any ids: List<Id> {
+      (old @graph).lists_waits(id, ids) and resumes_just(old @graph, @graph, ids, now)
+    }
+  } else {
+    identical(self, old self)
+  }
+
+  ids = @explain(id).blockers.map(blocker => blocker.resource.id)
+  for at, other in ids {
+    invariant @graph.is_consistent() and identical(@graph.nodes, old @graph.nodes)
+    invariant resumes_just(old @graph, @graph, ids[..at], now)
+    invariant if at == 0 { identical(self, old self) }
+
+    @graph.resume(other, now)
+  }
 }
 
 // Returns each unfinished cleanup that has ever failed, by oldest resource and then hold name.
 pub fn Registry.failures(self) -> List<Failure> {
+  claim every failure in result { @graph.has_failure(failure) }
+  claim every id: Id, hold: Text {
+    if @graph.latest(id, hold) is not none { names_failure(result, id, hold) }
+  }
+
   @graph.schedule.keys().map(((id, hold)) => @graph.failure(id, hold))
 }
 
 fn Graph.record_setback(edit self, id: Id, hold: Str, take setback: Setback) {
+  proved require @is_consistent() and @is_marked(id) and @is_due(id, hold)
+  claim @is_consistent() and identical(@nodes, old @nodes)
+  claim @latest(id, hold) == old setback and same_setbacks_except(old self, self, id, hold)
+
   @schedule.set(id, hold, setback)
   @update_held_back(id)
 }
 
+fn Graph.first_retry(self) -> Retry? {
+  proved require @is_consistent()
+  claim if result is some(first) { @retries_at(first.id, first.hold, first.time) }
+  claim every id: Id, hold: Text, time: Int {
+    if @retries_at(id, hold, time) {
+      result is some(first) and is_in_order(first.time, first.id, first.hold, time, id, hold)
+    }
+  }
+
+  proof waiting_is_known(self)
+  prove every id: Id, hold: Text, time: Int {
+    @retries_at(id, hold, time) == @schedule.offers(id, hold, time)
+  }
+
+  @schedule.first()
+}
+
 fn Graph.start_retry(edit self, id: Id, hold: Str) -> Cleanup {
+  proved require @is_consistent() and @latest(id, hold) is not none
+  claim @is_consistent() and identical(@nodes, old @nodes)
+  claim is_retried((old self).latest(id, hold), @latest(id, hold))
+  claim same_setbacks_except(old self, self, id, hold)
+  claim result.resource.id == id and @has_resource(result.resource) and result.hold == hold
+  claim result.attempt == (old self).failed(id, hold) + 1
+
   setback = Setback { ..@setback(id, hold), state: :running }
   attempt = setback.attempt + 1
   @schedule.set(id, hold, setback)
@@ -87,15 +202,36 @@ fn Graph.start_retry(edit self, id: Id, hold: Str) -> Cleanup {
 }
 
 fn Graph.resume(edit self, id: Id, now: Int) {
+  proved require @is_consistent()
+  claim @is_consistent() and identical(@nodes, old @nodes)
+  claim resumes_just(old self, self, [id], now)
+
   holds = @schedule.holds(id)
-  for hold in holds { @schedule.set(id, hold, @setback(id, hold).resumed(now)) }
+  for at, hold in holds {
+    invariant @is_consistent() and identical(@nodes, old @nodes)
+    invariant every other: Id, name: Text {
+      if other == id and holds[..at].has(name) {
+        is_resumed((old self).latest(other, name), @latest(other, name), now)
+      } else {
+        @latest(other, name) == (old self).latest(other, name)
+      }
+    }
+
+    @schedule.set(id, hold, @setback(id, hold).resumed(now))
+  }
 }
 
 fn Graph.failures(self, id: Id) -> List<Failure> {
+  proved require @is_consistent()
+  claim @has_failures(id, result)
+
   @schedule.holds(id).map(hold => @failure(id, hold))
 }
 
 fn Graph.failure(self, id: Id, hold: Str) -> Failure {
+  proved require @is_consistent()
+  claim result.cleanup.resource.id == id and result.cleanup.hold == hold and @has_failure(result)
+
   setback = @setback(id, hold)
   outlook: Outlook = match setback.state {
     :waiting(time) => if @is_waiting(id) { :held_back } else { :retry_at(time) }

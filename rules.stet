@@ -50,7 +50,7 @@ spec fn Graph.lists_blocker(self, owner: Id, child: Id) -> Bool {
   @has(owner) and @nodes[owner].blockers.has(child)
 }
 
-// No link dangles, and each set that follows from the links is up to date.
+// No link dangles, and the schedule and each set that follows from the links are up to date.
 spec fn Graph.is_consistent(self) -> Bool {
   (every owner: Id, child: Id { @lists_child(owner, child) == @owns(owner, child) })
     and (every owner: Id, child: Id {
@@ -59,14 +59,17 @@ spec fn Graph.is_consistent(self) -> Bool {
     and (every owner: Id, child: Id {
       @lists_blocker(owner, child) == (@blocks(child, owner) and @is_marked(child))
     })
+    and @is_scheduled()
 }
 
-// The resources are the same ones, with the same names and holds, and no cleanup was handed out.
+// The resources are the same ones, with the same names, holds and setbacks, and no cleanup was
+// handed out.
 spec fn same_resources(before: Graph, after: Graph) -> Bool {
   (every id: Id { after.has(id) == before.has(id) })
     and same_names(before, after)
     and same_holds(before, after)
     and same_cleaning(before, after)
+    and same_setbacks(before, after)
 }
 
 // Each resource that's there afterward was there before, with the same holds.
@@ -181,6 +184,7 @@ spec fn keeps_links(before: Graph, after: Graph) -> Bool {
 spec fn only_removed(before: Graph, after: Graph) -> Bool {
   same_names(before, after)
     and same_holds(before, after)
+    and same_setbacks(before, after)
     and (every id: Id {
       if after.has(id) {
         after.mode(id) == before.mode(id)
@@ -217,9 +221,10 @@ spec fn names_hold(cleanups: [Cleanup], id: Id, hold: Str) -> Bool {
   any cleanup in cleanups { cleanup.resource.id == id and cleanup.hold == hold }
 }
 
-// Each of these cleanups is due, is for a marked resource, and is listed once.
+// Each of these cleanups is due, is for a marked resource, and is listed once, whatever its
+// attempt.
 spec fn Graph.are_due(self, cleanups: [Cleanup]) -> Bool {
-  cleanups.all_distinct(cleanup => cleanup) and every cleanup in cleanups {
+  cleanups.all_distinct(cleanup => (cleanup.resource, cleanup.hold)) and every cleanup in cleanups {
     @has_resource(cleanup.resource)
       and @is_marked(cleanup.resource.id)
       and @is_due(cleanup.resource.id, cleanup.hold)
@@ -229,6 +234,7 @@ spec fn Graph.are_due(self, cleanups: [Cleanup]) -> Bool {
 // These are exactly the cleanups that have become due, and none has a child left to wait for.
 spec fn hands_out(before: Graph, after: Graph, cleanups: [Cleanup]) -> Bool {
   after.are_due(cleanups)
+    and (every cleanup in cleanups { cleanup.attempt == 1 })
     and (every cleanup in cleanups {
       not before.is_cleaning(cleanup.resource.id) and not after.waits_for_child(cleanup.resource.id)
     })
@@ -432,7 +438,7 @@ spec fn Graph.waits_for_child(self, id: Id) -> Bool {
   @mode(id) == :foreground and any child: Id { @blocks(child, id) and @is_marked(child) }
 }
 
-// Whether a marked resource has neither a child to wait for nor a cleanup that's running.
+// Whether a marked resource has neither a child to wait for nor a cleanup that's due.
 spec fn Graph.is_stalled(self, id: Id) -> Bool {
   @is_marked(id)
     and not @waits_for_child(id)
@@ -454,6 +460,7 @@ spec fn Graph.is_described_by(self, blocker: Blocker) -> Bool {
     and (every hold: Text {
       blocker.queued.has(hold) == (@has_hold(id, hold) and not @is_due(id, hold))
     })
+    and @has_failures(id, blocker.failures)
     and (every child in blocker.children { @has_resource(child) and @waits_for(id, child.id) })
     and (every child: Id {
       if @waits_for(id, child) { blocker.children.any(each => each.id == child) }
@@ -492,6 +499,8 @@ spec fn Graph.has_owners(self, child: Id, owners: [Owner]) -> Bool {
 
 spec fn Registry.agrees_with(self, saved: SavedRegistry) -> Bool {
   @last_number == saved.last_number
+    and @policy == (saved.policy else Policy {})
+    and @graph.has_just_setbacks(saved.failures)
     and (every each in saved.resources { @graph.agrees_with(each) })
     and (every each in saved.resources { @graph.has_owners(each.id, each.owners) })
     and (every id: Id {

@@ -73,13 +73,16 @@ fn Graph.saved(self, id: Id) -> SavedResource {
 }
 
 fn Graph.saved_failures(self) -> List<SavedFailure> {
+  claim @has_just_setbacks(result)
+
   @schedule.keys().map(((id, hold)) => SavedFailure { id, hold, latest: @setback(id, hold) })
 }
 
 // Adds the resources, live and unlinked, and returns their ids by name. It returns none if an id is
 // out of range, or an id or a name is repeated.
 fn Graph.load_resources(edit self, saved: SavedRegistry) -> Map<Text, Id>? {
-  proved require @nodes.is_empty()
+  proved require @nodes.is_empty() and @is_scheduled()
+  claim same_setbacks(old self, self)
   claim every owner: Id, child: Id { not @owns(owner, child) }
   claim if result is some(ids) {
     @is_consistent()
@@ -113,7 +116,7 @@ fn Graph.load_links_and_marks(edit self, resources: [SavedResource]) -> Bool {
   proved require @is_consistent() and @has_just(resources)
   proved require every each in resources { @is_live(each.id) }
   proved require every owner: Id, child: Id { not @owns(owner, child) }
-  claim @is_consistent() and same_names(old self, self)
+  claim @is_consistent() and same_names(old self, self) and same_setbacks(old self, self)
   claim every id: Id { @has(id) == (old self).has(id) }
   claim if result {
     every each in resources { @agrees_with(each) }
@@ -124,6 +127,8 @@ fn Graph.load_links_and_marks(edit self, resources: [SavedResource]) -> Bool {
   }
 
   for at, each in resources {
+    // The prover can find these itself, but takes minutes.
+    invariant @is_consistent() and same_names(old self, self) and same_setbacks(old self, self)
     invariant every id: Id { @has(id) == (old self).has(id) }
     invariant every i in at..resources.size { @is_live(resources[i].id) }
     invariant every i in at..resources.size {
@@ -140,6 +145,7 @@ fn Graph.load_links_and_marks(edit self, resources: [SavedResource]) -> Bool {
     spec unlinked = self
     @connect_all(each.id, each.owners)
     if each.mode is some(mode) { @mark(each.id, mode) }
+    prove every hold: Text { @latest(each.id, hold) is none }  // It was live until now.
     @nodes[each.id].is_cleaning = each.is_cleaning
 
     // Only this resource has gained owners, so the earlier ones still have just theirs.
@@ -152,7 +158,14 @@ fn Graph.load_links_and_marks(edit self, resources: [SavedResource]) -> Bool {
 
 // Returns false if a failure's cleanup isn't due, or is listed twice.
 fn Graph.load_failures(edit self, failures: [SavedFailure]) -> Bool {
-  for each in failures {
+  proved require @is_consistent() and @cleans_only_marked() and @has_just_setbacks([])
+  claim @is_consistent() and identical(@nodes, old @nodes)
+  claim if result { @has_just_setbacks(failures) }
+
+  for at, each in failures {
+    invariant @is_consistent() and identical(@nodes, old @nodes)
+    invariant @has_just_setbacks(failures[..at])
+
     node = @nodes.get(each.id) else return false
     if not node.is_cleaning or not node.holds.has(each.hold) { return false }
     if @schedule.get(each.id, each.hold) is not none { return false }
