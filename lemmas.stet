@@ -177,8 +177,4 @@ proof fn waiting_is_known(graph: Graph) {
       graph.lists_blocker(id, graph.nodes[id].blockers.keys()[0])
     }
   }
-
-  prove every id: Id, child: Id {
-    if graph.waits_for(id, child) { graph.lists_blocker(id, child) }
-  }
 }

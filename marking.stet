@@ -79,10 +79,6 @@ fn Graph.mark_with_descendants(edit self, root: Id) -> List<Id> {
 
     child = candidates[done]
     spec previous = self
-    spec rest = candidates[done + 1..]
-    prove every id: Id {
-      if is_stranded(old self, self, id) { id == child or rest.has(id) }
-    }
 
     done += 1
     if @is_unowned(child) {

@@ -41,6 +41,7 @@ fn Policy.wait_after(self, count: Int) -> Int {
 
   var wait = @first_wait
   for done in 1..count {
+    // The wait hasn't been capped yet, and once it would be, so would every later one.
     invariant wait == doubled(@first_wait, done) and 1 <= wait <= @longest_wait
 
     proof doubling_grows(@first_wait, done + 1, count)

@@ -62,9 +62,6 @@ fn Graph.settle(edit self, changed: [Id], edit work: Work) {
       @nodes[id].is_cleaning = true
       work.cleanups.append(@running_cleanups(id))
       prove same_links(previous, self) and same_modes(previous, self) and same_holds(previous, self)
-      prove every other: Id {
-        if @is_stalled(other) { other != id and previous.is_stalled(other) }
-      }
     }
   }
 }

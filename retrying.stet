@@ -180,10 +180,6 @@ fn Graph.first_retry(self) -> Retry? {
   }
 
   proof waiting_is_known(self)
-  prove every id: Id, hold: Text, time: Int {
-    @retries_at(id, hold, time) == @schedule.offers(id, hold, time)
-  }
-
   @schedule.first()
 }
 

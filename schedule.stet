@@ -52,12 +52,7 @@ fn Setbacks.first(self) -> (Int, Str)? {
     }
   }
 
-  prove every other: Text, later: Int {
-    if @waits_until(other, later) { @by_time.has((later, other)) }
-  }
-
   entry = try @by_time.first()
-  prove @by_time.has((entry.key.0, entry.key.1))
   (entry.key.0, entry.key.1[..])
 }
 
@@ -156,7 +151,6 @@ fn Schedule.first(self) -> Retry? {
   id = Id { number: entry.key.1 }
   prove @queue.has((entry.key.0, id.number))
   (time, hold) = @resources.get(id)?.first() else panic("a resource in the queue has a retry")
-  prove time == entry.key.0
   Retry { time, id, hold }
 }
 
