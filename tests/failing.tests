@@ -1,4 +1,4 @@
-import deletion { Cleanup, Failure, Id, Policy, Registry, Resource }
+import deletion { Cleanup, Failure, Id, Policy, Problem, Registry, Resource }
 import ./helpers { add_child, outlooks, start_cleanup, summary }
 
 test "a failed cleanup keeps its hold, and is no longer pending" {
@@ -84,4 +84,14 @@ test "a success releases a waiting or parked cleanup, whatever attempt it names"
   registry.report_failure(erase, "down", 0, is_permanent: each(false, true))
   expect summary(registry.finish(Cleanup { ..erase, attempt: each(0, 1, 7) })) == "remove file"
   expect registry.failures().is_empty()
+}
+
+// A new case of Problem would stop this from compiling, along with any caller's own such match.
+test "a caller from before retries still matches every problem" (problem: Problem) {
+  match problem {
+    :name_taken(_) | :unknown(_) | :being_deleted(_) | :other_mode(_, _) => {}
+    :removed(_) | :not_due(_) | :cycle(_) | :out_of_ids => {}
+  }
+
+  expect "{problem}".lines().size == 1
 }
