@@ -1,5 +1,5 @@
 # deletion
-A Stet package that carries owned resources through marking, cleanup and final removal. You register resources, their owners and their cleanup holds, and then request deletions and report finished cleanups. It tells you which cleanups to run, which records to remove, and what a stuck deletion is waiting for. It does no input or output of its own.
+A Stet package that carries owned resources through marking, cleanup and final removal. You register resources, their owners and their cleanup holds, and then request deletions and report how their cleanups went. It tells you which cleanups to run, when to retry those that failed, which records to remove, and what a stuck deletion is waiting for. It does no input or output of its own.
 
 Add it to your project with `stet add PATH/TO/THIS/FOLDER local/deletion`.
 
@@ -42,13 +42,18 @@ demo/main.stet is a longer example, with a shared child, a failed cleanup and a 
 | `add_hold(id, hold)`, `drop_hold(id, hold)` | Changes a live resource's holds. |
 | `link(child, owners)`, `unlink(child, owner)` | Changes a live child's owners. A link is blocking unless it says `is_blocking: false`. Cycles are refused. |
 | `delete(id, mode)` | Marks a resource, and whatever goes with it. |
-| `finish(cleanup)` | Reports that a cleanup has succeeded. It's safe to report one twice. |
-| `pending_cleanups()` | Lists the cleanups that were handed out and aren't finished, for retries. |
+| `finish(cleanup)` | Reports that a cleanup has succeeded, whatever attempt it names, and even if it's waiting or parked. It's safe to report one twice. |
+| `report_failure(cleanup, reason, now, is_permanent)` | Reports that an attempt has failed. The hold stays, and the cleanup waits for a retry or is parked. It's safe to report one twice. |
+| `take_retries(now, maximum)`, `next_retry_time()` | Hands out the retries whose time has come, earliest first, or says when the next one is. |
+| `resume(id, now)` | Makes the waiting and parked cleanups in a deletion's explanation ready by `now`, and clears their counts of failures. |
+| `policy`, `set_policy(policy)` | Reads or sets the first wait, the longest wait and the limit, which are 10, 600 and 8 by default. |
+| `failures()` | Lists the latest failure of each unfinished cleanup that has had one. |
+| `pending_cleanups()` | Lists the attempts that are running: they were handed out, and nothing has been reported since. |
 | `explain(id)` | Lists the resources and holds that a deletion waits for. Print it, read its `blockers`, or get the `chain_to` one of them. The chain to any other resource is empty. |
 | `unfinished()` | Lists everything that's marked, including what a background delete left behind. |
 | `status(id)`, `holds(id)`, `owners(id)`, `children(id)` | Reads one resource. |
 
-`delete`, `finish` and `link` return `Work`: the resources that were `marked`, the `removals` to make, and then the `cleanups` to run. Make the removals in the order that you get them, within a call and from one call to the next. A refused call fails with a `Problem`.
+`delete`, `finish` and `link` return `Work`: the resources that were `marked`, the `removals` to make, and then the `cleanups` to run. Make the removals in the order that you get them, within a call and from one call to the next. A refused call fails with a `Problem`, or with a `RetryProblem` for a bad policy, or a retry time or attempt number that's too large.
 
 | Mode | Children with no other live owner | The resource's own cleanups and removal |
 |-|-|-|
@@ -58,15 +63,29 @@ demo/main.stet is a longer example, with a shared child, a failed cleanup and a 
 
 **A child that appears midway** is added and linked like any other. If it has no live owner, it joins its owner's foreground or background deletion, and `link` returns the work for that. So pass all of its owners in one call. If an owner has already been removed, `link` fails with `:removed` and that owner's id, and makes none of the links. Link the child again to its other owners, since one of them may still need it. If it has no others, you can `delete` it to run its cleanups.
 
-**To survive a restart,** save the registry with `json.encode(registry)` or `bytes.encode(registry)`. A removal is handed out only once, so remove the records in the same transaction as that save. Run a call's cleanups only once that save is done, or a crash could bring a resource back as live after they've run. After loading, run `pending_cleanups()`. A cleanup may then run twice, so make that harmless. Load JSON with `json.decode_strict<Registry>`, since `json.decode` skips a misspelled `mode` field, and a resource with no mode is live.
+**When a cleanup fails,** report it with the time, in whole seconds. Its wait begins at the policy's first wait, and doubles with each further failure, up to the longest. If the failure is permanent, or the count of failures reaches the limit, it's *parked* until you `resume` it or report its success. Only `take_retries` hands out a retry, so call it at `next_retry_time()`. Ask for that time again after each call that changes the registry: a resource's retries are *held back* while it waits for a blocking child, and the `finish` that lets them go doesn't hand them out.
+
+```stet
+registry.report_failure(cleanup, "disk full", 100)
+Console.print("{registry.explain(file)}")
+retries = registry.take_retries(110, 100)  // This is the same cleanup, with `attempt: 2`.
+```
+```text
+file waits for cleanup erase-blob (attempt 1 failed: "disk full"; retry at 110)
+```
+The ending may also be `held back`, `parked` or `attempt 2 running`. A blocker's `failures` has the same as data. Its `running` has every hold whose cleanup has been handed out and not finished, so look in `failures` to see which are waiting or parked.
+
+**To survive a restart,** save the registry with `json.encode(registry)` or `bytes.encode(registry)`. A removal is handed out only once, so remove the records in the same transaction as that save. Run a call's cleanups or retries only once that save is done, or a crash could bring a resource back as live after they've run. After loading, run `pending_cleanups()`. A cleanup may then run twice, so make that harmless. Load JSON with `json.decode_strict<Registry>`, since `json.decode` skips a misspelled `mode` field, and a resource with no mode is live. A save from before retries loads with the default policy, and its due cleanups running as attempt 1. That older version can't be relied on to read a new save.
 
 A deletion takes time in proportion to the resources and links that it touches. A link's search for a cycle takes time in proportion to the links above its owners or those below the child, whichever are fewer. `pending_cleanups()` and `unfinished()` look at every resource, so don't call them after each report. Building, deleting, explaining, saving and loading a million resources took 5 to 10 seconds in all, depending on their shape, and about 2 GB at its peak.
 
+`next_retry_time()` reads the front of a sorted queue, and each failure or retry takes a few changes to it, however many are waiting or held back. `resume` takes time in proportion to the explanation, and `failures()` sorts all the failures. Deleting 200,000 files, failing each one's cleanup and retrying them 100 at a time took about a second.
+
 ## What's proved
-These hold for every call that returns, on a new registry or a loaded one. A cleanup is *due* from when it's handed out until you report it.
+These hold for every call that returns, on a new registry or a loaded one. A cleanup is *due* from when it's handed out until you report its success.
 
 **Holds and marks**
-- No resource is removed while it has a hold. A hold only goes when you drop it from a live resource, or report its cleanup once that's due.
+- No resource is removed while it has a hold. A hold only goes when you drop it from a live resource, or report its cleanup's success once that's due.
 - A marked resource never becomes live again, and a removed one never comes back.
 - A cascade takes a child exactly when it takes one of the child's owners and none of them survives. An orphaning delete takes only the resource that you named. `link` marks a child exactly when it has no live owner, and a new one is being deleted along with its children. No other call marks anything, and nothing is in orphan mode unless you asked for that.
 - A call's `marked` and `removals` are exactly the resources that it marked and removed, each once, with the right names.
@@ -76,28 +95,37 @@ These hold for every call that returns, on a new registry or a loaded one. A cle
 - Only `finish` removes a resource that was marked before the call.
 
 **Cleanups, and stuck deletions**
-- A call's `cleanups` are exactly those that it made due, and `pending_cleanups()` is exactly those that are due. Neither lists one twice, and no call's `cleanups` repeat an earlier call's.
+- A call's `cleanups` are exactly those that it made due, each as attempt 1, and `pending_cleanups()` is exactly those that are running, with their current attempts. Neither lists one twice, and no call's `cleanups` repeat an earlier call's.
 - No cleanup is due for a live resource. None is handed out while its resource is waiting for a blocking child.
 - No resource owns itself, directly or through others.
 - Every marked resource has a cleanup that's due, or waits for a descendant that has one. Its explanation names that cleanup.
-- An explanation's `blockers` are the resource and all that it waits for, and nothing else. Each has exactly its due cleanups as `running`, its other holds as `queued`, and the children that it waits for.
+- An explanation's `blockers` are the resource and all that it waits for, and nothing else. Each has exactly its due cleanups as `running`, its other holds as `queued`, their latest `failures`, and the children that it waits for.
+
+**Failures and retries**
+- Failing, retrying, parking and resuming change no hold, mark or link, and leave every due cleanup due. No other call changes a cleanup's state, apart from the success that ends it.
+- A failure only counts if it names the attempt that's running. It then parks the cleanup or sets its retry time just as the policy says, always later than the report's time, and changes no other cleanup. Setting the policy changes nothing else.
+- Only `take_retries` starts another attempt. Each is numbered one after the last, which has been reported as failed, so none is handed out twice. None is early or held back.
+- Retries come in order of time, then oldest resource, then hold name. There are never more than the maximum, and one whose time has come is only left if it's held back, or the maximum was reached by those before it.
+- `next_retry_time()` is the earliest time of a waiting cleanup that isn't held back, and is none only if there's no such cleanup.
+- `resume` changes just the waiting and parked cleanups of the resource and all that it waits for. Each then waits for the given time, or its own if earlier, with a count of zero and the same attempt number.
+- `failures()` has the latest failure of every unfinished cleanup that has had one, with what has become of it, and nothing else.
 
 **Refusals, repeats and restarts**
 - A refused call changes nothing. The calls that change the registry are refused only for the reasons given here and in NOTES.md. For instance, `link` accepts any owners that are still there for a live child, unless that would make a cycle.
-- A repeated `delete` or `finish` returns no work and changes nothing, except that foreground replaces background.
+- A repeated `delete` or `finish` returns no work and changes nothing, except that foreground replaces background. A repeated `report_failure` changes nothing.
 - `unfinished`, `holds`, `owners` and `children` leave nothing out, and list nothing that isn't so.
 - No two resources have the same name, and `find` returns the one that has it.
 - `add` never panics, even if a saved registry has used up its ids.
-- Turning a registry into a `SavedRegistry`, or one of those into a registry, keeps the last id, and each resource with its name, mode, holds, due cleanups and owners, and which links are blocking.
+- Turning a registry into a `SavedRegistry`, or one of those into a registry, keeps the last id, the policy, each cleanup's latest failure with its count and state, and each resource with its name, mode, holds, due cleanups and owners, and which links are blocking.
 
 ## What's only tested
 These are tested by examples, by comparing generated histories with a plain model, and on large registries.
 - That every call returns, and does so quickly.
 - That a background deletion, and a child that joins one, stay in the background unless a foreground one reaches them.
-- Which `Problem` a refused call fails with.
+- Which `Problem` or `RetryProblem` a refused call fails with.
 - An explanation's text, `chain_to`, and that its lists have no repeats and put the nearest blockers first.
-- The order of `pending_cleanups`, `unfinished`, `holds`, `owners` and `children`, and that `unfinished`, `holds` and `children` have no repeats.
-- The JSON and the bytes themselves, and that whatever was saved is accepted by a load.
+- The order of `pending_cleanups`, `failures`, `unfinished`, `holds`, `owners` and `children`, and that `failures`, `unfinished`, `holds` and `children` have no repeats.
+- The JSON and the bytes themselves, and that whatever was saved, by this version or the one before, is accepted by a load.
 
 ## What's checked at run time
-Some lookups of a stored id are checked on every call. Each load also checks the order that the `graph` library gives to show that there's no cycle. These would panic on a bug in this package or in that library.
+Some lookups of a stored id or hold are checked on every call. Each load also checks the order that the `graph` library gives to show that there's no cycle. These would panic on a bug in this package or in that library.
