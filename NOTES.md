@@ -1,7 +1,8 @@
 # Notes
 
 ## Open questions about the spec
-None.
+1. **What if a cascade would reach a protected resource?** The ticket on protection doesn't say. Marking it would break rule 12, and leaving it behind would break rule 5. So the whole `delete` is refused, and names the protected resource. To delete just its owner, first unlink it, give it another live owner, or use orphan mode. Would you rather have the cascade go on without it? That would need an exception to rule 5.
+2. **What if a child that appears midway is protected, or would take a protected resource with it?** For the same reason, that `link` is refused, and makes none of its links.
 
 ## Rules that must always hold
 1. Nothing is removed while it has a cleanup hold.
@@ -15,10 +16,12 @@ None.
 9. Each removal and each attempt at a cleanup is handed out once, and never for a live resource.
 10. Failing, retrying, parking and resuming never release a hold or lose a cleanup. It stays running, waiting or parked until I report its success.
 11. A retry never comes early, or before the previous attempt has been reported as failed.
+12. A protected resource is never marked for deletion.
+13. Protection changes only when I set it or lift it.
 
 ## Other rules that a user would notice
 **Deleting**
-- Deleting a resource by its id marks it even if it has live owners. Only a cascade spares.
+- Deleting a resource by its id marks it even if it has live owners, unless protection stops it. Only a cascade spares.
 - A background delete marks the children at once. Only their removal is left to happen later.
 - In a foreground delete, a parent's own cleanups aren't handed out until its blocking children are gone.
 - A foreground delete doesn't wait for a blocking child that it spares. If that child is marked later, while the parent is still there, the parent waits for it after all.
@@ -34,6 +37,14 @@ None.
 - If a blocking child appears after its parent's cleanups were handed out, they stay due. The parent's removal and its retries wait.
 - Deleting a removed resource, or reporting a hold that isn't there, does nothing. An id that was never given out is refused.
 
+**Protection**
+- Only a live resource can be protected, or have its protection lifted. Repeating either does nothing. A new, marked or removed resource isn't protected, and all three calls refuse an unknown id.
+- A `delete` or a `link` that would mark a protected resource is refused with `:protected`, a case of `Problem`. It gives the resource that was to be deleted or linked if that's protected, and otherwise the oldest protected one that would have been marked. A `link` that has another fault too is refused for that.
+- Protection stops nothing else. A protected child that a cascade spares, or that an orphaning delete leaves, doesn't stand in the way. It can be unlinked from its last owner.
+- Protection isn't a hold, and a child doesn't inherit it. A protected owner keeps a shared child alive just as any live owner does.
+- Both saved forms keep it, and an older save loads with nothing protected. A save that protects a marked or missing resource is refused.
+- A deletion's time depends on what it marks, or would have marked, and not on the size of the registry or on how many resources are protected.
+
 **Failed cleanups**
 - Times are whole seconds, which the caller passes in. They may be negative, and may go backwards.
 - Attempts are numbered from 1. A due cleanup is running, waiting for a retry, or parked, and only the running ones are pending.
@@ -48,7 +59,7 @@ None.
 - Resuming makes each waiting or parked cleanup in the deletion's explanation wait for the given time, or its own if earlier, and sets its count to zero. Attempt numbers go on, and running cleanups keep their counts. Resuming a live or removed resource does nothing.
 - An unfinished cleanup that has ever failed shows its latest failure, with the reason as a JSON string. The list of failures is by oldest resource, and then hold name.
 - Both saved forms keep the policy and the failures. An older save loads with the default policy, and its due cleanups running as attempt 1.
-- A caller who never reports a failure needs no change. So the new refusals aren't cases of `Problem`, and a blocker's `running` still has every due hold, even a waiting or parked one.
+- A caller who never reports a failure needs no change. So the refusals about retries aren't cases of `Problem`, and a blocker's `running` still has every due hold, even a waiting or parked one.
 
 **Ids and names**
 - A registry has 2^56 ids. Once they're used up, as a saved one may say they are, `add` fails with `:out_of_ids`, and every other call still works.
