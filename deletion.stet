@@ -501,7 +501,8 @@ fn Registry.start_deleting(edit self, id: Id, mode: Mode) -> Work {
   claim same_setbacks(old @graph, @graph) and @policy == old @policy
   claim keeps_holds(old @graph, @graph) and lists_removals(old @graph, @graph, result.removals)
 
-  marked = @graph.cascade(id, mode)
+  marked = @graph.plan_cascade(id, mode)
+  @graph.cascade(marked, mode)
   var work = Work { marked: @graph.resources(marked) }
   spec spread = @graph
   prove lists_marked(old @graph, spread, work.marked)

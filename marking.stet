@@ -15,14 +15,36 @@ fn Graph.joins_deletion(self, child: Id, owners: [Owner]) -> Bool {
     )
 }
 
-// Marks a live resource and all that goes with it, and returns them with owners before children.
-// That's done in one go, so a live owner is never one that a deletion has yet to reach.
-fn Graph.cascade(edit self, root: Id, mode: Mode) -> List<Id> {
+// Returns a live resource and all that would go with it, with owners before children.
+fn Graph.plan_cascade(self, root: Id, mode: Mode) -> List<Id> {
   proved require @is_consistent() and @is_live(root)
+  claim @is_cascade(result, root, mode)
+
+  if mode == :orphan { return [root] }
+
+  var taken = Set<Id>(), owners_taken = Map<Id, Int>(), candidates: List<Id> = [root], done = 0
+  while done < candidates.size {
+    id = candidates[done]
+    done += 1
+    node = @node(id)
+    is_last_owner_taken = owners_taken.get(id) == node.live_owners.size
+    if node.mode is none and (id == root or is_last_owner_taken) and taken.add(id) {
+      for child in node.children {
+        owners_taken.increment(child)
+        candidates.push(child)
+      }
+    }
+  }
+
+  taken.into_list()
+}
+
+// Marks all of a plan in one go, so a live owner is never one that a deletion has yet to reach.
+fn Graph.cascade(edit self, plan: [Id], mode: Mode) {
+  proved require @is_consistent() and plan.size > 0 and @is_cascade(plan, plan[0], mode)
   claim @is_consistent() and same_resources(old self, self) and same_links(old self, self)
-  claim none_revived(old self, self) and spreads(old self, self, root, mode)
-  claim every id: Id { result.has(id) == is_taken(old self, self, id) }
-  claim result.all_distinct(id => id)
+  claim none_revived(old self, self) and spreads(old self, self, plan[0], mode)
+  claim every id: Id { plan.has(id) == is_taken(old self, self, id) }
   claim keeps_modes(old self, self) and if (old self).is_promoted() { @is_promoted() }
   claim every id: Id {
     if mode == :foreground and is_taken(old self, self, id) { @mode(id) == :foreground }
@@ -33,71 +55,35 @@ fn Graph.cascade(edit self, root: Id, mode: Mode) -> List<Id> {
   }
 
   if mode == :orphan {
-    @mark(root, :orphan)
-    return [root]
+    @mark(plan[0], :orphan)
+    return
   }
 
-  marked = @mark_with_descendants(root)
+  for at, id in plan {
+    invariant @is_consistent() and same_resources(old self, self) and same_links(old self, self)
+    invariant only_marked(old self, self, plan[..at])
+
+    @mark(id, :background)
+  }
+
   spec spread = self
 
   // A child is part of an earlier foreground delete if it came late to it, or was spared till now.
-  for at, id in marked {
+  for at, id in plan {
     invariant @is_consistent() and same_resources(old self, self) and same_links(old self, self)
     invariant only_promoted(spread, self)
     invariant every i in 0..at {
-      if mode == :foreground { @mode(marked[i]) == :foreground }
+      if mode == :foreground { @mode(plan[i]) == :foreground }
     }
 
     invariant every owner: Id, child: Id {
       if (old self).is_promoted() and @needs_promoting(owner, child) {
-        marked.has(child) and not marked[..at].has(child)
+        plan.has(child) and not plan[..at].has(child)
       }
     }
 
     if mode == :foreground or @has_foreground_owner(@nodes[id]) { @promote(id) }
   }
-
-  marked
-}
-
-fn Graph.mark_with_descendants(edit self, root: Id) -> List<Id> {
-  proved require @is_consistent() and @is_live(root)
-  claim @is_consistent() and same_resources(old self, self) and same_links(old self, self)
-  claim only_marked(old self, self, result) and spreads(old self, self, root, :background)
-  claim result.all_distinct(id => id)
-
-  @mark(root, :background)
-  var marked: List<Id> = [root], candidates = @child_ids(root), done = 0
-  while done < candidates.size {
-    invariant @is_consistent() and same_resources(old self, self) and same_links(old self, self)
-    invariant only_marked(old self, self, marked) and is_taken(old self, self, root)
-    invariant spares_shared(old self, self, root) and spares_strangers(old self, self, root)
-    invariant every id in candidates { has_taken_owner(old self, self, id) }
-    invariant every id: Id {
-      if is_stranded(old self, self, id) { candidates[done..].has(id) }
-    }
-
-    child = candidates[done]
-    spec previous = self
-
-    done += 1
-    if @is_unowned(child) {
-      prove every owner: Id { not ((old self).owns(owner, child) and @is_live(owner)) }
-      @mark(child, :background)
-      prove every id: Id { @is_live(id) == (previous.is_live(id) and id != child) }
-      prove every id: Id {
-        if is_stranded(old self, self, id) {
-          id != child and (is_stranded(old self, previous, id) or @owns(child, id))
-        }
-      }
-
-      marked.push(child)
-      children = @child_ids(child)
-      candidates.extend(children)
-    }
-  }
-
-  marked
 }
 
 fn Graph.mark(edit self, id: Id, mode: Mode) {

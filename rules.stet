@@ -406,11 +406,26 @@ spec fn only_marked(before: Graph, after: Graph, marked: [Id]) -> Bool {
     })
 }
 
-// Whether a cascade has taken this live child's last live owner.
-spec fn is_stranded(before: Graph, after: Graph, child: Id) -> Bool {
-  after.is_live(child)
-    and (every owner: Id { not (before.owns(owner, child) and after.is_live(owner)) })
-    and has_taken_owner(before, after, child)
+// Whether marking this group would take a live child's last live owner.
+spec fn Graph.strands(self, group: [Id], child: Id) -> Bool {
+  @is_live(child) and (any owner in group { @owns(owner, child) }) and every owner: Id {
+    if @owns(owner, child) and @is_live(owner) { group.has(owner) }
+  }
+}
+
+spec fn Graph.has_all_stranded(self, group: [Id]) -> Bool {
+  every child: Id {
+    if @strands(group, child) { group.has(child) }
+  }
+}
+
+// These are the root, and then the other live resources that its deletion has to mark, each once.
+spec fn Graph.is_cascade(self, plan: [Id], root: Id, mode: Mode) -> Bool {
+  plan.size > 0
+    and plan[0] == root
+    and plan.all_distinct(id => id)
+    and (every id in plan { @is_live(id) and (id == root or @strands(plan, id)) })
+    and if mode == :orphan { plan.size == 1 } else { @has_all_stranded(plan) }
 }
 
 // Among the resources that are left, the child has been linked to these owners, and every other
