@@ -13,6 +13,7 @@ import sorted { SortedMap }
 part graph
 part cycles
 part marking
+part protection
 part removal
 part policy
 part schedule
@@ -65,6 +66,8 @@ pub type Problem =
   | not_due(Cleanup)  // The hold is there, but this cleanup or attempt hasn't been handed out.
   | cycle(Resource)   // It would own itself, and a foreground delete of it would wait forever.
   | out_of_ids        // The last id has been given out, as a saved registry may say.
+  // The call would have marked this resource. It may be a descendant of the one that was named.
+  | protected(Resource)
 
 Problem is Shown {
   fn text(self) -> Text {
@@ -81,6 +84,7 @@ Problem is Shown {
       }
       :cycle(resource) => "{as_word(resource.name)} would own itself, directly or through others"
       :out_of_ids => "there are no ids left to give out"
+      :protected(resource) => "{as_word(resource.name)} is protected"
     }
   }
 }
@@ -107,6 +111,7 @@ pub type Registry {
   graph: Graph,
   ids: Map<Text, Id>,
   last_number: Size,
+  protected: Set<Id> = Set(),
   pub readonly policy: Policy = Policy {},
 }
   claim @policy.is_valid()
@@ -300,7 +305,7 @@ pub fn Registry.link(edit self, child: Id, owners: [Owner]) -> Work fails Proble
   proof new_links_make_no_cycle(old @graph, linked, child, owners)
   if not joins_deletion { return Work {} }
 
-  work = @start_deleting(child, :background)
+  work = @start_deleting(@graph.plan_cascade(child, :background), :background)
   proof roots_owners_dont_matter(old @graph, linked, @graph, child, owners)
   proof new_links_keep_order(old @graph, linked, @graph, work.removals, child, owners)
   work
@@ -349,7 +354,8 @@ pub fn Registry.children(self, id: Id) -> List<Resource> fails Problem {
 // Marks a resource for deletion, whether or not it has live owners. Unless the mode is orphan, this
 // also marks each descendant that's left with no live owner.
 //
-// Asking again does nothing, except that foreground replaces background.
+// It's refused if any of those is protected. Asking again does nothing, except that foreground
+// replaces background.
 pub fn Registry.delete(edit self, id: Id, mode: Mode) -> Work fails Problem {
   spec earlier = old @graph.mode(id)
 
@@ -407,7 +413,7 @@ pub fn Registry.delete(edit self, id: Id, mode: Mode) -> Work fails Problem {
     }
   }
 
-  @start_deleting(id, mode)
+  @start_deleting(@plan_deletion(id, mode), mode)
 }
 
 // Reports that a cleanup has succeeded, which releases its hold, whatever attempt it names and even
@@ -477,8 +483,10 @@ pub fn Registry.pending_cleanups(self) -> List<Cleanup> {
   pending
 }
 
-fn Registry.start_deleting(edit self, id: Id, mode: Mode) -> Work {
-  proved require @graph.is_live(id)
+fn Registry.start_deleting(edit self, plan: [Id], mode: Mode) -> Work {
+  proved require plan.size > 0 and @graph.is_cascade(plan, plan[0], mode)
+  spec id = plan[0]
+
   claim children_went_first(old @graph, @graph, result.removals)
   claim every other: Id {
     if mode == :foreground and is_taken(old @graph, @graph, other) {
@@ -501,12 +509,11 @@ fn Registry.start_deleting(edit self, id: Id, mode: Mode) -> Work {
   claim same_setbacks(old @graph, @graph) and @policy == old @policy
   claim keeps_holds(old @graph, @graph) and lists_removals(old @graph, @graph, result.removals)
 
-  marked = @graph.plan_cascade(id, mode)
-  @graph.cascade(marked, mode)
-  var work = Work { marked: @graph.resources(marked) }
+  @graph.cascade(plan, mode)
+  var work = Work { marked: @graph.resources(plan) }
   spec spread = @graph
   prove lists_marked(old @graph, spread, work.marked)
-  @graph.settle(marked, edit work)
+  @graph.settle(plan, edit work)
   prove every other: Id { @graph.is_live(other) == spread.is_live(other) }
   proof marking_frees_nothing(old @graph, spread, @graph, work.removals, work.removals.size)
   proof if mode != :orphan {

@@ -87,10 +87,10 @@ test "a success releases a waiting or parked cleanup, whatever attempt it names"
 }
 
 // A new case of Problem would stop this from compiling, along with any caller's own such match.
-test "a caller from before retries still matches every problem" (problem: Problem) {
+test "a caller with no retries still matches every problem" (problem: Problem) {
   match problem {
     :name_taken(_) | :unknown(_) | :being_deleted(_) | :other_mode(_, _) => {}
-    :removed(_) | :not_due(_) | :cycle(_) | :out_of_ids => {}
+    :removed(_) | :not_due(_) | :cycle(_) | :out_of_ids | :protected(_) => {}
   }
 
   expect "{problem}".lines().size == 1

@@ -1,4 +1,4 @@
-import deletion { Cleanup, Id, Outlook, Owner, Registry, Resource, Work }
+import deletion { Cleanup, Id, Mode, Outlook, Owner, Registry, Resource, Work }
 
 // Puts work on one line, as in "mark a, mark b, remove a, clean b/erase".
 pub fn summary(work: Work) -> Text {
@@ -33,4 +33,10 @@ pub fn outlooks(registry: Registry) -> List<Outlook> {
 // Puts attempts on one line, as in "a/erase 2, b/erase 3".
 pub fn attempts(cleanups: [Cleanup]) -> Text {
   cleanups.map(each => "{each.resource.name}/{each.hold} {each.attempt}").join(", ")
+}
+
+// Asks for a deletion, and returns the text of its refusal.
+pub fn refusal(edit registry: Registry, id: Id, mode: Mode = :foreground) -> Text {
+  work = registry.delete(id, mode) catch problem { return "{problem}" }
+  "accepted: {summary(work)}"
 }

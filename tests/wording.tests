@@ -60,6 +60,7 @@ test "any name can be read back from a problem" (drawn: Name) {
     :not_due(Cleanup { resource: Resource { ..resource, name: "file" }, hold: name }),
     :not_due(Cleanup { resource, hold: "erase", attempt: 3 }),
     :cycle(resource),
+    :protected(resource),
   ]
 
   for problem in problems {

@@ -1,0 +1,38 @@
+// Keeps the resources that the caller protects out of every deletion.
+
+part of deletion
+
+// Protects a live resource: until that's lifted, any call that would mark it is refused.
+pub fn Registry.protect(edit self, id: Id) fails Problem {
+  @check_live(id)
+  @protected.add(id)
+}
+
+// Lifts a live resource's protection, if it has any.
+pub fn Registry.unprotect(edit self, id: Id) fails Problem {
+  @check_live(id)
+  @protected.swap_remove(id)
+}
+
+// Says whether a resource is protected. A marked or removed one never is.
+pub fn Registry.is_protected(self, id: Id) -> Bool fails Problem {
+  @check_known(id)
+  @protected.has(id)
+}
+
+// Returns what deleting a live resource would mark, or fails if any of that is protected. To skip
+// a protected child instead would leave it behind with no live owner.
+fn Registry.plan_deletion(self, root: Id, mode: Mode) -> List<Id> fails Problem {
+  proved require @graph.is_live(root)
+
+  if @protected.has(root) { fail :protected(@graph.resource(root)) }
+
+  plan = @graph.plan_cascade(root, mode)
+
+  // The plan's order can change with a restart, so it doesn't decide which one is named.
+  if plan.filter(id => @protected.has(id)).min_by(id => id.number) is some(oldest) {
+    fail :protected(@graph.resource(oldest))
+  }
+
+  plan
+}
