@@ -251,7 +251,8 @@ pub fn Registry.holds(self, id: Id) -> List<Text> fails Problem {
 // Gives a live child more owners, or changes whether its link to one is blocking.
 //
 // If a new owner is being deleted along with its children, and the child has no live owner, then it
-// joins that deletion. So pass all of a new child's owners in one call.
+// joins that deletion. So pass all of a new child's owners in one call. If joining would mark a
+// protected resource, the call is refused.
 pub fn Registry.link(edit self, child: Id, owners: [Owner]) -> Work fails Problem {
   claim if succeeds and (old @graph).is_late_child(child, owners) {
     spreads(old @graph, @graph, child, :background)
@@ -298,14 +299,16 @@ pub fn Registry.link(edit self, child: Id, owners: [Owner]) -> Work fails Proble
 
   if @graph.would_own_itself(child, owners) { fail :cycle(@graph.resource(child)) }
 
+  // The new links don't change what goes with the child, so a refusal can come before them.
   joins_deletion = @graph.joins_deletion(child, owners)
+  plan: List<Id> = if joins_deletion { @plan_deletion(child, :background) } else { [] }
   @graph.connect_all(child, owners)
   spec linked = @graph
   proof linking_stalls_nothing(old @graph, linked, child, owners)
   proof new_links_make_no_cycle(old @graph, linked, child, owners)
   if not joins_deletion { return Work {} }
 
-  work = @start_deleting(@graph.plan_cascade(child, :background), :background)
+  work = @start_deleting(plan, :background)
   proof roots_owners_dont_matter(old @graph, linked, @graph, child, owners)
   proof new_links_keep_order(old @graph, linked, @graph, work.removals, child, owners)
   work

@@ -140,3 +140,38 @@ test "a refusal names the resource that was asked for, or else the oldest that's
   expect refusal(edit registry, project) == "db is protected"
   expect refusal(edit registry, folder) == "folder is protected"
 }
+
+test "a link is refused if it would bring a protected resource into a deletion" {
+  var registry = Registry.new()
+  project = registry.add("project", holds: ["bill"])
+  _ = registry.delete(project, each(Mode.foreground, Mode.background))
+  folder = registry.add("folder")
+  db = add_child(edit registry, "db", [folder])
+  resource = each(Resource { id: folder, name: "folder" }, Resource { id: db, name: "db" })
+  registry.protect(resource.id)
+
+  before = json.encode(registry)
+  expect registry.link(folder, [Owner { id: project }]) fails Problem.protected(resource)
+  expect json.encode(registry) == before
+
+  registry.unprotect(resource.id)
+  expect registry.link(folder, [Owner { id: project }]).marked.size == 2
+}
+
+test "a protected child can be linked to a marked owner if it would be spared" {
+  var registry = Registry.new()
+  project = registry.add("project", holds: ["bill"])
+  team = registry.add("team")
+  db = registry.add("db")
+  registry.protect(db)
+
+  mode = each(Mode.all)
+  _ = registry.delete(project, mode)
+  survivors: List<Owner> = if mode == :orphan { [] } else { [Owner { id: team }] }
+  expect summary(registry.link(db, [Owner { id: project }] + survivors)) == ""
+
+  registry.unlink(db, team)
+  expect summary(registry.link(db, [Owner { id: project }])) == ""
+  expect finish(edit registry, "project", "bill") == "remove project"
+  expect registry.status(db) == :live and registry.is_protected(db)
+}
