@@ -8,9 +8,10 @@ pub data SavedRegistry is Bytes {
   resources: List<SavedResource>,
   policy: Policy? = none,  // This is none for the default.
   failures: List<SavedFailure> = [],
+  protected: List<Id> = [],
 }
 
-// The JSON of a registry with no failures and the default policy is as it was before retries.
+// With no failures, nothing protected and the default policy, the JSON is as it was before those.
 SavedRegistry is Json { omits_defaults = true }
 
 pub data SavedResource {
@@ -37,10 +38,11 @@ pub Registry is StandIn {
       resources,
       policy,
       failures: @graph.saved_failures(),
+      protected: oldest_first(@protected.keys()),
     }
   }
 
-  rejection = "must have distinct ids and names, a valid policy, and no missing owner, cycle, stalled deletion or stray failure"
+  rejection = "must have distinct ids and names, a valid policy, and no missing owner, cycle, stalled deletion, stray failure or stray protection"
 
   fn from_stand_in(take saved: SavedRegistry) -> Registry? {
     claim if result is some(registry) { registry.agrees_with(saved) }
@@ -53,7 +55,12 @@ pub Registry is StandIn {
     if not graph.load_links_and_marks(saved.resources) { return none }
     if graph.has_cycle() or not graph.nodes.all((id, _) => graph.is_at_rest(id)) { return none }
     if not graph.load_failures(saved.failures) { return none }
-    Registry { graph, ids, last_number: saved.last_number, policy }
+    if not saved.protected.all(id => graph.nodes.get(id) is some(node) and node.mode is none) {
+      return none
+    }
+
+    protected = Set.of(saved.protected)
+    Registry { graph, ids, last_number: saved.last_number, protected, policy }
   }
 }
 

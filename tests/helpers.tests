@@ -1,4 +1,6 @@
+import bytes
 import deletion { Cleanup, Id, Mode, Outlook, Owner, Registry, Resource, Work }
+import json
 
 // Puts work on one line, as in "mark a, mark b, remove a, clean b/erase".
 pub fn summary(work: Work) -> Text {
@@ -39,4 +41,12 @@ pub fn attempts(cleanups: [Cleanup]) -> Text {
 pub fn refusal(edit registry: Registry, id: Id, mode: Mode = :foreground) -> Text {
   work = registry.delete(id, mode) catch problem { return "{problem}" }
   "accepted: {summary(work)}"
+}
+
+// Saves and loads a registry, in each form.
+pub fn reloaded(registry: Registry) -> Registry {
+  each(
+    json.decode_strict<Registry>(json.encode(registry)),
+    bytes.try_decode<Registry>(bytes.encode(registry)) else panic("it was just written"),
+  )
 }

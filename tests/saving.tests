@@ -66,6 +66,7 @@ test "a damaged registry is refused" {
 
 test "whatever is accepted can be deleted to the end" (saved: SavedRegistry) {
   var registry = Registry.from_stand_in(saved) else return
+  for id in saved.protected { registry.unprotect(id) }
   for resource in saved.resources {
     if registry.status(resource.id) == :live { _ = registry.delete(resource.id, :foreground) }
   }

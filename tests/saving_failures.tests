@@ -2,7 +2,7 @@ import bytes
 import codec
 import deletion { Cleanup, Id, Owner, Policy, Registry }
 import json
-import ./helpers { attempts, finish, outlooks, start_cleanup }
+import ./helpers { attempts, finish, outlooks, reloaded, start_cleanup }
 
 const file = Id { number: 1 }
 
@@ -16,13 +16,6 @@ fn troubled() -> Registry {
   registry.report_failure(due[1], "busy", 3)
   expect attempts(registry.take_retries(5, 100)) == "file/p 2"
   registry
-}
-
-fn reloaded(registry: Registry) -> Registry {
-  each(
-    json.decode_strict<Registry>(json.encode(registry)),
-    bytes.try_decode<Registry>(bytes.encode(registry)) else panic("it was just written"),
-  )
 }
 
 test "the policy, attempts, counts and retry times outlive a restart" {
