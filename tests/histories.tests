@@ -1,7 +1,9 @@
 // Runs whole histories through a Registry and the model, and compares all that a caller can see.
 
 import bytes
-import deletion { Blocker, Cleanup, Failure, Id, Mode, Owner, Policy, Registry, Resource, Work }
+import deletion {
+  Blocker, Cleanup, Failure, Id, Mode, Owner, Policy, Problem, Registry, Resource, Work,
+}
 import json
 import random
 import ./model { Job, Link, Model, Report, Thing }
@@ -23,6 +25,8 @@ type Step =
   | fail_running(u8, Outcome)  // The number picks a pending cleanup, and sets the attempt.
   | take_retries(Int, u8)
   | resume(u8, Int)
+  | protect(u8)
+  | unprotect(u8)
 
 type Outcome { attempt: i8, reason: Text, now: Int, is_permanent: Bool }
 
@@ -70,6 +74,24 @@ test "troubled histories agree with the model" {
 }
 
 test "any troubled history agrees with the model" (seed: u64) { play(troubled_history(seed)) }
+
+// In these, deletions and late links keep running into protected resources.
+test "protected histories agree with the model" {
+  for seed in 0..400 { play(protected_history(u64(seed))) }
+}
+
+test "any protected history agrees with the model" (seed: u64) { play(protected_history(seed)) }
+
+fn protected_history(seed: u64) -> List<Step> {
+  var rng = random.new(seed), steps = List<Step>()
+  for step in tangled_history(u64(rng.below(1 << 32))) {
+    steps.push(step)
+    if rng.below(4) == 0 { steps.push(:protect(u8(rng.below(256)))) }
+    if rng.below(4) == 0 { steps.push(:unprotect(u8(rng.below(256)))) }
+  }
+
+  steps
+}
 
 fn troubled_history(seed: u64) -> List<Step> {
   var rng = random.new(seed), steps = List<Step>()
@@ -199,8 +221,20 @@ fn Run.report(self, step: Step) -> Report? {
 
 fn Run.take_step(edit self, step: Step) {
   before = copy @model
-  work: Work? = some(@call_registry(step)) catch _ { none }
-  expect (work is not none) == @call_model(step)
+  var named: Int? = none
+  work: Work? = some(@call_registry(step)) catch refusal {
+    if refusal is Problem(:protected(resource)) { named = @position(resource) }
+    none
+  }
+
+  is_allowed = @call_model(step)
+  breach = match step {
+    :delete(pick, _) | :link(pick, _) => @model.breach(@at(pick))
+    else => none
+  }
+
+  if breach is not none { @model = before }
+  expect (work is not none) == (is_allowed and breach is none) and named == breach
   @check_work(before, work else Work {})
   @check_state()
 }
@@ -214,6 +248,8 @@ fn Run.call_registry(edit self, step: Step) -> Work {
     :add_hold(pick, hold) => @registry.add_hold(@id(pick), hold.name)
     :drop_hold(pick, hold) => @registry.drop_hold(@id(pick), hold.name)
     :unlink(child, owner) => @registry.unlink(@id(child), @id(owner))
+    :protect(pick) => @registry.protect(@id(pick))
+    :unprotect(pick) => @registry.unprotect(@id(pick))
     :restart => {
       loaded = json.decode_strict<Registry>(json.encode(@registry))
       @registry = bytes.try_decode<Registry>(bytes.encode(loaded)) else panic("it was just written")
@@ -246,6 +282,8 @@ fn Run.call_model(edit self, step: Step) -> Bool {
     :add_hold(pick, hold) => @model.things[@at(pick)].holds.add(hold.name)
     :drop_hold(pick, hold) => @model.things[@at(pick)].holds.swap_remove(hold.name)
     :unlink(child, owner) => return @model.unlink(@at(child), @at(owner))
+    :protect(pick) => return @model.set_protection(@at(pick), true)
+    :unprotect(pick) => return @model.set_protection(@at(pick), false)
     :restart => {}
     :set_policy(policy) => return @model.set_policy(policy)
     :resume(pick, now) => @model.resume(@at(pick), now)
@@ -300,6 +338,7 @@ fn Run.check_state(self) {
     holds = thing.holds.keys().sorted()
     expect @registry.status(resource.id) == thing.status
     expect @registry.holds(resource.id) == holds
+    expect @registry.is_protected(resource.id) == thing.is_protected
     expect (@registry.find(resource.name) == resource.id) == (thing.status != :removed)
     @check_links(at)
 

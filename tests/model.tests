@@ -3,7 +3,13 @@
 
 import deletion { Mode, Outlook, Policy, Status }
 
-pub data Thing { status: Status = :live, holds: Set<Text>, is_cleaning: Bool = false }
+pub data Thing {
+  status: Status = :live,
+  holds: Set<Text>,
+  is_cleaning: Bool = false,
+  is_protected: Bool = false,
+}
+
 pub data Link { child: Int, owner: Int, is_blocking: Bool }
 
 pub type Phase = running | waiting | parked
@@ -101,6 +107,19 @@ pub fn Model.finish(edit self, at: Int, hold: Str) -> Bool {
   @jobs.retain(job => job.at != at or job.hold != hold)
   @settle()
   true
+}
+
+pub fn Model.set_protection(edit self, at: Int, is_protected: Bool) -> Bool {
+  if not @is_live(at) { return false }
+  @things[at].is_protected = is_protected
+  true
+}
+
+// The other methods ignore protection. If it has been breached since a call about `target` began,
+// that call has to be undone, and this returns the resource to name in its refusal.
+pub fn Model.breach(self, target: Int) -> Int? {
+  if @things[target].is_protected and not @is_live(target) { return target }
+  @things.find_where(thing => thing.is_protected and thing.status != :live)
 }
 
 pub fn Model.set_policy(edit self, policy: Policy) -> Bool {
