@@ -121,6 +121,9 @@ pub type Registry {
   claim @graph.is_indexed_by(@ids)
   claim every id: Id { not @graph.is_stalled(id) }
   claim every id, _ in @graph.nodes { 1 <= id.number <= @last_number }
+  // A protected resource is never marked, and only these calls change which are protected.
+  claim every id in @protected { @graph.is_live(id) }
+  claim every pub method except [protect, unprotect] { identical(@protected, old @protected) }
   // What has been marked never becomes live again, and what has been removed never comes back.
   claim every method {
     @last_number >= old @last_number and every id: Id {
@@ -169,6 +172,7 @@ pub fn Registry.add(edit self, name: Str, holds: [Str] = []) -> Id fails Problem
     @graph.is_live(result)
       and @graph.is_named(result, name)
       and not (old @graph).has(result)
+      and not @protected.has(result)
       and (every hold in holds { @graph.has_hold(result, hold) })
       and every hold: Text {
         if @graph.has_hold(result, hold) { holds.any(given => given == hold) }
@@ -283,10 +287,19 @@ pub fn Registry.link(edit self, child: Id, owners: [Owner]) -> Work fails Proble
   claim succeeds
     == ((old @graph).is_live(child)
       and (every owner in owners { (old @graph).has(owner.id) })
-      and not (old @graph).is_at_or_above(child, owners))
+      and not (old @graph).is_at_or_above(child, owners)
+      and not ((old @graph).is_late_child(child, owners)
+        and (old self).would_mark_protected(child, :background)))
 
-  // A child with no children of its own can be linked to anything else that's still there.
+  claim if succeeds and (old @graph).is_late_child(child, owners) {
+    every id: Id {
+      is_taken(old @graph, @graph, id) == (old @graph).goes_with(id, child, :background)
+    }
+  }
+
+  // An unprotected child with no children can be linked to anything else that's still there.
   claim if (old @graph).is_live(child)
+      and not (old @protected).has(child)
       and (every other: Id { not (old @graph).owns(child, other) })
       and (every owner in owners { (old @graph).has(owner.id) and owner.id != child }) {
     succeeds
@@ -299,6 +312,8 @@ pub fn Registry.link(edit self, child: Id, owners: [Owner]) -> Work fails Proble
 
   if @graph.would_own_itself(child, owners) { fail :cycle(@graph.resource(child)) }
 
+  proof leaf_goes_alone(@graph, child)
+
   // The new links don't change what goes with the child, so a refusal can come before them.
   joins_deletion = @graph.joins_deletion(child, owners)
   plan: List<Id> = if joins_deletion { @plan_deletion(child, :background) } else { [] }
@@ -308,6 +323,7 @@ pub fn Registry.link(edit self, child: Id, owners: [Owner]) -> Work fails Proble
   proof new_links_make_no_cycle(old @graph, linked, child, owners)
   if not joins_deletion { return Work {} }
 
+  proof new_links_keep_plan(old @graph, linked, plan, child, owners)
   work = @start_deleting(plan, :background)
   proof roots_owners_dont_matter(old @graph, linked, @graph, child, owners)
   proof new_links_keep_order(old @graph, linked, @graph, work.removals, child, owners)
@@ -364,7 +380,9 @@ pub fn Registry.delete(edit self, id: Id, mode: Mode) -> Work fails Problem {
 
   claim succeeds
     == (1 <= id.number <= @last_number
-      and (earlier is none or (earlier == :orphan) == (mode == :orphan)))
+      and (earlier is none or (earlier == :orphan) == (mode == :orphan))
+      and not ((old @graph).is_live(id) and (old self).would_mark_protected(id, mode)))
+  claim if (old @protected).has(id) { fails }
   claim if succeeds and @graph.has(id) { (@graph.mode(id) == :orphan) == (mode == :orphan) }
   claim orphans_as_asked(old @graph, @graph, mode)
   claim if succeeds and not (old @graph).is_live(id) {
@@ -388,8 +406,10 @@ pub fn Registry.delete(edit self, id: Id, mode: Mode) -> Work fails Problem {
   }
 
   claim keeps_marked(old @graph, @graph)
-  claim if (old @graph).is_live(id) {
-    succeeds and spreads(old @graph, @graph, id, mode)
+  claim if succeeds and (old @graph).is_live(id) {
+    spreads(old @graph, @graph, id, mode) and every other: Id {
+      is_taken(old @graph, @graph, other) == (old @graph).goes_with(other, id, mode)
+    }
   } else {
     takes_nothing(old @graph, @graph)
   }
@@ -488,8 +508,11 @@ pub fn Registry.pending_cleanups(self) -> List<Cleanup> {
 
 fn Registry.start_deleting(edit self, plan: [Id], mode: Mode) -> Work {
   proved require plan.size > 0 and @graph.is_cascade(plan, plan[0], mode)
+  proved require every other in plan { not @protected.has(other) }
   spec id = plan[0]
 
+  claim every other: Id { is_taken(old @graph, @graph, other) == plan.has(other) }
+  claim identical(@protected, old @protected)
   claim children_went_first(old @graph, @graph, result.removals)
   claim every other: Id {
     if mode == :foreground and is_taken(old @graph, @graph, other) {

@@ -40,6 +40,8 @@ fn Graph.node(self, id: Id) -> read Node {
 }
 
 fn Graph.has_foreground_owner(self, node: Node) -> Bool {
+  claim result == any owner: Id { node.owners.has(owner) and @mode(owner) == :foreground }
+
   node.owners.any((owner, _) => @node(owner).mode == :foreground)
 }
 

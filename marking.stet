@@ -19,24 +19,69 @@ fn Graph.joins_deletion(self, child: Id, owners: [Owner]) -> Bool {
 fn Graph.plan_cascade(self, root: Id, mode: Mode) -> List<Id> {
   proved require @is_consistent() and @is_live(root)
   claim @is_cascade(result, root, mode)
+  claim every id: Id { result.has(id) == @goes_with(id, root, mode) }
 
   if mode == :orphan { return [root] }
 
-  var taken = Set<Id>(), owners_taken = Map<Id, Int>(), candidates: List<Id> = [root], done = 0
+  var tally = Tally {}, candidates = @child_ids(root), done = 0
+  tally.add(self, root)
+  proof cascade_starts(self, tally.taken.keys(), root)
   while done < candidates.size {
-    id = candidates[done]
+    invariant tally.is_right_for(self) and @is_partial_cascade(tally.taken.keys(), root)
+    invariant every id in candidates { @has(id) }
+    invariant every id: Id {
+      if @strands(tally.taken.keys(), id) { tally.taken.has(id) or candidates[done..].has(id) }
+    }
+
+    child = candidates[done]
+    spec before = tally.taken.keys()
+
     done += 1
-    node = @node(id)
-    is_last_owner_taken = owners_taken.get(id) == node.live_owners.size
-    if node.mode is none and (id == root or is_last_owner_taken) and taken.add(id) {
-      for child in node.children {
-        owners_taken.increment(child)
-        candidates.push(child)
-      }
+    if tally.strands(self, child) and not tally.taken.has(child) {
+      tally.add(self, child)
+      proof cascade_grows(self, before, tally.taken.keys(), root, child)
+      candidates.append(@child_ids(child))
     }
   }
 
-  taken.into_list()
+  plan = tally.taken.into_list()
+  proof cascade_ends(self, plan, root, mode)
+  plan
+}
+
+// What a cascade would have taken so far, and how many of those own each resource. Counting saves
+// going through a child's owners, of which the cascade may touch only a few.
+type Tally { taken: Set<Id> = Set(), owners_taken: Map<Id, Int> = Map() }
+
+fn Tally.add(edit self, graph: Graph, id: Id) {
+  proved require graph.is_consistent() and graph.is_live(id)
+  proved require @is_right_for(graph) and not @taken.has(id)
+  claim @is_right_for(graph) and @taken.keys() == (old @taken).keys() + [id]
+
+  @taken.add(id)
+  children = graph.node(id).children
+  for child in children {
+    invariant every other: Id {
+      @count(other)
+        == (old self).count(other)
+          + if graph.owns(id, other) and not _rest.has(other) { 1 } else { 0 }
+    }
+
+    @owners_taken.increment(child)
+  }
+
+  proof owner_is_counted(graph, old @taken, @taken, id)
+}
+
+// Whether a resource is live, and its last live owner has been taken.
+fn Tally.strands(self, graph: Graph, id: Id) -> Bool {
+  proved require graph.is_consistent() and graph.has(id) and @is_right_for(graph)
+  claim result == graph.strands(@taken.keys(), id)
+
+  proof count_finds_stranded(graph, @taken, id)
+  node = graph.node(id)
+  count = @owners_taken.get(id) else 0
+  node.mode is none and count > 0 and count == node.live_owners.size
 }
 
 // Marks all of a plan in one go, so a live owner is never one that a deletion has yet to reach.
@@ -83,7 +128,13 @@ fn Graph.cascade(edit self, plan: [Id], mode: Mode) {
     }
 
     if mode == :foreground or @has_foreground_owner(@nodes[id]) { @promote(id) }
+    prove every owner: Id { not @needs_promoting(owner, id) }
+    prove every other: Id {
+      plan[..at + 1].has(other) == (plan[..at].has(other) or other == id)
+    }
   }
+
+  proof cascade_spreads(old self, self, plan, mode)
 }
 
 fn Graph.mark(edit self, id: Id, mode: Mode) {

@@ -419,6 +419,44 @@ spec fn Graph.has_all_stranded(self, group: [Id]) -> Bool {
   }
 }
 
+// Whether deleting a live root would mark this resource, if nothing were protected: it's in every
+// group that has the root and leaves no child stranded.
+spec fn Graph.goes_with(self, id: Id, root: Id, mode: Mode) -> Bool {
+  if mode == :orphan { return id == root }
+  every group: List<Id> {
+    if group.has(root) and @has_all_stranded(group) { group.has(id) }
+  }
+}
+
+spec fn Registry.would_mark_protected(self, root: Id, mode: Mode) -> Bool {
+  any id: Id { @protected.has(id) and @graph.goes_with(id, root, mode) }
+}
+
+// How many of a resource's live owners are in this group.
+spec fn Graph.owners_among(self, group: Set<Id>, id: Id) -> Int {
+  if @has(id) {
+    @nodes[id].live_owners.keys().count(owner => group.has(owner))
+  } else {
+    0
+  }
+}
+
+spec fn Tally.count(self, id: Id) -> Int { @owners_taken.get(id) else 0 }
+
+spec fn Tally.is_right_for(self, graph: Graph) -> Bool {
+  (every id in @taken { graph.is_live(id) })
+    and every id: Id { @count(id) == graph.owners_among(@taken, id) }
+}
+
+// These are the root, and some of what its deletion has to mark.
+spec fn Graph.is_partial_cascade(self, taken: [Id], root: Id) -> Bool {
+  opaque
+  taken.size > 0
+    and taken[0] == root
+    and (every id in taken { @is_live(id) and (id == root or @strands(taken, id)) })
+    and (every id in taken { @goes_with(id, root, :background) })
+}
+
 // These are the root, and then the other live resources that its deletion has to mark, each once.
 spec fn Graph.is_cascade(self, plan: [Id], root: Id, mode: Mode) -> Bool {
   plan.size > 0
@@ -515,6 +553,7 @@ spec fn Graph.has_owners(self, child: Id, owners: [Owner]) -> Bool {
 spec fn Registry.agrees_with(self, saved: SavedRegistry) -> Bool {
   @last_number == saved.last_number
     and @policy == (saved.policy else Policy {})
+    and (every id: Id { @protected.has(id) == saved.protected.has(id) })
     and @graph.has_just_setbacks(saved.failures)
     and (every each in saved.resources { @graph.agrees_with(each) })
     and (every each in saved.resources { @graph.has_owners(each.id, each.owners) })
