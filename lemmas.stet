@@ -64,14 +64,6 @@ proof fn count_finds_stranded(graph: Graph, taken: Set<Id>, id: Id) {
   }
 }
 
-proof fn cascade_starts(graph: Graph, taken: [Id], root: Id) {
-  require graph.is_live(root) and taken == [root]
-  claim graph.is_partial_cascade(taken, root)
-  claim every id: Id {
-    if graph.strands(taken, id) { graph.owns(root, id) }
-  }
-}
-
 proof fn cascade_grows(graph: Graph, before: [Id], after: [Id], root: Id, child: Id) {
   require graph.is_partial_cascade(before, root) and graph.strands(before, child)
   require after == before + [child]
@@ -80,18 +72,9 @@ proof fn cascade_grows(graph: Graph, before: [Id], after: [Id], root: Id, child:
     if graph.strands(after, id) { graph.strands(before, id) or graph.owns(child, id) }
   }
 
-  prove every id: Id { after.has(id) == (before.has(id) or id == child) }
-  prove every id: Id {
-    if graph.strands(before, id) { graph.strands(after, id) }
-  }
-
   prove every group: List<Id> {
     if group.has(root) and graph.has_all_stranded(group) { graph.strands(group, child) }
-  } by {
-    prove every other in before { group.has(other) }
   }
-
-  prove graph.goes_with(child, root, :background)
 }
 
 proof fn cascade_ends(graph: Graph, plan: List<Id>, root: Id, mode: Mode) {
@@ -110,9 +93,6 @@ proof fn cascade_spreads(before: Graph, after: Graph, plan: [Id], mode: Mode) {
   prove every id: Id {
     if plan.has(id) and id != plan[0] { before.strands(plan, id) }
   }
-
-  prove spares_strangers(before, after, plan[0])
-  prove strands_nothing(before, after)
 }
 
 // Nothing goes with a resource that has no children.
@@ -134,7 +114,6 @@ proof fn new_links_keep_plan(before: Graph, linked: Graph, plan: [Id], root: Id,
   require only_linked(before, linked, root, owners) and before.is_cascade(plan, root, :background)
   claim linked.is_cascade(plan, root, :background)
 
-  others_keep_their_owners(before, linked, root, owners)
   prove every id: Id { linked.is_live(id) == before.is_live(id) }
   prove every id: Id {
     id == root or linked.strands(plan, id) == before.strands(plan, id)

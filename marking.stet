@@ -25,7 +25,6 @@ fn Graph.plan_cascade(self, root: Id, mode: Mode) -> List<Id> {
 
   var tally = Tally {}, candidates = @child_ids(root), done = 0
   tally.add(self, root)
-  proof cascade_starts(self, tally.taken.keys(), root)
   while done < candidates.size {
     invariant tally.is_right_for(self) and @is_partial_cascade(tally.taken.keys(), root)
     invariant every id in candidates { @has(id) }
@@ -128,10 +127,6 @@ fn Graph.cascade(edit self, plan: [Id], mode: Mode) {
     }
 
     if mode == :foreground or @has_foreground_owner(@nodes[id]) { @promote(id) }
-    prove every owner: Id { not @needs_promoting(owner, id) }
-    prove every other: Id {
-      plan[..at + 1].has(other) == (plan[..at].has(other) or other == id)
-    }
   }
 
   proof cascade_spreads(old self, self, plan, mode)
