@@ -41,7 +41,8 @@ demo/main.stet is a longer example, with a shared child, a failed cleanup and a 
 | `add(name, holds)`, `find(name)` | Registers a resource and returns its id, or looks one up. Ids are never reused. A name that's in use is refused, and is free again after a removal. |
 | `add_hold(id, hold)`, `drop_hold(id, hold)` | Changes a live resource's holds. |
 | `link(child, owners)`, `unlink(child, owner)` | Changes a live child's owners. A link is blocking unless it says `is_blocking: false`. Cycles are refused. |
-| `delete(id, mode)` | Marks a resource, and whatever goes with it. |
+| `protect(id)`, `unprotect(id)`, `is_protected(id)` | Sets or lifts a live resource's protection, or reads it. |
+| `delete(id, mode)` | Marks a resource, and whatever goes with it, unless any of that is protected. |
 | `finish(cleanup)` | Reports that a cleanup has succeeded, whatever attempt it names, and even if it's waiting or parked. It's safe to report one twice. |
 | `report_failure(cleanup, reason, now, is_permanent)` | Reports that an attempt has failed. The hold stays, and the cleanup waits for a retry or is parked. It's safe to report one twice. |
 | `take_retries(now, maximum)`, `next_retry_time()` | Hands out the retries whose time has come, earliest first, or says when the next one is. |
@@ -63,6 +64,16 @@ demo/main.stet is a longer example, with a shared child, a failed cleanup and a 
 
 **A child that appears midway** is added and linked like any other. If it has no live owner, it joins its owner's foreground or background deletion, and `link` returns the work for that. So pass all of its owners in one call. If an owner has already been removed, `link` fails with `:removed` and that owner's id, and makes none of the links. Link the child again to its other owners, since one of them may still need it. If it has no others, you can `delete` it to run its cleanups.
 
+**To guard against a mistaken delete,** `protect` the resource. Until you `unprotect` it, any call that would mark it fails with `:protected` and that resource, and changes nothing. That covers deleting it in any mode, a cascade that would take its last live owner, and a `link` that would bring it into a deletion that's under way. To delete its owner and keep it, unlink it, give it another live owner, or use `:orphan`. Protection isn't a hold, and children don't inherit it, so they can still be deleted.
+
+```stet
+registry.protect(file)
+_ = registry.delete(project, :foreground) catch problem { Console.print("{problem}") }
+```
+```text
+file is protected
+```
+
 **When a cleanup fails,** report it with the time, in whole seconds. Its wait begins at the policy's first wait, and doubles with each further failure, up to the longest. If the failure is permanent, or the count of failures reaches the limit, it's *parked* until you `resume` it or report its success. Only `take_retries` hands out a retry, so call it at `next_retry_time()`. Ask for that time again after each call that changes the registry: a resource's retries are *held back* while it waits for a blocking child, and the `finish` that lets them go doesn't hand them out.
 
 ```stet
@@ -75,9 +86,9 @@ file waits for cleanup erase-blob (attempt 1 failed: "disk full"; retry at 110)
 ```
 The ending may also be `held back`, `parked` or `attempt 2 running`. A blocker's `failures` has the same as data. Its `running` has every hold whose cleanup has been handed out and not finished, so look in `failures` to see which are waiting or parked.
 
-**To survive a restart,** save the registry with `json.encode(registry)` or `bytes.encode(registry)`. A removal is handed out only once, so remove the records in the same transaction as that save. Run a call's cleanups or retries only once that save is done, or a crash could bring a resource back as live after they've run. After loading, run `pending_cleanups()`. A cleanup may then run twice, so make that harmless. Load JSON with `json.decode_strict<Registry>`, since `json.decode` skips a misspelled `mode` field, and a resource with no mode is live. A save from before retries loads with the default policy, and its due cleanups running as attempt 1. That older version can't be relied on to read a new save.
+**To survive a restart,** save the registry with `json.encode(registry)` or `bytes.encode(registry)`. A removal is handed out only once, so remove the records in the same transaction as that save. Run a call's cleanups or retries only once that save is done, or a crash could bring a resource back as live after they've run. After loading, run `pending_cleanups()`. A cleanup may then run twice, so make that harmless. Load JSON with `json.decode_strict<Registry>`, since `json.decode` skips a misspelled `mode` or `protected` field, which would leave a resource live or unprotected. A save from before retries loads with the default policy, and its due cleanups running as attempt 1. One from before protection loads with nothing protected. Those older versions can't be relied on to read a new save, and their `json.decode` would silently drop its protection.
 
-A deletion takes time in proportion to the resources and links that it touches. A link's search for a cycle takes time in proportion to the links above its owners or those below the child, whichever are fewer. `pending_cleanups()` and `unfinished()` look at every resource, so don't call them after each report. Building, deleting, explaining, saving and loading a million resources took 5 to 10 seconds in all, depending on their shape, and about 2 GB at its peak.
+A deletion takes time in proportion to the resources and links that it touches, however many are protected. One that's refused for a protected descendant goes through all that it would have marked. A link's search for a cycle takes time in proportion to the links above its owners or those below the child, whichever are fewer. `pending_cleanups()` and `unfinished()` look at every resource, so don't call them after each report. Building, deleting, explaining, saving and loading a million resources took 5 to 10 seconds in all, depending on their shape, and about 2 GB at its peak.
 
 `next_retry_time()` reads the front of a sorted queue, and each failure or retry takes a few changes to it, however many are waiting or held back. `resume` takes time in proportion to the explanation, and `failures()` sorts all the failures. Deleting 200,000 files, failing each one's cleanup and retrying them 100 at a time took about a second.
 
@@ -87,8 +98,14 @@ These hold for every call that returns, on a new registry or a loaded one. A cle
 **Holds and marks**
 - No resource is removed while it has a hold. A hold only goes when you drop it from a live resource, or report its cleanup's success once that's due.
 - A marked resource never becomes live again, and a removed one never comes back.
-- A cascade takes a child exactly when it takes one of the child's owners and none of them survives. An orphaning delete takes only the resource that you named. `link` marks a child exactly when it has no live owner, and a new one is being deleted along with its children. No other call marks anything, and nothing is in orphan mode unless you asked for that.
+- A cascade takes a child exactly when it takes one of the child's owners and none of them survives. An orphaning delete takes only the resource that you named. A `link` that's accepted marks a child exactly when it has no live owner, and a new one is being deleted along with its children. No other call marks anything, and nothing is in orphan mode unless you asked for that.
 - A call's `marked` and `removals` are exactly the resources that it marked and removed, each once, with the right names.
+
+**Protection**
+- A protected resource is always live, so it's never marked or removed.
+- Only `protect` and `unprotect` change protection, and only that of the resource that you named. They change no hold, mark or link, and are accepted exactly when it's live. A new resource isn't protected.
+- `is_protected` says whether a resource is protected, for every id that has been given out.
+- A `delete` or `link` that's otherwise allowed is refused exactly when one of the resources that it would mark is protected.
 
 **Order**
 - When a resource in a foreground deletion is removed, each of its blocking children has been spared or removed. Those removed by the same call come earlier in its removals. That includes whatever a `link` or a background `delete` adds to an earlier foreground deletion and removes at once.
@@ -111,21 +128,21 @@ These hold for every call that returns, on a new registry or a loaded one. A cle
 - `failures()` has the latest failure of every unfinished cleanup that has had one, with what has become of it, and nothing else.
 
 **Refusals, repeats and restarts**
-- A refused call changes nothing. The calls that change the registry are refused only for the reasons given here and in NOTES.md. For instance, `link` accepts any owners that are still there for a live child, unless that would make a cycle.
+- A refused call changes nothing. The calls that change the registry are refused only for the reasons given here and in NOTES.md. For instance, `link` accepts any owners that are still there for a live child, unless that would make a cycle or mark a protected resource.
 - A repeated `delete` or `finish` returns no work and changes nothing, except that foreground replaces background. A repeated `report_failure` changes nothing.
 - `unfinished`, `holds`, `owners` and `children` leave nothing out, and list nothing that isn't so.
 - No two resources have the same name, and `find` returns the one that has it.
 - `add` never panics, even if a saved registry has used up its ids.
-- Turning a registry into a `SavedRegistry`, or one of those into a registry, keeps the last id, the policy, each cleanup's latest failure with its count and state, and each resource with its name, mode, holds, due cleanups and owners, and which links are blocking.
+- Turning a registry into a `SavedRegistry`, or one of those into a registry, keeps the last id, the policy, which resources are protected, each cleanup's latest failure with its count and state, and each resource with its name, mode, holds, due cleanups and owners, and which links are blocking.
 
 ## What's only tested
 These are tested by examples, by comparing generated histories with a plain model, and on large registries.
 - That every call returns, and does so quickly.
 - That a background deletion, and a child that joins one, stay in the background unless a foreground one reaches them.
-- Which `Problem` or `RetryProblem` a refused call fails with.
+- Which `Problem` or `RetryProblem` a refused call fails with, and which protected resource it names.
 - An explanation's text, `chain_to`, and that its lists have no repeats and put the nearest blockers first.
 - The order of `pending_cleanups`, `failures`, `unfinished`, `holds`, `owners` and `children`, and that `failures`, `unfinished`, `holds` and `children` have no repeats.
-- The JSON and the bytes themselves, and that whatever was saved, by this version or the one before, is accepted by a load.
+- The JSON and the bytes themselves, and that whatever was saved, by this version or an earlier one, is accepted by a load.
 
 ## What's checked at run time
 Some lookups of a stored id or hold are checked on every call. Each load also checks the order that the `graph` library gives to show that there's no cycle. These would panic on a bug in this package or in that library.
