@@ -93,12 +93,14 @@ A deletion takes time in proportion to the resources and links that it touches, 
 `next_retry_time()` reads the front of a sorted queue, and each failure or retry takes a few changes to it, however many are waiting or held back. `resume` takes time in proportion to the explanation, and `failures()` sorts all the failures. Deleting 200,000 files, failing each one's cleanup and retrying them 100 at a time took about a second.
 
 ## What's proved
-These hold for every call that returns, on a new registry or a loaded one. A cleanup is *due* from when it's handed out until you report its success.
+These hold for every call that returns, on a new registry or a loaded one. A cleanup is *due* from when it's handed out until you report its success, even while it's waiting for a retry or parked.
 
 **Holds and marks**
 - No resource is removed while it has a hold. A hold only goes when you drop it from a live resource, or report its cleanup's success once that's due.
 - A marked resource never becomes live again, and a removed one never comes back.
-- A cascade takes a child exactly when it takes one of the child's owners and none of them survives. An orphaning delete takes only the resource that you named. A `link` that's accepted marks a child exactly when it has no live owner, and a new one is being deleted along with its children. No other call marks anything, and nothing is in orphan mode unless you asked for that.
+- A cascade marks a child exactly when it marks one of the child's owners and leaves it no live one. An owner that's being deleted in orphan mode isn't live.
+- An orphaning delete marks only the resource that you named, and nothing is in orphan mode unless you asked for that.
+- An accepted `link` marks the child exactly when it has no live owner, and one of its new owners is in a foreground or background deletion. That cascades like a `delete`. No other call marks anything.
 - A call's `marked` and `removals` are exactly the resources that it marked and removed, each once, with the right names.
 
 **Protection**
@@ -108,21 +110,24 @@ These hold for every call that returns, on a new registry or a loaded one. A cle
 - A `delete` or `link` that's otherwise allowed is refused exactly when one of the resources that it would mark is protected.
 
 **Order**
-- When a resource in a foreground deletion is removed, each of its blocking children has been spared or removed. Those removed by the same call come earlier in its removals. That includes whatever a `link` or a background `delete` adds to an earlier foreground deletion and removes at once.
+- In a foreground deletion, a parent is removed only after each of its blocking children has been spared or removed. If one call removes both, it lists the child first. This also holds for resources that join the deletion later.
 - Only `finish` removes a resource that was marked before the call.
+
+Both rules are proved for every call but `add`, `add_hold` and `drop_hold`. That those three remove nothing is only tested.
 
 **Cleanups, and stuck deletions**
 - A call's `cleanups` are exactly those that it made due, each as attempt 1, and `pending_cleanups()` is exactly those that are running, with their current attempts. Neither lists one twice, and no call's `cleanups` repeat an earlier call's.
-- No cleanup is due for a live resource. None is handed out while its resource is waiting for a blocking child.
+- No cleanup is due for a live resource.
+- No attempt is handed out while its resource is waiting for a blocking child. But one that was already running when the wait began stays in `pending_cleanups()`, so it can run again after a restart, before that child is gone.
 - No resource owns itself, directly or through others.
 - Every marked resource has a cleanup that's due, or waits for a descendant that has one. Its explanation names that cleanup.
-- An explanation's `blockers` are the resource and all that it waits for, and nothing else. Each has exactly its due cleanups as `running`, its other holds as `queued`, their latest `failures`, and the children that it waits for.
+- An explanation's `blockers` are the resource and all that it waits for, and nothing else. For each one, `running` is its due cleanups, `queued` is its other holds, `failures` is its cleanups' latest failures, and `children` is those that it waits for.
 
 **Failures and retries**
 - Failing, retrying, parking and resuming change no hold, mark or link, and leave every due cleanup due. No other call changes a cleanup's state, apart from the success that ends it.
 - A failure only counts if it names the attempt that's running. It then parks the cleanup or sets its retry time just as the policy says, always later than the report's time, and changes no other cleanup. Setting the policy changes nothing else.
 - Only `take_retries` starts another attempt. Each is numbered one after the last, which has been reported as failed, so none is handed out twice. None is early or held back.
-- Retries come in order of time, then oldest resource, then hold name. There are never more than the maximum, and one whose time has come is only left if it's held back, or the maximum was reached by those before it.
+- Retries come in order of time, then oldest resource, then hold name. You get every one whose time has come and that isn't held back, up to the maximum.
 - `next_retry_time()` is the earliest time of a waiting cleanup that isn't held back, and is none only if there's no such cleanup.
 - `resume` changes just the waiting and parked cleanups of the resource and all that it waits for. Each then waits for the given time, or its own if earlier, with a count of zero and the same attempt number.
 - `failures()` has the latest failure of every unfinished cleanup that has had one, with what has become of it, and nothing else.
@@ -133,7 +138,7 @@ These hold for every call that returns, on a new registry or a loaded one. A cle
 - `unfinished`, `holds`, `owners` and `children` leave nothing out, and list nothing that isn't so.
 - No two resources have the same name, and `find` returns the one that has it.
 - `add` never panics, even if a saved registry has used up its ids.
-- Turning a registry into a `SavedRegistry`, or one of those into a registry, keeps the last id, the policy, which resources are protected, each cleanup's latest failure with its count and state, and each resource with its name, mode, holds, due cleanups and owners, and which links are blocking.
+- Saving and loading go through a `SavedRegistry`, and converting to or from one loses nothing. It keeps each resource's name, mode, holds, due cleanups, links and protection, each cleanup's latest failure, the policy and the last id. Writing it as JSON or bytes, and reading that back, is only tested.
 
 ## What's only tested
 These are tested by examples, by comparing generated histories with a plain model, and on large registries.
@@ -142,7 +147,7 @@ These are tested by examples, by comparing generated histories with a plain mode
 - Which `Problem` or `RetryProblem` a refused call fails with, and which protected resource it names.
 - An explanation's text, `chain_to`, and that its lists have no repeats and put the nearest blockers first.
 - The order of `pending_cleanups`, `failures`, `unfinished`, `holds`, `owners` and `children`, and that `failures`, `unfinished`, `holds` and `children` have no repeats.
-- The JSON and the bytes themselves, and that whatever was saved, by this version or an earlier one, is accepted by a load.
+- That a load accepts whatever was saved, by this version or an earlier one.
 
 ## What's checked at run time
 Some lookups of a stored id or hold are checked on every call. Each load also checks the order that the `graph` library gives to show that there's no cycle. These would panic on a bug in this package or in that library.
