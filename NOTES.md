@@ -1,8 +1,7 @@
 # Notes
 
 ## Open questions about the spec
-1. **What if a cascade would reach a protected resource?** The ticket on protection doesn't say. Marking it would break rule 12, and leaving it behind would break rule 5. So the whole `delete` is refused, and names the protected resource. To delete just its owner, first unlink it, give it another live owner, or use orphan mode. Would you rather have the cascade go on without it? That would need an exception to rule 5.
-2. **What if a child that appears midway is protected, or would take a protected resource with it?** For the same reason, that `link` is refused, and makes none of its links.
+There are none.
 
 ## Rules that must always hold
 1. Nothing is removed while it has a cleanup hold.
@@ -39,7 +38,7 @@
 
 **Protection**
 - Only a live resource can be protected, or have its protection lifted. Repeating either does nothing. A new, marked or removed resource isn't protected, and all three calls refuse an unknown id.
-- A `delete` or a `link` that would mark a protected resource is refused with `:protected`, a case of `Problem`. It gives the resource that was to be deleted or linked if that's protected, and otherwise the oldest protected one that would have been marked. A `link` that has another fault too is refused for that.
+- A `delete` or a `link` that would mark a protected resource is refused whole, since going on without that resource would break rule 5. It fails with `:protected`, a case of `Problem`, which gives the resource that was to be deleted or linked if that's protected, and otherwise the oldest protected one that would have been marked. A `link` that has another fault too is refused for that.
 - Protection stops nothing else. A protected child that a cascade spares, or that an orphaning delete leaves, doesn't stand in the way. It can be unlinked from its last owner.
 - Protection isn't a hold, and a child doesn't inherit it. A protected owner keeps a shared child alive just as any live owner does.
 - Both saved forms keep it, and an older save loads with nothing protected. A save that protects a marked or missing resource is refused.
