@@ -63,4 +63,5 @@ There are none.
 **Ids and names**
 - A registry has 2^56 ids. Once they're used up, as a saved one may say they are, `add` fails with `:out_of_ids`, and every other call still works.
 - Names of resources and holds are compared byte for byte, and can be any text. Explanations and problems print one as a JSON string if it's empty, or has a space, a comma, a double quote, a byte order mark or a control character.
+- An id stays good after a load only if that save was made after its resource was added. A later one is given out again. This covers reports too.
 - An id is just a number, so use it only with the registry that it came from. A report counts only if its resource's name matches too, and otherwise fails with `:not_due`. One from another registry, or about a resource that was lost in a crash, is accepted if its id, name and hold all match a due cleanup.

@@ -38,7 +38,7 @@ demo/main.stet is a longer example, with a shared child, a failed cleanup and a 
 ## The calls
 | Call | What it does |
 |-|-|
-| `add(name, holds)`, `find(name)` | Registers a resource and returns its id, or looks one up. Ids are never reused. A name that's in use is refused, and is free again after a removal. |
+| `add(name, holds)`, `find(name)` | Registers a resource and returns its id, or looks one up. Save before you keep or show an id, or after a crash it may stand for another resource (see below). A name that's in use is refused, and is free again after a removal. |
 | `add_hold(id, hold)`, `drop_hold(id, hold)` | Changes a live resource's holds. |
 | `link(child, owners)`, `unlink(child, owner)` | Changes a live child's owners. A link is blocking unless it says `is_blocking: false`. Cycles are refused. |
 | `protect(id)`, `unprotect(id)`, `is_protected(id)` | Sets or lifts a live resource's protection, or reads it. |
@@ -87,6 +87,8 @@ file waits for cleanup erase-blob (attempt 1 failed: "disk full"; retry at 110)
 The ending may also be `held back`, `parked` or `attempt 2 running`. A blocker's `failures` has the same as data. Its `running` has every hold whose cleanup has been handed out and not finished, so look in `failures` to see which are waiting or parked.
 
 **To survive a restart,** save the registry with `json.encode(registry)` or `bytes.encode(registry)`. A removal is handed out only once, so remove the records in the same transaction as that save. Run a call's cleanups or retries only once that save is done, or a crash could bring a resource back as live after they've run. After loading, run `pending_cleanups()`. A cleanup may then run twice, so make that harmless. Load JSON with `json.decode_strict<Registry>`, since `json.decode` skips a misspelled `mode` or `protected` field, which would leave a resource live or unprotected. A save from before retries loads with the default policy, and its due cleanups running as attempt 1. One from before protection loads with nothing protected. Those older versions can't be relied on to read a new save, and their `json.decode` would silently drop its protection.
+
+**Save before you keep or show an id.** An id stays good after a load only if that save was made after its resource was added. Such an id is never given out again, even once its resource is removed. But a save can't tell what happened after it, so a later id is unknown at first, and then goes to another resource, which any call with that id would reach. The limit covers reports too, since a cleanup carries its resource's id: `finish` and `report_failure` take a report about a lost resource for the new one's, if the name and the hold match as well.
 
 A deletion takes time in proportion to the resources and links that it touches, however many are protected. One that's refused for a protected descendant goes through all that it would have marked. A link's search for a cycle takes time in proportion to the links above its owners or those below the child, whichever are fewer. `pending_cleanups()` and `unfinished()` look at every resource, so don't call them after each report. Building, deleting, explaining, saving and loading a million resources took 5 to 10 seconds in all, depending on their shape, and about 2 GB at its peak.
 

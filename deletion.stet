@@ -28,6 +28,9 @@ must only panic explicitly
 
 // Stands for one resource of one Registry, which never gives out the same number twice. So a late
 // report about a removed resource can't touch a new one that has the same name.
+//
+// Save before you keep or show an id. After a load, it's only good if that save was made after its
+// resource was added. Otherwise it may go to another resource.
 pub data Id { number: Int }
 
 const max_id_number = 1 << 56  // This is the most that a Size can hold.

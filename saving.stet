@@ -2,7 +2,8 @@
 
 part of deletion
 
-// The last number is kept even if its resource is gone, so that no id is given out twice.
+// The last number is kept even if its resource is gone, so that no id from before the save is given
+// out again.
 pub data SavedRegistry is Bytes {
   last_number: Size,
   resources: List<SavedResource>,

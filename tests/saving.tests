@@ -1,7 +1,7 @@
 import bytes
 import deletion { Id, Owner, Registry, SavedRegistry }
 import json
-import ./helpers { add_child, finish }
+import ./helpers { add_child, finish, reloaded, summary }
 
 fn midway() -> Registry {
   var registry = Registry.new()
@@ -22,6 +22,35 @@ test "a deletion carries on after a restart, and no id is given out again" {
   expect registry.pending_cleanups().map(cleanup => cleanup.hold) == ["erase"]
   expect finish(edit registry, "file", "erase") == "remove file, clean project/bill"
   expect registry.add("draft") == Id { number: 5 }
+}
+
+test "an id is unknown to a save that was made before its resource was added" {
+  var registry = Registry.new()
+  keep = registry.add("keep")
+  var first = reloaded(registry)
+  draft = registry.add("draft")
+  expect draft == Id { number: 2 }
+
+  expect first.find("keep") == keep and first.find("draft") is none
+  expect first.delete(draft, :foreground) fails :unknown(_)
+}
+
+test "an id stays good if the save was made after its resource was added" {
+  var registry = Registry.new()
+  _ = registry.add("keep")
+  draft = registry.add("draft")
+
+  registry = reloaded(registry)
+  db = registry.add("db")
+  registry.protect(db)
+  expect db == Id { number: 3 }
+
+  registry.unprotect(draft)
+  expect summary(registry.delete(draft, :foreground)) == "mark draft, remove draft"
+  expect registry.is_protected(db)
+
+  registry = reloaded(registry)
+  expect registry.add("next") == Id { number: 4 }
 }
 
 test "a report from before a crash doesn't release another resource that now has its id" {
