@@ -47,6 +47,7 @@ There are none.
 **Failed cleanups**
 - Times are whole seconds, which the caller passes in. They may be negative, and may go backwards.
 - Attempts are numbered from 1. A due cleanup is running, waiting for a retry, or parked, and only the running ones are pending.
+- An attempt is running until I report on it, however long that takes. Timing one out is my job, and doesn't stop it.
 - A failed cleanup waits until the report's time plus a wait. That's the policy's first wait, doubled for each earlier failure in its count, and at most the longest wait. It's parked instead if the failure is permanent, or its count has reached the limit.
 - The default policy has a first wait of 10, a longest of 600 and a limit of 8. A first wait or limit below 1, or a longest wait below the first, is refused. A change affects only later reports, whose waits are worked out from the new policy and the whole count.
 - A failure of an attempt that has already failed does nothing. One that was never handed out is refused as not due. If the hold is gone, the report does nothing, whatever attempt or name it gives.

@@ -86,6 +86,15 @@ file waits for cleanup erase-blob (attempt 1 failed: "disk full"; retry at 110)
 ```
 The ending may also be `held back`, `parked` or `attempt 2 running`. A blocker's `failures` has the same as data. Its `running` has every hold whose cleanup has been handed out and not finished, so look in `failures` to see which are waiting or parked.
 
+**If a worker dies,** its deletion waits until you time the attempt out. The package can't tell a dead worker from a slow one, so an attempt is running until you report on it. Until then it isn't retried, `resume` passes over it, and it adds nothing to `failures()`. So give each attempt a deadline when you start it, including those that you run again after a restart, and report a failure once that has passed. It counts toward the policy's limit like any other, and does nothing if the attempt has been reported meanwhile.
+
+```stet
+cleanup = registry.delete(file, :foreground).cleanups[0]  // You start it at 0, and allow it 300.
+registry.report_failure(cleanup, "timed out", 300)        // Now `next_retry_time()` is 310.
+retries = registry.take_retries(310, 100)                 // Run this, which is attempt 2.
+```
+Timing an attempt out doesn't stop it. **The old attempt may still be running** beside its retry, and even after the resource is removed and its name is used again. Its late report can't touch the new resource, but its work can: one that erases by name would erase the new one's data. So stop the old worker first, or have cleanups act on something that's never used again, such as a storage key of each resource's own.
+
 **To survive a restart,** save the registry with `json.encode(registry)` or `bytes.encode(registry)`. A removal is handed out only once, so remove the records in the same transaction as that save. Run a call's cleanups or retries only once that save is done, or a crash could bring a resource back as live after they've run. After loading, run `pending_cleanups()`. A cleanup may then run twice, so make that harmless. Load JSON with `json.decode_strict<Registry>`, since `json.decode` skips a misspelled `mode` or `protected` field, which would leave a resource live or unprotected. A save from before retries loads with the default policy, and its due cleanups running as attempt 1. One from before protection loads with nothing protected. Those older versions can't be relied on to read a new save, and their `json.decode` would silently drop its protection.
 
 **Save before you keep or show an id.** An id stays good after a load only if that save was made after its resource was added. Such an id is never given out again, even once its resource is removed. But a save can't tell what happened after it, so a later id is unknown at first, and then goes to another resource, which any call with that id would reach. The limit covers reports too, since a cleanup carries its resource's id: `finish` and `report_failure` take a report about a lost resource for the new one's, if the name and the hold match as well.

@@ -17,6 +17,9 @@ pub type Outlook =
 
 // Reports that an attempt failed at the time `now`, in seconds. The hold stays, and the cleanup
 // waits for a retry or is parked. Reporting it again does nothing.
+//
+// An attempt is running until it's reported, so this is also how to time out one whose worker may
+// have died. That doesn't stop the worker, which may outlast the resource.
 pub fn Registry.report_failure(
   edit self,
   cleanup: Cleanup,

@@ -77,3 +77,31 @@ test "a wait can double up to the largest Int" {
     erase = registry.take_retries(Int.max_value(), 1)[0]
   }
 }
+
+test "an attempt whose worker has died runs until it's timed out, and is then retried" {
+  var registry = Registry.new()
+  erase = start_cleanup(edit registry, "file", "erase")
+  registry.resume(erase.resource.id, 300)
+  expect registry.take_retries(300, 100).is_empty() and registry.failures().is_empty()
+  expect attempts(registry.pending_cleanups()) == "file/erase 1"
+
+  registry.report_failure(erase, "timed out", 300)
+  expect registry.pending_cleanups().is_empty() and registry.next_retry_time() == 310
+
+  retries = registry.take_retries(310, 100)
+  expect attempts(retries) == "file/erase 2"
+  expect summary(registry.finish(retries[0])) == "remove file"
+  expect summary(registry.finish(erase)) == ""
+}
+
+test "an attempt that outlives its resource can't report on a new one of the same name" {
+  var registry = Registry.new()
+  slow = start_cleanup(edit registry, "file", "erase")
+  registry.report_failure(slow, "timed out", 300)
+  _ = registry.finish(registry.take_retries(310, 100)[0])
+
+  fresh = start_cleanup(edit registry, "file", "erase")
+  registry.report_failure(slow, "disk full", 320)
+  expect summary(registry.finish(slow)) == ""
+  expect registry.pending_cleanups() == [fresh] and registry.failures().is_empty()
+}
