@@ -2,7 +2,7 @@
 
 import deletion { Cleanup, Id, Problem, Registry, Resource }
 import json
-import ./helpers { add_child, start_cleanup }
+import ./helpers { add_child, refusal, reloaded, start_cleanup }
 
 table Mark  | text: Str {
   nothing   | ""
@@ -83,4 +83,27 @@ test "any reason can be read back from an explanation" (drawn: Name) {
   quoted = text.trim_prefix("file waits for cleanup erase (attempt 1 failed: ")
     .trim_suffix("; retry at 10)")
   expect text.lines().size == 1 and json.decode<Text>(quoted) == drawn.spelling()
+}
+
+test "characters that would garble a terminal are printed as escapes, and kept in the data" {
+  (name, hold, reason) = ("a\u{9b}b", "h\u{7f}", "x\u{202e}y\u{2028}")
+  var registry = Registry.new()
+  erase = start_cleanup(edit registry, name, hold)
+  expect "{Problem.name_taken(name)}" == `there's already a resource named "a\u009bb"`
+  expect registry.add(name) fails :name_taken("a\u{9b}b")
+
+  registry.report_failure(erase, reason, 0)
+  for version in [registry, reloaded(registry)] {
+    expect "{version.explain(erase.resource.id)}"
+      == `"a\u009bb" waits for cleanup "h\u007f" `
+        + `(attempt 1 failed: "x\u202ey\u2028"; retry at 10)`
+    expect version.failures()
+        .map(each => (each.cleanup.resource.name, each.cleanup.hold, each.reason))
+      == [(name, hold, reason)]
+    expect [name, hold, reason].all(text => json.encode(version).contains(text))
+  }
+
+  cafe = registry.add("café")
+  registry.protect(cafe)
+  expect refusal(edit registry, cafe) == "café is protected"
 }
