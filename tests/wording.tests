@@ -49,10 +49,10 @@ test "any names can be read back from an explanation" (first: Name, second: Name
   expect read_words(lines[1]) == [child, "waits", "for", "cleanup", hold]
 }
 
-test "any name can be read back from a problem" (drawn: Name) {
-  name = drawn.spelling()
+// Each problem that prints a name or a hold, with this one in it.
+fn problems_naming(name: Str) -> List<Problem> {
   resource = Resource { id: Id { number: 1 }, name }
-  problems: List<Problem> = [
+  [
     :name_taken(name),
     :being_deleted(resource),
     :other_mode(resource, :orphan),
@@ -62,8 +62,11 @@ test "any name can be read back from a problem" (drawn: Name) {
     :cycle(resource),
     :protected(resource),
   ]
+}
 
-  for problem in problems {
+test "any name can be read back from a problem" (drawn: Name) {
+  name = drawn.spelling()
+  for problem in problems_naming(name) {
     expect "{problem}".lines().size == 1 and read_words("{problem}").has(name)
   }
 }
@@ -106,4 +109,70 @@ test "characters that would garble a terminal are printed as escapes, and kept i
   cafe = registry.add("café")
   registry.protect(cafe)
   expect refusal(edit registry, cafe) == "café is protected"
+}
+
+// These are the ranges of characters that have to be printed as `\u` and four digits.
+const garbling: List<(Int, Int)> = [
+  (0x7f, 0x9f),
+  (0x2028, 0x2029),
+  (0xfeff, 0xfeff),
+  (0x61c, 0x61c),
+  (0x200e, 0x200f),
+  (0x202a, 0x202e),
+  (0x2066, 0x2069),
+]
+
+fn can_garble(c: Char) -> Bool { garbling.any(((first, last)) => first <= Int(c) <= last) }
+
+fn characters(first: Int, last: Int) -> List<Char> {
+  List.filled_by(last + 1 - first, at => Char.of(u32(first + at))).filter_map(c => c)
+}
+
+// Any other character is written as JSON usually writes it.
+fn expected_quote(text: Str) -> Text {
+  var inside = ""
+  for c in text.chars {
+    usual = json.quote("{c}")
+    inside.add(if can_garble(c) { "\\u{Int(c).hex(4)}" } else { usual[1..usual.size - 1] })
+  }
+
+  "\"{inside}\""
+}
+
+// Puts a text that needs quotes in every place where a name, a hold or a reason is printed.
+fn check_every_place(text: Str) {
+  quoted = expected_quote(text)
+  expect json.decode<Text>(quoted) == text and not quoted.chars.any(c => can_garble(c))
+  for problem in problems_naming(text) { expect "{problem}".contains(quoted) }
+
+  var registry = Registry.new()
+  top = registry.add("top", holds: [text])
+  _ = add_child(edit registry, text, [top], [text])
+  registry.report_failure(registry.delete(top, :foreground).cleanups[0], text, 0)
+  expect "{registry.explain(top)}"
+    == "top waits for {quoted}, then cleanup {quoted}\n"
+      + "{quoted} waits for cleanup {quoted} (attempt 1 failed: {quoted}; retry at 10)"
+}
+
+test "a character that can garble is quoted and escaped, wherever it is" {
+  for (first, last) in garbling {
+    for c in characters(first, last) {
+      for text in ["{c}", "a{c}", "{c}0", "\\{c}\"{c}"] { check_every_place(text) }
+    }
+  }
+}
+
+test "any text around such a character reads back" (drawn: Name, pick: u8, end: Text) {
+  all = garbling.flat_map(((first, last)) => characters(first, last))
+  check_every_place("{drawn.spelling()}{all[Int(pick) % all.size]}{end}")
+}
+
+test "no other character is escaped, unless JSON needs that" {
+  (first, last) = each((0, 0xffff), (0x1f600, 0x1f64f), (0xe0000, 0xe007f), (0x10fe00, 0x10ffff))
+  check_every_place(" " + characters(first, last).map(c => "{c}").join(""))
+}
+
+test "the characters beside those ranges need no quotes" {
+  name = "~\u{a1}\u{61b}\u{61d}\u{200d}\u{2010}\u{2027}\u{2065}\u{206a}\u{fefe}\u{ff00}"
+  expect "{Problem.name_taken(name)}" == "there's already a resource named {name}"
 }
