@@ -17,6 +17,7 @@ There are none.
 11. A retry never comes early, or before the previous attempt has been reported as failed.
 12. A protected resource is never marked for deletion.
 13. Protection changes only when I set it or lift it.
+14. A printed name, hold or reason never has U+007F to U+009F, U+061C, U+200E, U+200F, U+2028 to U+202E, U+2066 to U+2069 or U+FEFF raw, and a quoted one reads back as JSON to the original.
 
 ## Other rules that a user would notice
 **Deleting**
@@ -63,6 +64,6 @@ There are none.
 
 **Ids and names**
 - A registry has 2^56 ids. Once they're used up, as a saved one may say they are, `add` fails with `:out_of_ids`, and every other call still works.
-- Names of resources and holds are compared byte for byte, and can be any text. Explanations and problems print one as a JSON string if it's empty, or has a space, a comma, a double quote, a byte order mark or a control character.
+- Names of resources and holds are compared byte for byte, and can be any text. Explanations and problems print one as a JSON string if it's empty, or has a space, a comma, a double quote, a control character or one of rule 14's.
 - An id stays good after a load only if that save was made after its resource was added. A later one is given out again. This covers reports too.
 - An id is just a number, so use it only with the registry that it came from. A report counts only if its resource's name matches too, and otherwise fails with `:not_due`. One from another registry, or about a resource that was lost in a crash, is accepted if its id, name and hold all match a due cleanup.

@@ -95,6 +95,8 @@ retries = registry.take_retries(310, 100)                 // Run this, which is 
 ```
 Timing an attempt out doesn't stop it. **The old attempt may still be running** beside its retry, and even after the resource is removed and its name is used again. Its late report can't touch the new resource, but its work can: one that erases by name would erase the new one's data. So stop the old worker first, or have cleanups act on something that's never used again, such as a storage key of each resource's own.
 
+**Explanations and problems are safe to print,** even if their text came from outside. They print a reason as a JSON string, and so too a name or a hold that has a space, a comma, a double quote or a control character. Beyond what JSON escapes, these appear as `\u` and four lower-case hex digits, and a name or a hold that has one is quoted: U+007F to U+009F, U+061C, U+200E, U+200F, U+2028 to U+202E, U+2066 to U+2069 and U+FEFF. The text that you get as data, such as `resource.name`, and both saved forms keep the original, so escape it if you print it yourself.
+
 **To survive a restart,** save the registry with `json.encode(registry)` or `bytes.encode(registry)`. A removal is handed out only once, so remove the records in the same transaction as that save. Run a call's cleanups or retries only once that save is done, or a crash could bring a resource back as live after they've run. After loading, run `pending_cleanups()`. A cleanup may then run twice, so make that harmless. Load JSON with `json.decode_strict<Registry>`, since `json.decode` skips a misspelled `mode` or `protected` field, which would leave a resource live or unprotected. A save from before retries loads with the default policy, and its due cleanups running as attempt 1. One from before protection loads with nothing protected. Those older versions can't be relied on to read a new save, and their `json.decode` would silently drop its protection.
 
 **Save before you keep or show an id.** An id stays good after a load only if that save was made after its resource was added. Such an id is never given out again, even once its resource is removed. But a save can't tell what happened after it, so a later id is unknown at first, and then goes to another resource, which any call with that id would reach. The limit covers reports too, since a cleanup carries its resource's id: `finish` and `report_failure` take a report about a lost resource for the new one's, if the name and the hold match as well.
@@ -156,6 +158,7 @@ These are tested by examples, by comparing generated histories with a plain mode
 - That every call returns, and does so quickly.
 - That a background deletion, and a child that joins one, stay in the background unless a foreground one reaches them.
 - Which `Problem` or `RetryProblem` a refused call fails with, and which protected resource it names.
+- That explanations and problems escape every name, hold and reason, and that a quoted one reads back as JSON. The two functions that escape are proved to leave none of their list of characters raw, but that list, and that all text goes through them, are only tested.
 - An explanation's text, `chain_to`, and that its lists have no repeats and put the nearest blockers first.
 - The order of `pending_cleanups`, `failures`, `unfinished`, `holds`, `owners` and `children`, and that `failures`, `unfinished`, `holds` and `children` have no repeats.
 - That a load accepts whatever was saved, by this version or an earlier one.

@@ -140,7 +140,7 @@ fn Failure.details(self) -> Text {
     :running(attempt) => "attempt {attempt} running"
   }
 
-  "attempt {@cleanup.attempt} failed: {json.quote(@reason)}; {ending}"
+  "attempt {@cleanup.attempt} failed: {quoted(@reason)}; {ending}"
 }
 
 // There's a line for each blocker.
@@ -151,9 +151,31 @@ pub Explanation is Shown {
   }
 }
 
-// Quotes a name if it could be mistaken for the text around it, or lose a byte order mark.
+// Quotes a name if it could be mistaken for the text around it, or has a character to escape.
 fn as_word(name: Str) -> Text {
+  claim every c in result.chars { not can_garble(c) }
+
   is_odd =
-    name.chars.any(c => c.is_space() or c.is_unsafe_to_print() or c is ',' | '"' | '\u{feff}')
-  if name.is_empty() or is_odd { json.quote(name) } else { name }
+    name.chars.any(c => c.is_space() or c.is_unsafe_to_print() or can_garble(c) or c is ',' | '"')
+  if name.is_empty() or is_odd { quoted(name) } else { name }
+}
+
+// Writes text as a JSON string that's safe to print. Don't print `json.quote` itself, which leaves
+// the characters that can garble as they are.
+fn quoted(text: Str) -> Text {
+  claim every c in result.chars { not can_garble(c) }
+
+  var safe = ""
+  for c in json.quote(text).chars {
+    if can_garble(c) { safe.add("\\u{Int(c).hex(4)}") } else { safe.push_char(c) }
+  }
+
+  safe
+}
+
+// Whether JSON allows a character raw, though it could garble a terminal or a log. These are the
+// controls, the line and paragraph separators, the byte order mark and the marks of direction.
+fn can_garble(c: Char) -> Bool {
+  c is '\u{7f}'..='\u{9f}' | '\u{2028}' | '\u{2029}' | '\u{feff}'
+    or c is '\u{61c}' | '\u{200e}' | '\u{200f}' | '\u{202a}'..='\u{202e}' | '\u{2066}'..='\u{2069}'
 }
