@@ -124,9 +124,7 @@ These hold for every call that returns, on a new registry or a loaded one. A cle
 
 **Order**
 - In a foreground deletion, a parent is removed only after each of its blocking children has been spared or removed. If one call removes both, it lists the child first. This also holds for resources that join the deletion later.
-- Only `finish` removes a resource that was marked before the call.
-
-Both rules are proved for every call but `add`, `add_hold` and `drop_hold`. That those three remove nothing is only tested.
+- Only `delete`, `link` and `finish` remove anything, and only `finish` removes a resource that was marked before the call.
 
 **Cleanups, and stuck deletions**
 - A call's `cleanups` are exactly those that it made due, each as attempt 1, and `pending_cleanups()` is exactly those that are running, with their current attempts. Neither lists one twice, and no call's `cleanups` repeat an earlier call's.

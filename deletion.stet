@@ -144,6 +144,8 @@ pub type Registry {
   claim every pub method except [delete, link, finish] {
     every id: Id, hold: Text { @graph.is_due(id, hold) == (old @graph).is_due(id, hold) }
   }
+  // Only these calls remove anything, and each claims the order of a foreground deletion.
+  claim every pub method except [delete, link, finish] { removes_nothing(old @graph, @graph) }
   // Only these calls change a hold, so no other removes a resource that has one.
   claim every pub method except [add, add_hold, drop_hold, finish] {
     keeps_holds(old @graph, @graph)

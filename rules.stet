@@ -124,6 +124,12 @@ spec fn takes_nothing(before: Graph, after: Graph) -> Bool {
   every id: Id { not is_taken(before, after, id) }
 }
 
+spec fn removes_nothing(before: Graph, after: Graph) -> Bool {
+  every id: Id {
+    if before.has(id) { after.has(id) }
+  }
+}
+
 spec fn takes_only(before: Graph, after: Graph, root: Id) -> Bool {
   every id: Id { is_taken(before, after, id) == (id == root) }
 }
