@@ -25,8 +25,8 @@ fn Import.insist(self, is_right: Bool, fault: Str) {
   panic("an import went wrong")
 }
 
-fn Import.link(edit self, child: Int, owners: [Int]) {
-  work = @registry.link(@ids[child], owners.map(at => Owner { id: @ids[at] }))
+fn Import.link(edit self, child: Int, owners: [Int], is_blocking: Bool = true) {
+  work = @registry.link(@ids[child], owners.map(at => Owner { id: @ids[at], is_blocking }))
   @insist(work == Work {}, "a link returned work")
   @insist(Clock.monotonic() - @start < time_limit, "linking took too long")
 }
@@ -83,7 +83,37 @@ fn import_daily_runs(adding: Order, linking: Order, restart: Form?) {
   run.report()
 }
 
+fn repeat_chain() {
+  var run = Import.new("a chain, linked three times", Order.forward.of(size))
+  for is_blocking in [true, true, false] {
+    for at in 1..size { run.link(at, [at - 1], is_blocking) }
+  }
+
+  run.refuse(50_000, [49_999, 50_001])
+  kept = Owner { id: run.ids[49_999], is_blocking: false }
+  run.insist(run.registry.owners(run.ids[50_000]) == [kept], "a refused call changed a link")
+  run.report()
+}
+
+// Links many resources between a top that has many owners and a bottom that has many children.
+fn link_between_busy_ones() {
+  count = 33_000
+  (top, bottom, first_middle) = (0, count + 1, 2 * count + 2)
+  var run = Import.new("between busy ones", Order.forward.of(first_middle + count))
+  for n in 1..=count { run.link(top, [top + n]) }
+  for n in 1..=count { run.link(bottom + n, [bottom]) }
+  for middle in first_middle..first_middle + count {
+    run.link(middle, [top])
+    run.link(bottom, [middle])
+  }
+
+  run.refuse(top, [bottom + 1])
+  run.report()
+}
+
 fn main() {
+  repeat_chain()
+  link_between_busy_ones()
   import_daily_runs(:forward, :strided, none)
   for form in Form.all { import_daily_runs(:shuffled, :shuffled, form) }
 }
