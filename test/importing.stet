@@ -111,7 +111,72 @@ fn link_between_busy_ones() {
   run.report()
 }
 
+type Shape = chain | daily | random_daily | tangle | packages | hourglasses
+
+// Returns each resource's owners, which all come before it.
+fn Shape.owners(self) -> List<List<Int>> {
+  var rng = random.new(3), owners = List.filled(size, List<Int>())
+  for at in 1..size {
+    (day, waist) = (at / 100, at / 20_000 * 20_000)
+    match self {
+      :chain => owners[at] = [at - 1]
+      :daily => owners[at] = daily_owners(at)
+      :random_daily => if day > 0 { owners[at] = [at - 100, (day - 1) * 100 + rng.below(100)] }
+      :tangle => owners[at] = [rng.below(at), at - 1 - rng.below(min(at, 50))]
+      // Each package owns five dependencies.
+      :packages => for _ in 0..5 { owners[at + rng.below(size - at)].push(at - 1) }
+      // A few resources each have 20,000 owners and 20,000 children.
+      :hourglasses => if at > waist {
+        owners[at].push(waist)
+        if waist + 20_000 < size { owners[waist + 20_000].push(at) }
+      }
+    }
+  }
+
+  owners
+}
+
+// Whatever the shape and the order, it's quick to make each link, and then to repeat it.
+fn import_twice(shape: Shape, adding: Order, linking: Order) {
+  owners = shape.owners()
+  var run = Import.new("{shape}, added {adding}, linked {linking}", adding.of(size))
+  for is_blocking in [true, false] {
+    for at in linking.of(size, seed: 2) { run.link(at, owners[at], is_blocking) }
+  }
+
+  run.report()
+}
+
+type Squeeze = downward | upward | inward
+
+// Puts each new resource between the two that are closest, in a chain with a busy one at each end.
+fn squeeze_between_busy_ones(squeeze: Squeeze) {
+  count = size / 4
+  var run = Import.new("squeezed {squeeze}", Order.forward.of(size)), above = 0, below = 1
+  for n in 1..count {
+    run.link(above, [2 * n])
+    run.link(2 * n + 1, [below])
+  }
+
+  for middle in 2 * count..size {
+    run.link(middle, [above])
+    run.link(below, [middle])
+    goes_down = squeeze == :downward or (squeeze == :inward and middle % 2 == 0)
+    if goes_down { above = middle } else { below = middle }
+  }
+
+  run.refuse(2, [3])
+  run.report()
+}
+
 fn main() {
+  for shape in Shape.all {
+    for adding in [Order.forward, :backward, :shuffled] {
+      for linking in [Order.forward, :backward, :shuffled] { import_twice(shape, adding, linking) }
+    }
+  }
+
+  for squeeze in Squeeze.all { squeeze_between_busy_ones(squeeze) }
   repeat_chain()
   link_between_busy_ones()
   import_daily_runs(:forward, :strided, none)

@@ -48,3 +48,15 @@ test "a removed resource takes its links with it" {
   expect registry.owners(bottom) == [Owner { id: top }]
   expect registry.link(bottom, [Owner { id: middle }]) fails :removed(_)
 }
+
+test "a link that made a cycle is accepted once the cycle is broken" {
+  var registry = Registry.new()
+  a = registry.add("a")
+  b = add_child(edit registry, "b", [a])
+  c = add_child(edit registry, "c", [b])
+  expect registry.link(a, [Owner { id: c }]) fails :cycle(_)
+
+  registry.unlink(c, b)
+  expect registry.link(a, [Owner { id: c }]) == Work {}
+  expect registry.link(c, [Owner { id: b }]) fails :cycle(_)
+}
