@@ -12,6 +12,8 @@ import sorted { SortedMap }
 
 part graph
 part cycles
+part ranks
+part reranking
 part marking
 part protection
 part removal
@@ -114,12 +116,13 @@ pub type Registry {
   graph: Graph,
   ids: Map<Text, Id>,
   last_number: Size,
+  ranks: Ranks = Ranks {},
   protected: Set<Id> = Set(),
   pub readonly policy: Policy = Policy {},
 }
   claim @policy.is_valid()
   claim @graph.is_consistent() and @graph.is_promoted()
-  claim @graph.is_acyclic()
+  claim @graph.is_acyclic() and @graph.is_ranked_by(@ranks)
   claim @graph.cleans_only_marked()
   claim @graph.is_indexed_by(@ids)
   claim every id: Id { not @graph.is_stalled(id) }
@@ -315,17 +318,17 @@ pub fn Registry.link(edit self, child: Id, owners: [Owner]) -> Work fails Proble
     if @status(owner.id) == :removed { fail :removed(owner.id) }
   }
 
-  if @graph.would_own_itself(child, owners) { fail :cycle(@graph.resource(child)) }
+  moves = @graph.plan_ranks(@ranks, child, owners) else fail :cycle(@graph.resource(child))
 
   proof leaf_goes_alone(@graph, child)
 
   // The new links don't change what goes with the child, so a refusal can come before them.
   joins_deletion = @graph.joins_deletion(child, owners)
   plan: List<Id> = if joins_deletion { @plan_deletion(child, :background) } else { [] }
+  @ranks.apply(moves)
   @graph.connect_all(child, owners)
   spec linked = @graph
   proof linking_stalls_nothing(old @graph, linked, child, owners)
-  proof new_links_make_no_cycle(old @graph, linked, child, owners)
   if not joins_deletion { return Work {} }
 
   proof new_links_keep_plan(old @graph, linked, plan, child, owners)
@@ -485,6 +488,7 @@ pub fn Registry.finish(edit self, cleanup: Cleanup) -> Work fails Problem {
   var work = Work {}
   @graph.settle([id], edit work)
   free_names(edit @ids, work.removals)
+  @ranks.forget(work.removals)
   work
 }
 
@@ -552,6 +556,7 @@ fn Registry.start_deleting(edit self, plan: [Id], mode: Mode) -> Work {
   }
 
   free_names(edit @ids, work.removals)
+  @ranks.forget(work.removals)
   work
 }
 

@@ -54,14 +54,15 @@ pub Registry is StandIn {
     var graph = Graph {}
     ids = try graph.load_resources(saved)
     if not graph.load_links_and_marks(saved.resources) { return none }
-    if graph.has_cycle() or not graph.nodes.all((id, _) => graph.is_at_rest(id)) { return none }
+    ranks = try graph.rank_all()
+    if not graph.nodes.all((id, _) => graph.is_at_rest(id)) { return none }
     if not graph.load_failures(saved.failures) { return none }
     if not saved.protected.all(id => graph.nodes.get(id) is some(node) and node.mode is none) {
       return none
     }
 
     protected = Set.of(saved.protected)
-    Registry { graph, ids, last_number: saved.last_number, protected, policy }
+    Registry { graph, ids, last_number: saved.last_number, ranks, protected, policy }
   }
 }
 

@@ -169,7 +169,23 @@ fn squeeze_between_busy_ones(squeeze: Squeeze) {
   run.report()
 }
 
+// A project has many folders, each with a file, and the files form a chain. So a short cycle
+// through a folder lies beside a long one through the files.
+fn refuse_short_cycles() {
+  count = size / 2
+  var run = Import.new("short cycles beside long ones", Order.forward.of(2 * count + 1))
+  for folder in 1..=count {
+    file = count + folder
+    run.link(folder, [0])
+    run.link(file, [folder, file - 1])
+    run.refuse(0, [file])
+  }
+
+  run.report()
+}
+
 fn main() {
+  refuse_short_cycles()
   for shape in Shape.all {
     for adding in [Order.forward, :backward, :shuffled] {
       for linking in [Order.forward, :backward, :shuffled] { import_twice(shape, adding, linking) }

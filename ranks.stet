@@ -1,0 +1,52 @@
+// Keeps each owner ranked before its children, so that a link which agrees with the ranks needs no
+// search for a cycle. Ranks only affect how long a call takes, and aren't saved.
+
+part of deletion
+
+type Rank = i128 where -max_rank <= it <= max_rank
+
+const max_rank: i128 = 1 << 120
+const rank_spacing: i128 = 1 << 48  // This leaves room to put resources between others.
+
+// A resource is ranked by its age until it's moved. Those with no link between them may tie.
+type Ranks { moved: Map<Id, Rank> = Map() }
+
+fn Ranks.of(self, id: Id) -> Rank { @moved.get(id) else i128(id.number) * rank_spacing }
+
+fn Ranks.apply(edit self, moves: Map<Id, Rank>) {
+  claim every id: Id { @of(id) == (old self).after(moves, id) }
+  claim every id, _ in @moved { moves.has(id) or (old @moved).has(id) }
+
+  for id, rank in moves { @moved[id] = rank }
+}
+
+fn Ranks.forget(edit self, removals: [Resource]) {
+  claim every id: Id {
+    @moved.get(id)
+      == if removals.any(resource => resource.id == id) { none } else { (old @moved).get(id) }
+  }
+
+  for resource in removals { @moved.swap_remove(resource.id) }
+}
+
+// Ranks a whole graph afresh, or returns none if it has a cycle. The library isn't proved to give a
+// right order, so this checks the one that it gives.
+fn Graph.rank_all(self) -> Ranks? {
+  claim if result is some(ranks) { @is_ranked_by(ranks) }
+
+  ids = @nodes.keys()
+  links = ids.flat_map(id => @nodes[id].owners.map((owner, _) => (id, owner)))
+  :sorted(owners_first) = dependency_order(ids, links) else return none
+
+  var ranks = Ranks {}
+  for at, id in owners_first {
+    if not @nodes.has(id) { panic("the order has only the resources") }
+    ranks.moved[id] = i128(at) * rank_spacing
+  }
+
+  if not @nodes.all((id, node) => node.owners.all((owner, _) => ranks.of(owner) < ranks.of(id))) {
+    panic("the order has owners first")
+  }
+
+  ranks
+}
