@@ -59,14 +59,22 @@ spec fn Graph.is_at_or_below(self, id: Id, top: Id) -> Bool {
   }
 }
 
+proof fn fewer_links_make_no_cycle(before: Graph, after: Graph) {
+  about before.is_acyclic(), after.is_acyclic()
+  claim if before.is_acyclic()
+      and (every owner: Id, child: Id {
+        if after.owns(owner, child) { before.owns(owner, child) }
+      }) {
+    after.is_acyclic()
+  }
+}
+
 // The last-ranked resource of a knot would own none of the others.
 proof fn ranks_rule_out_cycles(graph: Graph, ranks: Ranks) {
-  about graph.is_ranked_by(ranks), graph.is_acyclic()
-  claim if graph.is_ranked_by(ranks) { graph.is_acyclic() }
+  require graph.is_ranked_by(ranks)
+  claim graph.is_acyclic()
 
-  prove every group: List<Id> {
-    if graph.is_ranked_by(ranks) { not graph.is_knot(group) }
-  } by {
+  prove every group: List<Id> { not graph.is_knot(group) } by {
     if group.max_by(id => ranks.of(id)) is some(last) {
       prove every child in group { not graph.owns(last, child) }
     }

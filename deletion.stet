@@ -122,7 +122,8 @@ pub type Registry {
 }
   claim @policy.is_valid()
   claim @graph.is_consistent() and @graph.is_promoted()
-  claim @graph.is_acyclic() and @graph.is_ranked_by(@ranks)
+  claim @graph.is_acyclic()
+  claim @graph.is_ranked_by(@ranks)
   claim @graph.cleans_only_marked()
   claim @graph.is_indexed_by(@ids)
   claim every id: Id { not @graph.is_stalled(id) }
@@ -318,8 +319,10 @@ pub fn Registry.link(edit self, child: Id, owners: [Owner]) -> Work fails Proble
     if @status(owner.id) == :removed { fail :removed(owner.id) }
   }
 
+  proof leaf_is_above_nothing(@graph, child, owners)
   moves = @graph.plan_ranks(@ranks, child, owners) else fail :cycle(@graph.resource(child))
 
+  proof way_rules_out_cycle(@graph, @ranks, moves, child, owners)
   proof leaf_goes_alone(@graph, child)
 
   // The new links don't change what goes with the child, so a refusal can come before them.
@@ -329,6 +332,7 @@ pub fn Registry.link(edit self, child: Id, owners: [Owner]) -> Work fails Proble
   @graph.connect_all(child, owners)
   spec linked = @graph
   proof linking_stalls_nothing(old @graph, linked, child, owners)
+  proof ranks_rule_out_cycles(linked, @ranks)
   if not joins_deletion { return Work {} }
 
   proof new_links_keep_plan(old @graph, linked, plan, child, owners)
@@ -487,7 +491,13 @@ pub fn Registry.finish(edit self, cleanup: Cleanup) -> Work fails Problem {
   @graph.schedule.set(id, cleanup.hold, none)
   var work = Work {}
   @graph.settle([id], edit work)
+  prove lists_removals(old @graph, @graph, work.removals) and same_names(old @graph, @graph)
+  prove every other: Id {
+    if @graph.has(other) { (old @graph).has(other) }
+  }
+
   free_names(edit @ids, work.removals)
+  prove @graph.is_indexed_by(@ids)
   @ranks.forget(work.removals)
   work
 }

@@ -8,6 +8,10 @@ type Rank = i128 where -max_rank <= it <= max_rank
 const max_rank: i128 = 1 << 120
 const rank_spacing: i128 = 1 << 48  // This leaves room to put resources between others.
 
+fn as_rank(number: i128) -> Rank {
+  Rank.of(number) else panic("sweeps would have to pass 2^70 links to use up the ranks")
+}
+
 // A resource is ranked by its age until it's moved. Those with no link between them may tie.
 type Ranks { moved: Map<Id, Rank> = Map() }
 
@@ -32,7 +36,7 @@ fn Ranks.forget(edit self, removals: [Resource]) {
 // Ranks a whole graph afresh, or returns none if it has a cycle. The library isn't proved to give a
 // right order, so this checks the one that it gives.
 fn Graph.rank_all(self) -> Ranks? {
-  claim if result is some(ranks) { @is_ranked_by(ranks) }
+  claim if result is some(ranks) { @is_ranked_by(ranks) and @is_acyclic() }
 
   ids = @nodes.keys()
   links = ids.flat_map(id => @nodes[id].owners.map((owner, _) => (id, owner)))
@@ -48,5 +52,6 @@ fn Graph.rank_all(self) -> Ranks? {
     panic("the order has owners first")
   }
 
+  proof ranks_rule_out_cycles(self, ranks)
   ranks
 }

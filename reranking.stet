@@ -23,7 +23,7 @@ fn Graph.plan_ranks(self, ranks: Ranks, child: Id, owners: [Owner]) -> Map<Id, R
 
   var up = Sweep.new(ranks, :up, owners.map(owner => owner.id))
   var down = Sweep.new(ranks, :down, [child]), search_limit = first_search_limit
-  while up.next(ranks) is some(above) and down.next(ranks) is some(below) {
+  while up.next() is some(above) and down.next() is some(below) {
     invariant @are_apart(ranks, up, down)
     invariant down.seen.has(child) and every owner in owners { up.seen.has(owner.id) }
     invariant every id: Id {
@@ -34,6 +34,8 @@ fn Graph.plan_ranks(self, ranks: Ranks, child: Id, owners: [Owner]) -> Map<Id, R
       if down.seen.has(id) { @is_at_or_below(id, child) }
     }
 
+    proof next_has_least_key(up, ranks)
+    proof next_has_least_key(down, ranks)
     if is_roomy(ranks.of(below) - ranks.of(above), up.effort, down.effort) { break }
 
     up_links = @node(above).owners
@@ -60,6 +62,7 @@ fn Graph.plan_ranks(self, ranks: Ranks, child: Id, owners: [Owner]) -> Map<Id, R
   var moves = Map<Id, Rank>()
   up.spread(ranks, -middle, step, edit moves)
   down.spread(ranks, middle, step, edit moves)
+  proof spreading_keeps_order(self, ranks, up, down, middle, step, moves)
   moves
 }
 
@@ -72,19 +75,23 @@ fn is_roomy(gap: i128, up_effort: Size, down_effort: Size) -> Bool {
   gap > slots * slots
 }
 
+type Step = i128 where 1 <= it <= rank_spacing
+
 // Returns a rank that will part the two sweeps, and how far to go from it for each unit of effort.
-fn place_sweeps(ranks: Ranks, up: Sweep, down: Sweep) -> (i128, i128) {
+fn place_sweeps(ranks: Ranks, up: Sweep, down: Sweep) -> (Rank, Step) {
   proved require up.direction == :up and up.is_sorted_by(ranks)
   proved require down.direction == :down and down.is_sorted_by(ranks)
-  proved require if up.next(ranks) is some(above) and down.next(ranks) is some(below) {
+  proved require if up.next() is some(above) and down.next() is some(below) {
     ranks.of(below) - ranks.of(above) > up.effort + down.effort + 1
   }
 
   claim up.has_room(ranks, -result.0, result.1) and down.has_room(ranks, result.0, result.1)
 
-  floor = up.next(ranks).map(id => ranks.of(id))
+  proof next_has_least_key(up, ranks)
+  proof next_has_least_key(down, ranks)
+  floor = up.next().map(id => ranks.of(id))
   below =
-    down.next(ranks) else return ((floor else 0) + rank_spacing * (up.effort + 1), rank_spacing)
+    down.next() else return (as_rank((floor else 0) + rank_spacing * (up.effort + 1)), rank_spacing)
 
   ceiling = ranks.of(below)
   step = if floor is some(rank) {
@@ -93,7 +100,7 @@ fn place_sweeps(ranks: Ranks, up: Sweep, down: Sweep) -> (i128, i128) {
     rank_spacing
   }
 
-  (ceiling - step * (down.effort + 1), step)
+  (as_rank(ceiling - step * (down.effort + 1)), step)
 }
 
 type Direction = up | down
@@ -141,34 +148,21 @@ fn Sweep.see(edit self, ranks: Ranks, ids: [Id]) {
   }
 }
 
-fn Sweep.next(self, ranks: Ranks) -> Id? {
-  proved require @is_sorted_by(ranks)
-  claim if result is some(first) { @is_queued(first) }
-  claim every id: Id {
-    if @is_queued(id) {
-      result is some(first) and @key(ranks, first) <= @key(ranks, id)
-    }
-  }
-
-  prove every id: Id {
-    if @is_queued(id) { @queue.has((@key(ranks, id), id.number)) }
-  }
-
+fn Sweep.next(self) -> Id? {
   entry = try @queue.first()
-  first = Id { number: entry.key.1 }
-  prove @queue.has((entry.key.0, first.number))
-  first
+  Id { number: entry.key.1 }
 }
 
 // Moves past the next resource, whose links lead to these.
 fn Sweep.pass(edit self, graph: Graph, ranks: Ranks, next: Id, links: [Id]) {
   proved require graph.is_consistent() and graph.is_ranked_by(ranks)
-  proved require @is_right_for(graph, ranks) and @next(ranks) == next
+  proved require @is_right_for(graph, ranks) and @next() == next
   proved require every id: Id { links.has(id) == graph.leads(@direction, next, id) }
   claim @is_right_for(graph, ranks)
   claim every id: Id { @seen.has(id) == ((old @seen).has(id) or links.has(id)) }
 
-  @effort += 1 + links.size
+  proof next_has_least_key(self, ranks)
+  @effort = Size.of(@effort + 1 + links.size) else panic("no link is passed twice")
   @passed[next] = @effort
   _ = @queue.remove((@key(ranks, next), next.number))
   @see(ranks, links)
@@ -176,18 +170,13 @@ fn Sweep.pass(edit self, graph: Graph, ranks: Ranks, next: Id, links: [Id]) {
 
 // Moves what has been passed out beyond the key `start`. Nothing moves against the sweep's
 // direction, where it hasn't looked.
-fn Sweep.spread(self, ranks: Ranks, start: i128, step: i128, edit moves: Map<Id, Rank>) {
+fn Sweep.spread(self, ranks: Ranks, start: Rank, step: Step, edit moves: Map<Id, Rank>) {
   proved require every id, _ in @passed { not moves.has(id) }
-  claim every id: Id {
-    if @passed.has(id) {
-      @direction.orient(ranks.after(moves, id)) == max(@key(ranks, id), start + step * @passed[id])
-    } else {
-      moves.get(id) == (old moves).get(id)
-    }
-  }
+  claim @is_spread(ranks, start, step, moves)
+  claim every id: Id { @passed.has(id) or moves.get(id) == (old moves).get(id) }
 
   for id, effort in @passed {
-    key = Rank.of(start + step * effort) else panic("using up the ranks would take 2^70 steps")
+    key = as_rank(start + step * effort)
     if key > @key(ranks, id) { moves[id] = @direction.orient(key) }
   }
 }

@@ -380,6 +380,14 @@ spec fn Sweep.has_room(self, ranks: Ranks, start: Int, step: Int) -> Bool {
   }
 }
 
+spec fn Sweep.is_spread(self, ranks: Ranks, start: Int, step: Int, moves: Map<Id, Rank>) -> Bool {
+  every id: Id {
+    if @passed.has(id) {
+      @direction.orient(ranks.after(moves, id)) == max(@key(ranks, id), start + step * @passed[id])
+    }
+  }
+}
+
 spec fn Graph.has_all_owners(self, group: [Id]) -> Bool {
   every owner: Id, child: Id {
     if @owns(owner, child) and group.has(child) { group.has(owner) }
