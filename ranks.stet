@@ -12,7 +12,7 @@ fn as_rank(number: i128) -> Rank {
   Rank.of(number) else panic("sweeps would have to pass 2^70 links to use up the ranks")
 }
 
-// A resource is ranked by its age until it's moved. Those with no link between them may tie.
+// A resource is ranked by its age until it's moved. Two may tie, unless one is above the other.
 type Ranks { moved: Map<Id, Rank> = Map() }
 
 fn Ranks.of(self, id: Id) -> Rank { @moved.get(id) else i128(id.number) * rank_spacing }

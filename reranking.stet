@@ -90,17 +90,21 @@ fn place_sweeps(ranks: Ranks, up: Sweep, down: Sweep) -> (Rank, Step) {
   proof next_has_least_key(up, ranks)
   proof next_has_least_key(down, ranks)
   floor = up.next().map(id => ranks.of(id))
-  below =
-    down.next() else return (as_rank((floor else 0) + rank_spacing * (up.effort + 1)), rank_spacing)
+  ceiling = down.next().map(id => ranks.of(id))
 
-  ceiling = ranks.of(below)
-  step = if floor is some(rank) {
-    min((ceiling - rank - 1) / (i128(up.effort) + down.effort + 1), rank_spacing)
-  } else {
-    rank_spacing
+  // A sweep that has run out sets no bound.
+  var step = rank_spacing
+  if floor is some(low) and ceiling is some(high) {
+    step = min(step, (high - low - 1) / (i128(up.effort) + down.effort + 1))
   }
 
-  (as_rank(ceiling - step * (down.effort + 1)), step)
+  middle = if ceiling is some(high) {
+    high - step * (down.effort + 1)
+  } else {
+    (floor else 0) + step * (up.effort + 1)
+  }
+
+  (as_rank(middle), step)
 }
 
 type Direction = up | down
@@ -110,16 +114,15 @@ fn Direction.orient(self, rank: Rank) -> Rank {
   if self == :down { rank } else { -rank }
 }
 
-// A search that goes one way along the links, in order of rank.
+// A search that goes one way along the links, in order of rank. Its effort counts the resources
+// that it has passed, and their links. Effort also spaces them out when they're moved, so one
+// that's costly to move gets more room.
 type Sweep {
   direction: Direction,
   seen: Set<Id> = Set(),
   queue: SortedMap<(Rank, Int), ()> = SortedMap.new(),  // Each one's key, and its id's number.
-  effort: Size = 0,  // The resources that it has passed, and their links.
-
-  // The effort once each was passed. That sets its place, so one that's costly to move gets more
-  // room.
-  passed: Map<Id, Size> = Map(),
+  passed: Map<Id, Size> = Map(),                        // The effort just after each was passed.
+  effort: Size = 0,
 }
 
 fn Sweep.new(ranks: Ranks, direction: Direction, starts: [Id]) -> Sweep {

@@ -6,7 +6,7 @@ import json
 import random
 
 const size = 100_000
-const time_limit = 10s  // An import takes about a second at most, or else minutes.
+const time_limit = 10s  // An import takes a second or two at most, or else minutes.
 
 // Its resources are known by their positions in `ids`.
 type Import { title: Text, start: MonotonicTime, registry: Registry, ids: List<Id> }
@@ -96,10 +96,10 @@ fn repeat_chain() {
 }
 
 // Links many resources between a top that has many owners and a bottom that has many children.
-fn link_between_busy_ones() {
+fn link_between_busy_ones(adding: Order) {
   count = 33_000
   (top, bottom, first_middle) = (0, count + 1, 2 * count + 2)
-  var run = Import.new("between busy ones", Order.forward.of(first_middle + count))
+  var run = Import.new("between busy ones, added {adding}", adding.of(first_middle + count))
   for n in 1..=count { run.link(top, [top + n]) }
   for n in 1..=count { run.link(bottom + n, [bottom]) }
   for middle in first_middle..first_middle + count {
@@ -194,7 +194,7 @@ fn main() {
 
   for squeeze in Squeeze.all { squeeze_between_busy_ones(squeeze) }
   repeat_chain()
-  link_between_busy_ones()
+  for adding in Order.all { link_between_busy_ones(adding) }
   import_daily_runs(:forward, :strided, none)
   for form in Form.all { import_daily_runs(:shuffled, :shuffled, form) }
 }
