@@ -300,6 +300,7 @@ pub fn Registry.link(edit self, child: Id, owners: [Owner]) -> Work fails Proble
       and not ((old @graph).is_late_child(child, owners)
         and (old self).would_mark_protected(child, :background)))
 
+  claim if fails :cycle(_) { (old @graph).is_at_or_above(child, owners) }
   claim if succeeds and (old @graph).is_late_child(child, owners) {
     every id: Id {
       is_taken(old @graph, @graph, id) == (old @graph).goes_with(id, child, :background)
