@@ -11,7 +11,7 @@ There are none.
 5. A cascade leaves nothing behind: it takes every child whose last live owner it marks, even one that appears midway.
 6. A deletion is only ever stuck on a cleanup that I was told to run, and the explanation names it.
 7. A refused call changes nothing, a repeated report changes nothing, and a repeated request does no harm.
-8. No resource owns itself, directly or through others.
+8. No resource owns itself, directly or through others, and a link is refused as a cycle only if it would make one.
 9. Each removal and each attempt at a cleanup is handed out once, and never for a live resource.
 10. Failing, retrying, parking and resuming never release a hold or lose a cleanup. It stays running, waiting or parked until I report its success.
 11. A retry never comes early, or before the previous attempt has been reported as failed.
@@ -36,6 +36,11 @@ There are none.
 - A background request for a foreground deletion does nothing. A request that would switch to or from orphan mode is refused.
 - If a blocking child appears after its parent's cleanups were handed out, they stay due. The parent's removal and its retries wait.
 - Deleting a removed resource, or reporting a hold that isn't there, does nothing. An id that was never given out is refused.
+
+**Linking**
+- Daily runs of 100,000 datasets with two owners each are linked in under 10 seconds, whatever order they're added and linked in, and even with a restart midway.
+- Repeating a link, or changing only whether it's blocking, takes no longer in a deep graph than in a shallow one.
+- Refusing a short cycle is quick, even if the link would also make a long one.
 
 **Protection**
 - Only a live resource can be protected, or have its protection lifted. Repeating either does nothing. A new, marked or removed resource isn't protected, and all three calls refuse an unknown id.

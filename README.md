@@ -95,13 +95,17 @@ retries = registry.take_retries(310, 100)                 // Run this, which is 
 ```
 Timing an attempt out doesn't stop it. **The old attempt may still be running** beside its retry, and even after the resource is removed and its name is used again. Its late report can't touch the new resource, but its work can: one that erases by name would erase the new one's data. So stop the old worker first, or have cleanups act on something that's never used again, such as a storage key of each resource's own.
 
-**Explanations and problems are safe to print,** even if their text came from outside. They print a reason as a JSON string, and so too a name or a hold that has a space, a comma, a double quote or a control character. Beyond what JSON escapes, these appear as `\u` and four lower-case hex digits, and a name or a hold that has one is quoted: U+007F to U+009F, U+061C, U+200E, U+200F, U+2028 to U+202E, U+2066 to U+2069 and U+FEFF. The text that you get as data, such as `resource.name`, and both saved forms keep the original, so escape it if you print it yourself.
+**Explanations and problems are safe to print,** even if their text came from outside. They print a reason as a JSON string, and so too a name or a hold that's empty, or has a space, a comma, a double quote or a control character. Beyond what JSON escapes, these appear as `\u` and four lower-case hex digits, and a name or a hold that has one is quoted: U+007F to U+009F, U+061C, U+200E, U+200F, U+2028 to U+202E, U+2066 to U+2069 and U+FEFF. The text that you get as data, such as `resource.name`, and both saved forms keep the original, so escape it if you print it yourself.
 
 **To survive a restart,** save the registry with `json.encode(registry)` or `bytes.encode(registry)`. A removal is handed out only once, so remove the records in the same transaction as that save. Run a call's cleanups or retries only once that save is done, or a crash could bring a resource back as live after they've run. After loading, run `pending_cleanups()`. A cleanup may then run twice, so make that harmless. Load JSON with `json.decode_strict<Registry>`, since `json.decode` skips a misspelled `mode` or `protected` field, which would leave a resource live or unprotected. A save from before retries loads with the default policy, and its due cleanups running as attempt 1. One from before protection loads with nothing protected. Those older versions can't be relied on to read a new save, and their `json.decode` would silently drop its protection.
 
 **Save before you keep or show an id.** An id stays good after a load only if that save was made after its resource was added. Such an id is never given out again, even once its resource is removed. But a save can't tell what happened after it, so a later id is unknown at first, and then goes to another resource, which any call with that id would reach. The limit covers reports too, since a cleanup carries its resource's id: `finish` and `report_failure` take a report about a lost resource for the new one's, if the name and the hold match as well.
 
-A deletion takes time in proportion to the resources and links that it touches, however many are protected. One that's refused for a protected descendant goes through all that it would have marked. A link's search for a cycle takes time in proportion to the links above its owners or those below the child, whichever are fewer. `pending_cleanups()` and `unfinished()` look at every resource, so don't call them after each report. Building, deleting, explaining, saving and loading a million resources took 5 to 10 seconds in all, depending on their shape, and about 2 GB at its peak.
+A deletion takes time in proportion to the resources and links that it touches, however many are protected. One that's refused for a protected descendant goes through all that it would have marked. `pending_cleanups()` and `unfinished()` look at every resource, so don't call them after each report. Building, deleting, explaining, saving and loading a million resources took 5 to 10 seconds in all, depending on their shape, and about 2 GB at its peak.
+
+**Link in any order.** The registry keeps an order in which owners come before their children, starting from the order that you add them in. A `link` that agrees with it takes no longer in a deep graph than in a shallow one. That includes repeating a link, or changing whether it's blocking. Any other `link` searches for a cycle, and moves the resources that are in its way. At worst, that takes time in proportion to the links above its owners or those below the child, whichever are fewer, times a logarithm. It's usually far less, because later links keep the benefit of each move. Daily runs of 100,000 datasets with two owners each took 0.2 seconds when added by date and linked out of order, and 1 to 2 seconds when both were at random. A million took 14 seconds at random.
+
+Two things can pay that worst cost every time: a link that's refused for a long cycle, and reversing which of two large groups owns the other. Among 100,000 resources, each such call took up to about a tenth of a second.
 
 `next_retry_time()` reads the front of a sorted queue, and each failure or retry takes a few changes to it, however many are waiting or held back. `resume` takes time in proportion to the explanation, and `failures()` sorts all the failures. Deleting 200,000 files, failing each one's cleanup and retrying them 100 at a time took about a second.
 
@@ -130,7 +134,7 @@ These hold for every call that returns, on a new registry or a loaded one. A cle
 - A call's `cleanups` are exactly those that it made due, each as attempt 1, and `pending_cleanups()` is exactly those that are running, with their current attempts. Neither lists one twice, and no call's `cleanups` repeat an earlier call's.
 - No cleanup is due for a live resource.
 - No attempt is handed out while its resource is waiting for a blocking child. But one that was already running when the wait began stays in `pending_cleanups()`, so it can run again after a restart, before that child is gone.
-- No resource owns itself, directly or through others.
+- No resource owns itself, directly or through others, and a `link` is refused as a cycle only if it would make one.
 - Every marked resource has a cleanup that's due, or waits for a descendant that has one. Its explanation names that cleanup.
 - An explanation's `blockers` are the resource and all that it waits for, and nothing else. For each one, `running` is its due cleanups, `queued` is its other holds, `failures` is its cleanups' latest failures, and `children` is those that it waits for.
 
@@ -155,11 +159,11 @@ These hold for every call that returns, on a new registry or a loaded one. A cle
 These are tested by examples, by comparing generated histories with a plain model, and on large registries.
 - That every call returns, and does so quickly.
 - That a background deletion, and a child that joins one, stay in the background unless a foreground one reaches them.
-- Which `Problem` or `RetryProblem` a refused call fails with, and which protected resource it names.
+- Which `Problem` or `RetryProblem` a refused call fails with, beyond the rule for cycles above, and which protected resource it names.
 - That explanations and problems escape every name, hold and reason, and that a quoted one reads back as JSON. The two functions that escape are proved to leave none of their list of characters raw, but that list, and that all text goes through them, are only tested.
 - An explanation's text, `chain_to`, and that its lists have no repeats and put the nearest blockers first.
 - The order of `pending_cleanups`, `failures`, `unfinished`, `holds`, `owners` and `children`, and that `failures`, `unfinished`, `holds` and `children` have no repeats.
 - That a load accepts whatever was saved, by this version or an earlier one.
 
 ## What's checked at run time
-Some lookups of a stored id or hold are checked on every call. Each load also checks the order that the `graph` library gives to show that there's no cycle. These would panic on a bug in this package or in that library.
+Some lookups of a stored id or hold are checked on every call, as is that the numbers which order the resources stay in range. Each load also checks the order that the `graph` library gives to show that there's no cycle. These would panic on a bug in this package or in that library.
