@@ -281,10 +281,6 @@ proof fn next_has_least_key(sweep: Sweep, ranks: Ranks) {
     }
   }
 
-  prove every id: Id {
-    if sweep.is_queued(id) { sweep.queue.has((sweep.key(ranks, id), id.number)) }
-  }
-
   if sweep.queue.first() is some(entry) {
     first = Id { number: entry.key.1 }
     prove sweep.queue.has((entry.key.0, first.number))
@@ -313,20 +309,21 @@ proof fn spreading_keeps_order(
 
   steps_grow(up, ranks, step)
   steps_grow(down, ranks, step)
+
+  // The middle parts the two sweeps, which settles the new links.
   prove every id: Id {
-    if up.seen.has(id) { ranks.after(moves, id) < middle }
+    (if up.seen.has(id) { ranks.after(moves, id) < middle })
+      and if down.seen.has(id) { ranks.after(moves, id) > middle }
   }
 
-  prove every id: Id {
-    if down.seen.has(id) { ranks.after(moves, id) > middle }
-  }
-
+  // An old link is only at risk if its owner moves down, or its child moves up.
   prove every owner: Id, child: Id {
     if graph.leads(:down, owner, child) and down.passed.has(owner) {
       ranks.after(moves, owner) < ranks.after(moves, child)
     }
   }
 
+  // This is the second of those.
   prove every owner: Id, child: Id {
     if graph.leads(:up, child, owner) and up.passed.has(child) {
       ranks.after(moves, owner) < ranks.after(moves, child)
