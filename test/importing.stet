@@ -184,8 +184,26 @@ fn refuse_short_cycles() {
   run.report()
 }
 
+// Two resources with many children each take turns to own the other. Neither has another owner, so
+// the children needn't be searched.
+fn swap_busy_ones() {
+  (left, right, count) = (0, 1, 50_000)
+  var run = Import.new("busy ones swapped", Order.forward.of(2 + 2 * count))
+  for n in 0..count { run.link(2 + n, [left]) }
+  for n in 0..count { run.link(2 + count + n, [right]) }
+  for _ in 0..100_000 {
+    for (child, owner) in [(left, right), (right, left)] {
+      run.link(child, [owner])
+      run.registry.unlink(run.ids[child], run.ids[owner])
+    }
+  }
+
+  run.report()
+}
+
 fn main() {
   refuse_short_cycles()
+  swap_busy_ones()
   for shape in Shape.all {
     for adding in [Order.forward, :backward, :shuffled] {
       for linking in [Order.forward, :backward, :shuffled] { import_twice(shape, adding, linking) }

@@ -64,3 +64,14 @@ test "a deletion can't change its mind about keeping the children" {
   expect registry.delete(project, second) fails :other_mode(_, _)
   expect registry.status(project) == :deleting(first)
 }
+
+test "an owner that's being deleted in orphan mode doesn't save a child" {
+  var registry = Registry.new()
+  a = registry.add("a", holds: ["close"])
+  b = registry.add("b")
+  _ = add_child(edit registry, "file", [a, b], ["erase"])
+  expect summary(registry.delete(a, :orphan)) == "mark a, clean a/close"
+  expect summary(registry.delete(b, :foreground)) == "mark b, mark file, clean file/erase"
+  expect finish(edit registry, "a", "close") == "remove a"
+  expect finish(edit registry, "file", "erase") == "remove file, remove b"
+}

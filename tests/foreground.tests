@@ -84,3 +84,17 @@ test "a foreground delete waits for an orphaning child, whose own children stay"
   expect finish(edit registry, "folder", "unmount") == "remove folder, remove project"
   expect registry.status(file) == :live
 }
+
+test "a foreground delete can't reach past what a background one has already removed" {
+  var registry = Registry.new()
+  project = registry.add("project", holds: ["bill"])
+  folder = add_child(edit registry, "folder", [project])
+  file = add_child(edit registry, "file", [folder], ["erase"])
+  expect summary(registry.delete(project, :background))
+    == "mark project, mark folder, mark file, remove folder, clean project/bill, clean file/erase"
+
+  expect registry.delete(project, :foreground) == Work {}
+  expect "{registry.explain(project)}" == "project waits for cleanup bill"
+  expect finish(edit registry, "project", "bill") == "remove project"
+  expect registry.unfinished().map(resource => resource.id) == [file]
+}

@@ -1,5 +1,5 @@
 import deletion { Mode, Owner, Registry, Work }
-import ./helpers { add_child, finish, summary }
+import ./helpers { add_child, attempts, finish, reloaded, start_cleanup, summary }
 
 test "a child that appears midway joins a foreground delete, and is waited for" {
   var registry = Registry.new()
@@ -65,4 +65,16 @@ test "a child that comes after its owner has gone is refused, and can still be c
   file = registry.add("file", holds: ["erase"])
   expect registry.link(file, [Owner { id: project }]) fails :removed(_)
   expect summary(registry.delete(file, :background)) == "mark file, clean file/erase"
+}
+
+test "a parent's cleanup stays pending beside a late child's, even after a restart" {
+  var registry = Registry.new()
+  project = start_cleanup(edit registry, "project", "bill").resource.id
+  _ = registry.link(registry.add("file", holds: ["erase"]), [Owner { id: project }])
+
+  registry = reloaded(registry)
+  expect attempts(registry.pending_cleanups()) == "project/bill 1, file/erase 1"
+  expect finish(edit registry, "project", "bill") == ""
+  expect "{registry.explain(project)}".lines()[0] == "project waits for file"
+  expect finish(edit registry, "file", "erase") == "remove file, remove project"
 }

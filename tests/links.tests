@@ -1,5 +1,5 @@
 import deletion { Owner, Registry, Work }
-import ./helpers { add_child }
+import ./helpers { add_child, summary }
 
 test "a link is seen from both ends, and can be changed or ended" {
   var registry = Registry.new()
@@ -59,4 +59,15 @@ test "a link that made a cycle is accepted once the cycle is broken" {
   registry.unlink(c, b)
   expect registry.link(a, [Owner { id: c }]) == Work {}
   expect registry.link(c, [Owner { id: b }]) fails :cycle(_)
+}
+
+test "if one call names an owner twice, the last entry says whether the link is blocking" {
+  var registry = Registry.new()
+  project = registry.add("project")
+  log = registry.add("log", holds: ["archive"])
+  not_blocking = Owner { id: project, is_blocking: false }
+  expect registry.link(log, [Owner { id: project }, not_blocking]) == Work {}
+  expect registry.owners(log) == [not_blocking]
+  expect summary(registry.delete(project, :foreground))
+    == "mark project, mark log, remove project, clean log/archive"
 }

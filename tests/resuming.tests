@@ -86,3 +86,20 @@ test "resuming a live resource does nothing, and an unknown id is refused" {
   expect registry.resume(Id { number: 3 }, 0) fails :unknown(_)
   expect outlooks(registry) == [:retry_at(10)]
 }
+
+test "resuming doesn't reach a child whose link isn't blocking" {
+  var registry = Registry.new()
+  project = registry.add("project", holds: ["bill"])
+  log = registry.add("log", holds: ["archive"])
+  _ = registry.link(log, [Owner { id: project, is_blocking: false }])
+  cleanups = registry.delete(project, :foreground).cleanups
+  expect attempts(cleanups) == "project/bill 1, log/archive 1"
+  registry.report_failure(cleanups[1], "denied", 0, is_permanent: true)
+
+  registry.resume(project, 5)
+  expect outlooks(registry) == [:parked] and registry.next_retry_time() is none
+
+  registry.resume(log, 5)
+  expect registry.next_retry_time() == 5
+  expect attempts(registry.take_retries(5, 100)) == "log/archive 2"
+}
