@@ -1,34 +1,28 @@
 // Imports large graphs in awkward orders, and fails if one takes longer than a user would wait.
 
-import bytes
 import deletion { Id, Owner, Registry, Work }
-import json
 import random
+import ./support/forms { Form }
+import ./support/trial { Trial, insist }
 
 const size = 100_000
 const time_limit = 10s  // An import takes a second or two at most, or else minutes.
 
 // Its resources are known by their positions in `ids`.
-type Import { title: Text, start: MonotonicTime, registry: Registry, ids: List<Id> }
+type Import { trial: Trial, registry: Registry, ids: List<Id> }
 
 // Adds a resource for each position, in this order.
 fn Import.new(title: Str, order: [Int]) -> Import {
-  start = Clock.monotonic()
+  trial = Trial.new(title, time_limit)
   var registry = Registry.new(), ids = List.filled(order.size, Id { number: 0 })
   for at in order { ids[at] = registry.add("r{at}") }
-  Import { title, start, registry, ids }
-}
-
-fn Import.insist(self, is_right: Bool, fault: Str) {
-  if is_right { return }
-  Console.print("{@title}: {fault}")
-  panic("an import went wrong")
+  Import { trial, registry, ids }
 }
 
 fn Import.link(edit self, child: Int, owners: [Int], is_blocking: Bool = true) {
   work = @registry.link(@ids[child], owners.map(at => Owner { id: @ids[at], is_blocking }))
-  @insist(work == Work {}, "a link returned work")
-  @insist(Clock.monotonic() - @start < time_limit, "linking took too long")
+  insist(work == Work {}, "a link that returned work")
+  @trial.check_time()
 }
 
 fn Import.refuse(edit self, child: Int, owners: [Int]) {
@@ -36,19 +30,8 @@ fn Import.refuse(edit self, child: Int, owners: [Int]) {
     return
   }
 
-  @insist(false, "a cycle was accepted")
+  insist(false, "a cycle that was accepted")
 }
-
-type Form = json | bytes
-
-fn Import.restart(edit self, form: Form) {
-  @registry = match form {
-    :json => json.decode_strict<Registry>(json.encode(@registry))
-    :bytes => bytes.try_decode<Registry>(bytes.encode(@registry)) else panic("it was just written")
-  }
-}
-
-fn Import.report(self) { Console.print("{@title}: {Clock.monotonic() - @start}") }
 
 type Order = forward | backward | strided | shuffled
 
@@ -74,13 +57,13 @@ fn import_daily_runs(adding: Order, linking: Order, restart: Form?) {
   title = "daily runs, added {adding}, linked {linking}, saved as {restart?.name else "nothing"}"
   var run = Import.new(title, adding.of(size))
   for turn, at in linking.of(size, seed: 2) {
-    if turn == size / 2 and restart is some(form) { run.restart(form) }
+    if turn == size / 2 and restart is some(form) { run.registry = form.reload(run.registry) }
     if at >= 100 { run.link(at, daily_owners(at)) }
   }
 
   run.refuse(0, [size - 1])
   run.link(1, [0])
-  run.report()
+  run.trial.end()
 }
 
 fn repeat_chain() {
@@ -91,8 +74,8 @@ fn repeat_chain() {
 
   run.refuse(50_000, [49_999, 50_001])
   kept = Owner { id: run.ids[49_999], is_blocking: false }
-  run.insist(run.registry.owners(run.ids[50_000]) == [kept], "a refused call changed a link")
-  run.report()
+  insist(run.registry.owners(run.ids[50_000]) == [kept], "a refusal that changed a link")
+  run.trial.end()
 }
 
 // Links many resources between a top that has many owners and a bottom that has many children.
@@ -108,7 +91,7 @@ fn link_between_busy_ones(adding: Order) {
   }
 
   run.refuse(top, [bottom + 1])
-  run.report()
+  run.trial.end()
 }
 
 type Shape = chain | daily | random_daily | tangle | packages | hourglasses
@@ -144,7 +127,7 @@ fn import_twice(shape: Shape, adding: Order, linking: Order) {
     for at in linking.of(size, seed: 2) { run.link(at, owners[at], is_blocking) }
   }
 
-  run.report()
+  run.trial.end()
 }
 
 type Squeeze = downward | upward | inward
@@ -166,7 +149,7 @@ fn squeeze_between_busy_ones(squeeze: Squeeze) {
   }
 
   run.refuse(2, [3])
-  run.report()
+  run.trial.end()
 }
 
 // A project has many folders, each with a file, and the files form a chain. So a short cycle
@@ -181,7 +164,7 @@ fn refuse_short_cycles() {
     run.refuse(0, [file])
   }
 
-  run.report()
+  run.trial.end()
 }
 
 // Two resources with many children each take turns to own the other. Neither has another owner, so
@@ -198,7 +181,7 @@ fn swap_busy_ones() {
     }
   }
 
-  run.report()
+  run.trial.end()
 }
 
 fn main() {

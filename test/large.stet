@@ -2,7 +2,8 @@
 // here, and work that grew with the square of the size would take hours.
 
 import deletion { Id, Mode, Owner, Registry }
-import json
+import ./support/forms { Form }
+import ./support/trial { Trial, insist }
 
 const default_size = 200_000
 
@@ -46,7 +47,7 @@ fn run(shape: Shape, mode: Mode, size: Int) {
   chain = why.chain_to(why.blockers[why.blockers.size - 1])
   insist(chain[0].id == root, "a chain that starts elsewhere")
 
-  registry = json.decode<Registry>(json.encode(registry))
+  registry = Form.json.reload(registry)
   var due = registry.pending_cleanups(), removed = 0
   while due.pop() is some(cleanup) {
     next = registry.finish(cleanup)
@@ -55,10 +56,6 @@ fn run(shape: Shape, mode: Mode, size: Int) {
   }
 
   insist(removed == taken and registry.status(root) == :removed, "the wrong removals")
-}
-
-fn insist(is_right: Bool, fault: Str) {
-  if not is_right { panic("found {fault}") }
 }
 
 // An argument replaces the size.
@@ -70,9 +67,9 @@ fn main() {
 
   for shape in Shape.all {
     for mode in Mode.all {
-      start = Clock.monotonic()
+      trial = Trial.new("{size} {shape.name}, {mode.name}")
       run(shape, mode, size)
-      Console.print("{size} {shape.name}, {mode.name}: {Clock.monotonic() - start}")
+      trial.end()
     }
   }
 }

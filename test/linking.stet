@@ -2,21 +2,22 @@
 
 import deletion { Id, Owner, Registry }
 import random
+import ./support/trial { Trial }
 
 const size = 200_000
 const time_limit = 60s  // A shape takes about a second, or else many minutes.
 
 type Shape = top_down | bottom_up | shuffled | owners_first | children_first
 
-type Builder { registry: Registry, deadline: MonotonicTime }
+type Builder { trial: Trial, registry: Registry }
 
-fn Builder.new() -> Builder {
-  Builder { registry: Registry.new(), deadline: Clock.monotonic() + time_limit }
+fn Builder.new(title: Str) -> Builder {
+  Builder { trial: Trial.new(title, time_limit), registry: Registry.new() }
 }
 
 fn Builder.link(edit self, child: Id, owner: Id) {
   _ = @registry.link(child, [Owner { id: owner }])
-  if Clock.monotonic() > @deadline { panic("linking took too long") }
+  @trial.check_time()
 }
 
 // Adds a folder that already has a file in it.
@@ -45,10 +46,9 @@ fn plan(shape: Shape) -> List<(Int, Int)> {
 
 fn main() {
   for shape in Shape.all {
-    start = Clock.monotonic()
-    var builder = Builder.new()
+    var builder = Builder.new("{size} links, {shape.name}")
     folders = List.filled_by(size + 1, n => builder.add_folder("folder {n}"))
     for (child, owner) in plan(shape) { builder.link(folders[child], folders[owner]) }
-    Console.print("{size} links, {shape.name}: {Clock.monotonic() - start}")
+    builder.trial.end()
   }
 }

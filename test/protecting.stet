@@ -1,8 +1,8 @@
 // Deletes among many protected resources, and fails if a call looks at more than it would mark.
 
-import bytes
 import deletion { Id, Owner, Registry }
-import json
+import ./support/forms { Form }
+import ./support/trial { Trial, insist }
 
 const size = 200_000
 
@@ -45,8 +45,8 @@ fn delete_long_chain(edit registry: Registry) {
   for at in 1..size { _ = registry.link(ids[at], [Owner { id: ids[at - 1] }]) }
   for id in ids { registry.protect(id) }
 
-  registry = json.decode_strict<Registry>(json.encode(registry))
-  registry = bytes.try_decode<Registry>(bytes.encode(registry)) else panic("it was just written")
+  registry = Form.json.reload(registry)
+  registry = Form.bytes.reload(registry)
   insist(ids.all(id => obstacle(edit registry, id) == id), "the wrong refusals")
 
   (top, bottom) = (ids[0], ids[size - 1])
@@ -62,13 +62,9 @@ fn delete_long_chain(edit registry: Registry) {
   insist(registry.link(top, [Owner { id: project }]).removals.size == size, "the wrong removals")
 }
 
-fn insist(is_right: Bool, fault: Str) {
-  if not is_right { panic("found {fault}") }
-}
-
 fn main() {
   for shape in Shape.all {
-    start = Clock.monotonic()
+    trial = Trial.new("{size} resources, {shape.name}", shape.time_limit)
     var registry = Registry.new()
     match shape {
       :every_second => delete_every_second(edit registry)
@@ -76,8 +72,6 @@ fn main() {
       :long_chain => delete_long_chain(edit registry)
     }
 
-    elapsed = Clock.monotonic() - start
-    Console.print("{size} resources, {shape.name}: {elapsed}")
-    insist(elapsed < shape.time_limit, "that it took too long")
+    trial.end()
   }
 }

@@ -1,8 +1,8 @@
 // Fails and retries many cleanups, and fails if a call looks through all of them.
 
-import bytes
 import deletion { Id, Owner, Registry }
-import json
+import ./support/forms { Form }
+import ./support/trial { Trial, insist }
 
 const size = 200_000
 
@@ -86,9 +86,9 @@ fn resume_parked_chain(edit registry: Registry) {
     parent = child
   }
 
-  registry = json.decode_strict<Registry>(json.encode(registry))
+  registry = Form.json.reload(registry)
   registry.resume(root, 7)
-  registry = bytes.try_decode<Registry>(bytes.encode(registry)) else panic("it was just written")
+  registry = Form.bytes.reload(registry)
   insist(
     registry.failures().count(each => each.outlook == :held_back) == size,
     "the wrong failures",
@@ -99,13 +99,9 @@ fn resume_parked_chain(edit registry: Registry) {
   insist(registry.status(root) == :removed, "an unfinished deletion")
 }
 
-fn insist(is_right: Bool, fault: Str) {
-  if not is_right { panic("found {fault}") }
-}
-
 fn main() {
   for shape in Shape.all {
-    start = Clock.monotonic()
+    trial = Trial.new("{size} failures, {shape.name}", shape.time_limit)
     var registry = Registry.new()
     match shape {
       :many_files => retry_many_files(edit registry)
@@ -114,8 +110,6 @@ fn main() {
       :parked_chain => resume_parked_chain(edit registry)
     }
 
-    elapsed = Clock.monotonic() - start
-    Console.print("{size} failures, {shape.name}: {elapsed}")
-    insist(elapsed < shape.time_limit, "that it took too long")
+    trial.end()
   }
 }

@@ -1,0 +1,22 @@
+// Saves and loads a registry in either form, for the scripts here and for the tests in tests/.
+
+import bytes
+import deletion { Registry }
+import json
+
+pub type Form = json | bytes
+
+pub fn Form.load(self, saved: [u8]) -> Registry {
+  match self {
+    :json => json.decode_strict<Registry>(saved)
+    :bytes => bytes.try_decode<Registry>(saved) else panic("a sound save has to load")
+  }
+}
+
+// Returns what a restart would make of a registry.
+pub fn Form.reload(self, registry: Registry) -> Registry {
+  match self {
+    :json => @load(json.encode(registry))
+    :bytes => @load(bytes.encode(registry))
+  }
+}
