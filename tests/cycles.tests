@@ -1,8 +1,8 @@
 // Compares which links are refused with a plain search, on graphs too large for the whole model.
 
 import deletion { Id, Owner, Registry }
-import json
 import random
+import /test/support/forms { Form }
 
 const size = 160
 
@@ -44,7 +44,7 @@ fn Links.stir(edit self, edit rng: random.Rng) {
   for _ in 0..600 {
     child = rng.below(size)
     match rng.below(200) {
-      0 => @registry = json.decode_strict<Registry>(json.encode(@registry))
+      0 => @registry = Form.json.reload(@registry)
       1..=50 => @unlink_some(child, edit rng)
       else => @link(child, List.filled_by(rng.below(3), _ => rng.below(size)))
     }

@@ -1,5 +1,5 @@
 import deletion { Id, Owner, Policy, Registry }
-import ./helpers { add_child, finish, start_cleanup }
+import ./helpers { add_child, add_late_file, finish, start_cleanup }
 
 test "an explanation leads down to the cleanups that are running" {
   var registry = Registry.new()
@@ -115,7 +115,7 @@ test "an explanation shows a retry that's held back, and the child that it waits
   var registry = Registry.new()
   bill = start_cleanup(edit registry, "project", "bill")
   registry.report_failure(bill, "busy", 0)
-  _ = registry.link(registry.add("file", holds: ["erase"]), [Owner { id: bill.resource.id }])
+  add_late_file(edit registry, "file", bill.resource.id)
   expect "{registry.explain(bill.resource.id)}".lines() == [
     `project waits for cleanup bill (attempt 1 failed: "busy"; held back), file`,
     `file waits for cleanup erase`,

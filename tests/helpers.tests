@@ -1,6 +1,6 @@
-import bytes
+import codec
 import deletion { Cleanup, Id, Mode, Outlook, Owner, Registry, Resource, Work }
-import json
+import /test/support/forms { Form }
 
 // Puts work on one line, as in "mark a, mark b, remove a, clean b/erase".
 pub fn summary(work: Work) -> Text {
@@ -21,6 +21,12 @@ pub fn add_child(edit registry: Registry, name: Str, owners: [Id], holds: [Str] 
   child = registry.add(name, holds)
   expect registry.link(child, owners.map(id => Owner { id })) == Work {}
   child
+}
+
+// Adds a file with the hold erase, which joins the deletion that its owner is in.
+pub fn add_late_file(edit registry: Registry, name: Str, owner: Id) {
+  work = registry.link(registry.add(name, holds: ["erase"]), [Owner { id: owner }])
+  expect summary(work) == "mark {name}, clean {name}/erase"
 }
 
 // Adds a resource with one hold, deletes it in the foreground, and returns the first attempt.
@@ -44,9 +50,10 @@ pub fn refusal(edit registry: Registry, id: Id, mode: Mode = :foreground) -> Tex
 }
 
 // Saves and loads a registry, in each form.
-pub fn reloaded(registry: Registry) -> Registry {
-  each(
-    json.decode_strict<Registry>(json.encode(registry)),
-    bytes.try_decode<Registry>(bytes.encode(registry)) else panic("it was just written"),
-  )
+pub fn reloaded(registry: Registry) -> Registry { each(Form.all).reload(registry) }
+
+// Loads what an older version saved, in each form.
+pub fn load_older(saved_json: Str, saved_hex: Str) -> Registry {
+  saved_bytes = codec.from_hex(saved_hex) else panic("it's hex")
+  each(Form.json.load(saved_json), Form.bytes.load(saved_bytes))
 }

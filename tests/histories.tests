@@ -1,11 +1,10 @@
 // Runs whole histories through a Registry and the model, and compares all that a caller can see.
 
-import bytes
 import deletion {
   Blocker, Cleanup, Failure, Id, Mode, Owner, Policy, Problem, Registry, Resource, Work,
 }
-import json
 import random
+import /test/support/forms { Form }
 import ./model { Job, Link, Model, Report, Thing }
 
 type Hold = erase | bill
@@ -250,10 +249,7 @@ fn Run.call_registry(edit self, step: Step) -> Work {
     :unlink(child, owner) => @registry.unlink(@id(child), @id(owner))
     :protect(pick) => @registry.protect(@id(pick))
     :unprotect(pick) => @registry.unprotect(@id(pick))
-    :restart => {
-      loaded = json.decode_strict<Registry>(json.encode(@registry))
-      @registry = bytes.try_decode<Registry>(bytes.encode(loaded)) else panic("it was just written")
-    }
+    :restart => for form in Form.all { @registry = form.reload(@registry) }
     :set_policy(policy) => @registry.set_policy(policy)
     :resume(pick, now) => @registry.resume(@id(pick), now)
     :take_retries(now, maximum) => @retries = @registry.take_retries(now, maximum)

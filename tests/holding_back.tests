@@ -1,10 +1,5 @@
-import deletion { Id, Owner, Registry }
-import ./helpers { add_child, attempts, finish, outlooks, start_cleanup, summary }
-
-fn add_late_file(edit registry: Registry, name: Str, owner: Id) {
-  work = registry.link(registry.add(name, holds: ["erase"]), [Owner { id: owner }])
-  expect summary(work) == "mark {name}, clean {name}/erase"
-}
+import deletion { Registry }
+import ./helpers { add_child, add_late_file, attempts, finish, outlooks, start_cleanup, summary }
 
 test "a retry is held back while its resource waits for a child, and keeps its time" {
   var registry = Registry.new()

@@ -1,5 +1,5 @@
 import deletion { Mode, Owner, Registry, Work }
-import ./helpers { add_child, attempts, finish, reloaded, start_cleanup, summary }
+import ./helpers { add_child, add_late_file, attempts, finish, reloaded, start_cleanup, summary }
 
 test "a child that appears midway joins a foreground delete, and is waited for" {
   var registry = Registry.new()
@@ -29,8 +29,7 @@ test "a child that appears midway joins a background delete" {
   var registry = Registry.new()
   project = registry.add("project", holds: ["bill"])
   _ = registry.delete(project, :background)
-  file = registry.add("file", holds: ["erase"])
-  expect summary(registry.link(file, [Owner { id: project }])) == "mark file, clean file/erase"
+  add_late_file(edit registry, "file", project)
   expect finish(edit registry, "project", "bill") == "remove project"
 }
 
@@ -70,7 +69,7 @@ test "a child that comes after its owner has gone is refused, and can still be c
 test "a parent's cleanup stays pending beside a late child's, even after a restart" {
   var registry = Registry.new()
   project = start_cleanup(edit registry, "project", "bill").resource.id
-  _ = registry.link(registry.add("file", holds: ["erase"]), [Owner { id: project }])
+  add_late_file(edit registry, "file", project)
 
   registry = reloaded(registry)
   expect attempts(registry.pending_cleanups()) == "project/bill 1, file/erase 1"

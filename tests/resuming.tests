@@ -1,5 +1,5 @@
 import deletion { Cleanup, Id, Mode, Owner, Registry }
-import ./helpers { add_child, attempts, finish, outlooks, start_cleanup }
+import ./helpers { add_child, add_late_file, attempts, finish, outlooks, start_cleanup }
 
 // Deletes a project with the hold bill, and parks the cleanup of its file.
 fn park_file(edit registry: Registry, mode: Mode) -> Id {
@@ -68,7 +68,7 @@ test "a resumed cleanup is still held back while its resource waits for a child"
   var registry = Registry.new()
   bill = start_cleanup(edit registry, "project", "bill")
   registry.report_failure(bill, "denied", 0, is_permanent: true)
-  _ = registry.link(registry.add("file", holds: ["erase"]), [Owner { id: bill.resource.id }])
+  add_late_file(edit registry, "file", bill.resource.id)
   expect outlooks(registry) == [:parked]
 
   registry.resume(bill.resource.id, 7)

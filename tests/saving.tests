@@ -1,5 +1,4 @@
-import bytes
-import deletion { Id, Owner, Registry, SavedRegistry }
+import deletion { Id, Registry, SavedRegistry }
 import json
 import ./helpers { add_child, finish, reloaded, summary }
 
@@ -14,11 +13,7 @@ fn midway() -> Registry {
 }
 
 test "a deletion carries on after a restart, and no id is given out again" {
-  var registry = each(
-    json.decode<Registry>(json.encode(midway())),
-    bytes.try_decode<Registry>(bytes.encode(midway())) else panic("it was just written"),
-  )
-
+  var registry = reloaded(midway())
   expect registry.pending_cleanups().map(cleanup => cleanup.hold) == ["erase"]
   expect finish(edit registry, "file", "erase") == "remove file, clean project/bill"
   expect registry.add("draft") == Id { number: 5 }
@@ -55,10 +50,10 @@ test "an id stays good if the save was made after its resource was added" {
 
 test "a report from before a crash doesn't release another resource that now has its id" {
   var registry = Registry.new()
-  saved = json.encode(registry)
+  before_crash = reloaded(registry)
   lost = registry.delete(registry.add("draft", holds: ["erase"]), :background).cleanups[0]
 
-  registry = json.decode<Registry>(saved)
+  registry = before_crash
   due = registry.delete(registry.add("photo", holds: ["erase"]), :background).cleanups
   expect registry.finish(lost) fails :not_due(_)
   expect registry.pending_cleanups() == due

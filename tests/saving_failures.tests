@@ -1,8 +1,6 @@
-import bytes
-import codec
-import deletion { Cleanup, Id, Owner, Policy, Registry }
+import deletion { Cleanup, Id, Policy, Registry }
 import json
-import ./helpers { attempts, finish, outlooks, reloaded, start_cleanup }
+import ./helpers { add_late_file, attempts, finish, load_older, outlooks, reloaded, start_cleanup }
 
 const file = Id { number: 1 }
 
@@ -31,7 +29,7 @@ test "the policy, attempts, counts and retry times outlive a restart" {
 
 test "a retry is still held back after a restart" {
   var registry = troubled()
-  _ = registry.link(registry.add("part", holds: ["erase"]), [Owner { id: file }])
+  add_late_file(edit registry, "part", file)
   registry = reloaded(registry)
   expect registry.next_retry_time() is none
 
@@ -46,12 +44,7 @@ const old_json = `{"last_number":1,"resources":[{"id":{"number":1},"name":"file"
 const old_hex = "827f1027cf01a1067c0cdf30ec437852d85db770c0fa8d4466696c65016081766b0161456572617365"
 
 test "an older save has the default policy, and its due cleanup is running as attempt 1" {
-  old_bytes = codec.from_hex(old_hex) else panic("it's hex")
-  var registry = each(
-    json.decode_strict<Registry>(old_json),
-    bytes.try_decode<Registry>(old_bytes) else panic("an older save has to load"),
-  )
-
+  var registry = load_older(old_json, old_hex)
   expect registry.policy == Policy {} and attempts(registry.pending_cleanups()) == "file/erase 1"
   registry.report_failure(registry.pending_cleanups()[0], "down", 0)
   expect registry.next_retry_time() == 10

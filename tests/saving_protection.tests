@@ -1,8 +1,6 @@
-import bytes
-import codec
 import deletion { Id, Registry }
 import json
-import ./helpers { refusal, reloaded, start_cleanup, summary }
+import ./helpers { load_older, refusal, reloaded, start_cleanup, summary }
 
 test "protection outlives a restart" {
   var registry = Registry.new()
@@ -29,12 +27,7 @@ const old_hex = "847f10bf3410c727cf02e0a1033603d85d7ee484c74a8d64baa645e4c172e80
   + "6c65016081766b0261456572617365"
 
 test "an older save loads with nothing protected" {
-  old_bytes = codec.from_hex(old_hex) else panic("it's hex")
-  var registry = each(
-    json.decode_strict<Registry>(old_json),
-    bytes.try_decode<Registry>(old_bytes) else panic("an older save has to load"),
-  )
-
+  var registry = load_older(old_json, old_hex)
   (db, file) = (Id { number: 1 }, Id { number: 2 })
   expect not registry.is_protected(db) and not registry.is_protected(file)
   expect registry.next_retry_time() == 10 and json.encode(registry) == old_json
