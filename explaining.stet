@@ -2,7 +2,9 @@
 
 part of deletion
 
-// A marked resource that stands in a deletion's way, and what keeps it from being removed.
+// A marked resource that stands in a deletion's way, and what keeps it from being removed. The
+// resource that was asked about counts as one too. `running` is named from before cleanups could
+// fail, so it also has those that are waiting for a retry or parked.
 pub data Blocker {
   resource: Resource,
   running: List<Text>,       // Holds whose cleanups have been handed out, and not finished.
@@ -33,7 +35,7 @@ pub fn Registry.explain(self, id: Id) -> Explanation fails Problem {
   claim succeeds == (1 <= id.number <= @last_number)
   claim if succeeds {
     if @graph.is_marked(id) {
-      @graph.lists_waits(id, result.blockers.map(blocker => blocker.resource.id))
+      @graph.lists_blockers(id, result.blockers.map(blocker => blocker.resource.id))
     } else {
       result.blockers.is_empty()
     }
@@ -60,12 +62,12 @@ pub fn Registry.explain(self, id: Id) -> Explanation fails Problem {
     }
 
     invariant every at in 1..found.size {
-      any earlier in 0..at { @graph.waits_for(found[earlier], found[at]) }
+      any earlier in 0..at { @graph.is_blocked_by(found[earlier], found[at]) }
     }
 
     invariant every at in 0..blockers.size {
       every child: Id {
-        if @graph.waits_for(found[at], child) { reached_from.has(child) }
+        if @graph.is_blocked_by(found[at], child) { reached_from.has(child) }
       }
     }
 
@@ -77,7 +79,7 @@ pub fn Registry.explain(self, id: Id) -> Explanation fails Problem {
       }
 
       invariant every at in 1..found.size {
-        any earlier in 0..at { @graph.waits_for(found[earlier], found[at]) }
+        any earlier in 0..at { @graph.is_blocked_by(found[earlier], found[at]) }
       }
 
       invariant every at in 0..turn { reached_from.has(blocker.children[at].id) }
@@ -91,7 +93,7 @@ pub fn Registry.explain(self, id: Id) -> Explanation fails Problem {
   }
 
   prove blockers.map(blocker => blocker.resource.id) == found
-  proof waits_end_at_a_cleanup(@graph, id, found)
+  proof blockers_end_at_a_cleanup(@graph, id, found)
   Explanation { blockers, reached_from }
 }
 
@@ -110,8 +112,8 @@ fn Graph.blocker(self, id: Id) -> Blocker {
 
   node = @node(id)
   holds = node.hold_list()
-  children: List<Id> = if @is_waiting(id) { oldest_first(node.blockers.keys()) } else { [] }
-  prove every child: Id { children.has(child) == @waits_for(id, child) }
+  children: List<Id> = if @is_blocked(id) { oldest_first(node.marked_blocking.keys()) } else { [] }
+  prove every child: Id { children.has(child) == @is_blocked_by(id, child) }
   Blocker {
     resource: @resource(id),
     running: if node.is_cleaning { holds } else { [] },

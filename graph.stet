@@ -14,10 +14,12 @@ type Node {
 
   // These follow from the links, and save searching them all each time that one of many goes.
   live_owners: Set<Id> = Set(),
-  blockers: Set<Id> = Set(),  // The children that are marked and have a blocking link.
+  marked_blocking: Set<Id> = Set(),  // The children that are marked and have a blocking link.
 }
 
-fn Node.is_waiting(self) -> Bool { @mode == :foreground and not @blockers.is_empty() }
+// A resource is *blocked* while its cleanups and its removal are put off for some of its children.
+// Only a cleanup is ever called *waiting*, and that's for a retry.
+fn Node.is_blocked(self) -> Bool { @mode == :foreground and not @marked_blocking.is_empty() }
 
 fn Node.hold_list(self) -> List<Text> {
   claim result.all_distinct(hold => hold)
@@ -45,27 +47,26 @@ fn Graph.has_foreground_owner(self, node: Node) -> Bool {
   node.owners.any((owner, _) => @node(owner).mode == :foreground)
 }
 
-// Whether a resource's cleanups and removal have to wait for some of its children.
-fn Graph.is_waiting(self, id: Id) -> Bool {
+fn Graph.is_blocked(self, id: Id) -> Bool {
   proved require @is_consistent()
-  claim result == @waits_for_child(id)
+  claim result == @is_blocked_by_any(id)
 
-  @node(id).is_waiting()
+  @node(id).is_blocked()
 }
 
-// Tells the schedule whether a resource is waiting, after a change that may have started or ended
+// Tells the schedule whether a resource is blocked, after a change that may have started or ended
 // that.
 fn Graph.update_held_back(edit self, id: Id) {
   claim identical(@nodes, old @nodes) and same_setbacks(old self, self)
   claim every hold: Text {
-    if @latest(id, hold) is not none { @schedule.is_held_back(id) == @nodes[id].is_waiting() }
+    if @latest(id, hold) is not none { @schedule.is_held_back(id) == @nodes[id].is_blocked() }
   }
 
   claim every other: Id {
     other == id or @schedule.is_held_back(other) == (old @schedule).is_held_back(other)
   }
 
-  @schedule.set_held_back(id, @node(id).is_waiting())
+  @schedule.set_held_back(id, @node(id).is_blocked())
 }
 
 // Whether a resource is live, and has no live owner.
@@ -137,7 +138,7 @@ fn Graph.connect_all(edit self, child: Id, owners: [Owner]) {
 fn Graph.connect(edit self, child: Id, owner: Owner) {
   proved require @is_consistent() and @is_live(child) and @has(owner.id)
   claim @is_consistent() and same_resources(old self, self) and same_modes(old self, self)
-  claim @owns(owner.id, child) and @blocks(child, owner.id) == owner.is_blocking
+  claim @owns(owner.id, child) and @has_blocking_link(child, owner.id) == owner.is_blocking
   claim every above: Id, below: Id {
     (above == owner.id and below == child) or same_link(old self, self, above, below)
   }
@@ -158,7 +159,7 @@ fn Graph.disconnect(edit self, child: Id, owner: Id) {
   @nodes[child].owners.swap_remove(owner)
   @nodes[owner].children.swap_remove(child)
   @nodes[child].live_owners.swap_remove(owner)
-  @nodes[owner].blockers.swap_remove(child)
+  @nodes[owner].marked_blocking.swap_remove(child)
   @update_held_back(owner)
 }
 

@@ -23,7 +23,7 @@ proof fn linking_stalls_nothing(before: Graph, linked: Graph, child: Id, owners:
   }
 
   prove every id: Id {
-    if before.waits_for_child(id) { linked.waits_for_child(id) }
+    if before.is_blocked_by_any(id) { linked.is_blocked_by_any(id) }
   }
 }
 
@@ -236,18 +236,18 @@ proof fn new_links_keep_order(
   }
 }
 
-// If none of these had a cleanup that's due, each would wait for another, and they'd make a knot.
-proof fn waits_end_at_a_cleanup(graph: Graph, root: Id, ids: List<Id>) {
-  require graph.is_acyclic() and graph.lists_waits(root, ids)
+// If none of these had a cleanup that's due, each would be blocked by another, making a knot.
+proof fn blockers_end_at_a_cleanup(graph: Graph, root: Id, ids: List<Id>) {
+  require graph.is_acyclic() and graph.lists_blockers(root, ids)
   require every id in ids { graph.is_marked(id) and not graph.is_stalled(id) }
   claim any id in ids {
     any hold: Text { graph.is_due(id, hold) }
   }
 
-  // So one of them waits for no child, and since it isn't stalled, its cleanups are due.
-  prove any id in ids { not graph.waits_for_child(id) }
+  // So one of them isn't blocked, and since it isn't stalled, its cleanups are due.
+  prove any id in ids { not graph.is_blocked_by_any(id) }
   prove every id in ids {
-    if not graph.waits_for_child(id) { graph.is_due(id, graph.nodes[id].holds.keys()[0]) }
+    if not graph.is_blocked_by_any(id) { graph.is_due(id, graph.nodes[id].holds.keys()[0]) }
   }
 }
 
@@ -259,15 +259,15 @@ proof fn doubling_grows(first_wait: Int, fewer: Int, more: Int) {
   if fewer < more { doubling_grows(first_wait, fewer, more - 1) }
 }
 
-proof fn waiting_is_known(graph: Graph) {
+proof fn nodes_know_if_blocked(graph: Graph) {
   require graph.is_consistent()
   claim every id: Id {
-    if graph.has(id) { graph.nodes[id].is_waiting() == graph.waits_for_child(id) }
+    if graph.has(id) { graph.nodes[id].is_blocked() == graph.is_blocked_by_any(id) }
   }
 
   prove every id: Id {
-    if graph.has(id) and graph.nodes[id].is_waiting() {
-      graph.lists_blocker(id, graph.nodes[id].blockers.keys()[0])
+    if graph.has(id) and graph.nodes[id].is_blocked() {
+      graph.lists_marked_blocking(id, graph.nodes[id].marked_blocking.keys()[0])
     }
   }
 }

@@ -147,7 +147,7 @@ fn Graph.mark(edit self, id: Id, mode: Mode) {
     invariant @is_scheduled()
     invariant every above: Id, below: Id {
       @lists_child(above, below) == start.lists_child(above, below)
-        and @lists_blocker(above, below) == start.lists_blocker(above, below)
+        and @lists_marked_blocking(above, below) == start.lists_marked_blocking(above, below)
         and @lists_live_owner(above, below)
           == (start.lists_live_owner(above, below) and (above != id or _rest.has(below)))
     }
@@ -163,13 +163,13 @@ fn Graph.mark(edit self, id: Id, mode: Mode) {
     invariant every above: Id, below: Id {
       @lists_child(above, below) == start.lists_child(above, below)
         and @lists_live_owner(above, below) == midway.lists_live_owner(above, below)
-        and @lists_blocker(above, below)
-          == (start.lists_blocker(above, below)
-            or (below == id and start.blocks(id, above) and not _rest.has(above)))
+        and @lists_marked_blocking(above, below)
+          == (start.lists_marked_blocking(above, below)
+            or (below == id and start.has_blocking_link(id, above) and not _rest.has(above)))
     }
 
     if is_blocking {
-      @nodes[owner].blockers.add(id)
+      @nodes[owner].marked_blocking.add(id)
       @update_held_back(owner)
     }
   }

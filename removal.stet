@@ -2,7 +2,7 @@
 
 part of deletion
 
-// Takes these resources as far as they can go, and then each owner that was waiting for them.
+// Takes these resources as far as they can go, and then each owner that they were blocking.
 fn Graph.settle(edit self, changed: [Id], edit work: Work) {
   proved require @is_consistent() and work.removals.is_empty() and work.cleanups.is_empty()
   proved require @cleans_only_marked()
@@ -36,11 +36,11 @@ fn Graph.settle(edit self, changed: [Id], edit work: Work) {
 
     done += 1
     node = @nodes.get(id) else continue  // An owner is visited once for each child that goes.
-    if node.mode is none or @is_waiting(id) { continue }
+    if node.mode is none or @is_blocked(id) { continue }
 
     if node.holds.is_empty() {
       prove every child: Id {
-        if (old self).mode(id) == :foreground and (old self).blocks(child, id) {
+        if (old self).mode(id) == :foreground and (old self).has_blocking_link(child, id) {
           not @is_marked(child)
         }
       }

@@ -39,11 +39,11 @@ spec fn is_in_order(time: Int, id: Id, hold: Str, later: Int, other: Id, name: S
 
 spec fn Graph.latest(self, id: Id, hold: Str) -> Setback? { @schedule.latest(id, hold) }
 
-// Only a due cleanup has a setback, and the schedule knows whether its resource is waiting.
+// Only a due cleanup has a setback, and the schedule knows whether its resource is blocked.
 spec fn Graph.is_scheduled(self) -> Bool {
   every id: Id, hold: Text {
     if @latest(id, hold) is not none {
-      @is_due(id, hold) and @is_marked(id) and @schedule.is_held_back(id) == @nodes[id].is_waiting()
+      @is_due(id, hold) and @is_marked(id) and @schedule.is_held_back(id) == @nodes[id].is_blocked()
     }
   }
 }
@@ -88,11 +88,11 @@ spec fn Graph.next_count(self, id: Id, hold: Str) -> Int {
   if @latest(id, hold) is some(setback) { setback.count + 1 } else { 1 }
 }
 
-// Whether a cleanup is waiting for this time, and its resource isn't waiting for a child.
+// Whether a cleanup is waiting for this time, and its resource isn't blocked.
 spec fn Graph.retries_at(self, id: Id, hold: Str, time: Int) -> Bool {
   @latest(id, hold) is some(setback)
     and setback.state == :waiting(time)
-    and not @waits_for_child(id)
+    and not @is_blocked_by_any(id)
 }
 
 // A waiting cleanup's retry time.
@@ -166,8 +166,8 @@ spec fn Graph.has_failure(self, failure: Failure) -> Bool {
     and failure.cleanup.attempt == setback.attempt
     and failure.reason == setback.reason
     and match failure.outlook {
-      :retry_at(time) => setback.state == :waiting(time) and not @waits_for_child(id)
-      :held_back => setback.state is :waiting(_) and @waits_for_child(id)
+      :retry_at(time) => setback.state == :waiting(time) and not @is_blocked_by_any(id)
+      :held_back => setback.state is :waiting(_) and @is_blocked_by_any(id)
       :parked => setback.state == :parked
       :running(attempt) => setback.state == :running and attempt == setback.attempt + 1
     }

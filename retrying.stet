@@ -11,7 +11,7 @@ pub data Failure {
 
 pub type Outlook =
   | retry_at(Int)
-  | held_back     // It keeps its retry time, but its resource is waiting for a blocking child.
+  | held_back     // It keeps its retry time, but its resource is blocked by a child.
   | parked        // It isn't retried until it's resumed.
   | running(Int)  // This attempt has been handed out since.
 
@@ -138,7 +138,7 @@ pub fn Registry.resume(edit self, id: Id, now: Int) fails Problem {
   claim identical(@graph.nodes, old @graph.nodes)
   claim if (old @graph).is_marked(id) {
     any ids: List<Id> {
-      (old @graph).lists_waits(id, ids) and resumes_just(old @graph, @graph, ids, now)
+      (old @graph).lists_blockers(id, ids) and resumes_just(old @graph, @graph, ids, now)
     }
   } else {
     identical(self, old self)
@@ -182,7 +182,7 @@ fn Graph.first_retry(self) -> Retry? {
     }
   }
 
-  proof waiting_is_known(self)
+  proof nodes_know_if_blocked(self)
   @schedule.first()
 }
 
@@ -233,7 +233,7 @@ fn Graph.failure(self, id: Id, hold: Str) -> Failure {
 
   setback = @setback(id, hold)
   outlook: Outlook = match setback.state {
-    :waiting(time) => if @is_waiting(id) { :held_back } else { :retry_at(time) }
+    :waiting(time) => if @is_blocked(id) { :held_back } else { :retry_at(time) }
     :parked => :parked
     :running => :running(setback.attempt + 1)
   }

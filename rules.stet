@@ -33,8 +33,7 @@ spec fn Graph.owns(self, owner: Id, child: Id) -> Bool {
   @has(child) and @nodes[child].owners.has(owner)
 }
 
-// Whether these two have a blocking link.
-spec fn Graph.blocks(self, child: Id, owner: Id) -> Bool {
+spec fn Graph.has_blocking_link(self, child: Id, owner: Id) -> Bool {
   @owns(owner, child) and @nodes[child].owners[owner]
 }
 
@@ -46,8 +45,8 @@ spec fn Graph.lists_live_owner(self, owner: Id, child: Id) -> Bool {
   @has(child) and @nodes[child].live_owners.has(owner)
 }
 
-spec fn Graph.lists_blocker(self, owner: Id, child: Id) -> Bool {
-  @has(owner) and @nodes[owner].blockers.has(child)
+spec fn Graph.lists_marked_blocking(self, owner: Id, child: Id) -> Bool {
+  @has(owner) and @nodes[owner].marked_blocking.has(child)
 }
 
 // No link dangles, and the schedule and each set that follows from the links are up to date.
@@ -57,7 +56,8 @@ spec fn Graph.is_consistent(self) -> Bool {
       @lists_live_owner(owner, child) == (@owns(owner, child) and @is_live(owner))
     })
     and (every owner: Id, child: Id {
-      @lists_blocker(owner, child) == (@blocks(child, owner) and @is_marked(child))
+      @lists_marked_blocking(owner, child)
+        == (@has_blocking_link(child, owner) and @is_marked(child))
     })
     and @is_scheduled()
 }
@@ -99,7 +99,7 @@ spec fn same_modes(before: Graph, after: Graph) -> Bool {
 
 spec fn same_link(before: Graph, after: Graph, owner: Id, child: Id) -> Bool {
   after.owns(owner, child) == before.owns(owner, child)
-    and after.blocks(child, owner) == before.blocks(child, owner)
+    and after.has_blocking_link(child, owner) == before.has_blocking_link(child, owner)
 }
 
 spec fn same_links(before: Graph, after: Graph) -> Bool {
@@ -237,12 +237,13 @@ spec fn Graph.are_due(self, cleanups: [Cleanup]) -> Bool {
   }
 }
 
-// These are exactly the cleanups that have become due, and none has a child left to wait for.
+// These are exactly the cleanups that have become due, and none is for a blocked resource.
 spec fn hands_out(before: Graph, after: Graph, cleanups: [Cleanup]) -> Bool {
   after.are_due(cleanups)
     and (every cleanup in cleanups { cleanup.attempt == 1 })
     and (every cleanup in cleanups {
-      not before.is_cleaning(cleanup.resource.id) and not after.waits_for_child(cleanup.resource.id)
+      not before.is_cleaning(cleanup.resource.id)
+        and not after.is_blocked_by_any(cleanup.resource.id)
     })
     and (every id: Id, hold: Text {
       if after.is_due(id, hold) and not before.is_due(id, hold) { names_hold(cleanups, id, hold) }
@@ -266,11 +267,13 @@ spec fn Graph.cleans_only_marked(self) -> Bool {
 // before it in the removals.
 spec fn went_last(before: Graph, after: Graph, removals: [Resource], owner: Id) -> Bool {
   (every child: Id {
-    if before.blocks(child, owner) and not after.has(owner) { not after.is_marked(child) }
+    if before.has_blocking_link(child, owner) and not after.has(owner) {
+      not after.is_marked(child)
+    }
   })
     and (every i in 0..removals.size {
       every j in 0..removals.size {
-        if removals[i].id == owner and before.blocks(removals[j].id, owner) { j < i }
+        if removals[i].id == owner and before.has_blocking_link(removals[j].id, owner) { j < i }
       }
     })
 }
@@ -556,8 +559,10 @@ spec fn Graph.is_cascade(self, plan: [Id], root: Id, mode: Mode) -> Bool {
 spec fn links_added(before: Graph, after: Graph, child: Id, owners: [Owner]) -> Bool {
   (every owner in owners {
     if after.has(owner.id) and after.has(child) {
-      after.owns(owner.id, child)
-        and owners.has(Owner { id: owner.id, is_blocking: after.blocks(child, owner.id) })
+      after.owns(owner.id, child) and owners.has(Owner {
+        id: owner.id,
+        is_blocking: after.has_blocking_link(child, owner.id),
+      })
     }
   })
     and (every above: Id, below: Id {
@@ -568,18 +573,18 @@ spec fn links_added(before: Graph, after: Graph, child: Id, owners: [Owner]) -> 
     })
 }
 
-spec fn Graph.waits_for(self, id: Id, child: Id) -> Bool {
-  @mode(id) == :foreground and @blocks(child, id) and @is_marked(child)
+spec fn Graph.is_blocked_by(self, id: Id, child: Id) -> Bool {
+  @mode(id) == :foreground and @has_blocking_link(child, id) and @is_marked(child)
 }
 
-spec fn Graph.waits_for_child(self, id: Id) -> Bool {
-  @mode(id) == :foreground and any child: Id { @blocks(child, id) and @is_marked(child) }
+spec fn Graph.is_blocked_by_any(self, id: Id) -> Bool {
+  @mode(id) == :foreground and any child: Id { @has_blocking_link(child, id) and @is_marked(child) }
 }
 
-// Whether a marked resource has neither a child to wait for nor a cleanup that's due.
+// Whether a marked resource is neither blocked nor has a cleanup that's due.
 spec fn Graph.is_stalled(self, id: Id) -> Bool {
   @is_marked(id)
-    and not @waits_for_child(id)
+    and not @is_blocked_by_any(id)
     and (not @is_cleaning(id) or @nodes[id].holds.is_empty())
 }
 
@@ -589,7 +594,7 @@ spec fn keeps_holds_except(before: Graph, after: Graph, id: Id, hold: Str) -> Bo
   }
 }
 
-// A blocker is a marked resource, with exactly the holds and the children that it's waiting for.
+// A blocker is a marked resource, with exactly its holds and the children that block it.
 spec fn Graph.is_described_by(self, blocker: Blocker) -> Bool {
   id = blocker.resource.id
   @has_resource(blocker.resource)
@@ -599,23 +604,23 @@ spec fn Graph.is_described_by(self, blocker: Blocker) -> Bool {
       blocker.queued.has(hold) == (@has_hold(id, hold) and not @is_due(id, hold))
     })
     and @has_failures(id, blocker.failures)
-    and (every child in blocker.children { @has_resource(child) and @waits_for(id, child.id) })
+    and (every child in blocker.children { @has_resource(child) and @is_blocked_by(id, child.id) })
     and (every child: Id {
-      if @waits_for(id, child) { blocker.children.any(each => each.id == child) }
+      if @is_blocked_by(id, child) { blocker.children.any(each => each.id == child) }
     })
 }
 
-// These are a resource and all that it waits for, directly or through others, and nothing else.
-spec fn Graph.lists_waits(self, root: Id, ids: [Id]) -> Bool {
+// These are a resource and all that blocks it, directly or through others, and nothing else.
+spec fn Graph.lists_blockers(self, root: Id, ids: [Id]) -> Bool {
   ids.size > 0
     and ids[0] == root
     and (every id in ids {
       every child: Id {
-        if @waits_for(id, child) { ids.has(child) }
+        if @is_blocked_by(id, child) { ids.has(child) }
       }
     })
     and (every at in 1..ids.size {
-      any earlier in 0..at { @waits_for(ids[earlier], ids[at]) }
+      any earlier in 0..at { @is_blocked_by(ids[earlier], ids[at]) }
     })
 }
 
@@ -631,7 +636,9 @@ spec fn Graph.agrees_with(self, saved: SavedResource) -> Bool {
 spec fn Graph.has_owners(self, child: Id, owners: [Owner]) -> Bool {
   (every owner in owners { @owns(owner.id, child) })
     and (every id: Id {
-      if @owns(id, child) { owners.has(Owner { id, is_blocking: @blocks(child, id) }) }
+      if @owns(id, child) {
+        owners.has(Owner { id, is_blocking: @has_blocking_link(child, id) })
+      }
     })
 }
 

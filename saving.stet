@@ -192,5 +192,5 @@ fn Graph.is_at_rest(self, id: Id) -> Bool {
   node = @node(id)
   if node.mode is none { return not node.is_cleaning }
   if node.mode == :background and @has_foreground_owner(node) { return false }
-  @is_waiting(id) or (node.is_cleaning and not node.holds.is_empty())
+  @is_blocked(id) or (node.is_cleaning and not node.holds.is_empty())
 }

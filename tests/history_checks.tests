@@ -45,8 +45,8 @@ pub fn Run.check_work(self, before: Model, work: Work) {
   expect work.cleanups.map(each => (@position(each.resource), each.hold)).sorted() == cleanups
   expect work.cleanups.all(cleanup => cleanup.attempt == 1)
 
-  // These include the waits that began and ended within this call.
-  for (owner, child) in @model.waits {
+  // These include those that began and ended within this call.
+  for (owner, child) in @model.blockings {
     turn = removals.find(owner) else continue
     expect before.things[child].status == :removed or removals[..turn].has(child)
   }
@@ -91,7 +91,7 @@ fn Run.check_explanation(self, at: Int) {
 
   for turn, blocker in why.blockers {
     thing = @model.things[listed[turn]]
-    children = @model.waits_for(listed[turn])
+    children = @model.blocked_by(listed[turn])
     expect blocker.children == children.map(child => @resources[child])
     expect children.all(child => listed.has(child))
     expect blocker.running + blocker.queued == thing.holds.keys().sorted()
@@ -100,7 +100,7 @@ fn Run.check_explanation(self, at: Int) {
 
     chain = why.chain_to(blocker).map(resource => @position(resource))
     expect chain.first() == at and chain.last() == listed[turn]
-    for i in 1..chain.size { expect @model.waits_for(chain[i - 1]).has(chain[i]) }
+    for i in 1..chain.size { expect @model.blocked_by(chain[i - 1]).has(chain[i]) }
   }
 }
 

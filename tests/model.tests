@@ -29,8 +29,8 @@ pub data Job {
 pub data Model {
   things: List<Thing> = [],
   links: List<Link> = [],
-  waits: Set<(Int, Int)> = Set(),  // Each owner that has ever had to wait, and for which child.
-  jobs: List<Job> = [],            // By resource, and then hold.
+  blockings: Set<(Int, Int)> = Set(),  // Each owner that has ever been blocked, and by which child.
+  jobs: List<Job> = [],                // By resource, and then hold.
   policy: Policy = Policy { first_wait: 10, longest_wait: 600, limit: 8 },
 }
 
@@ -42,17 +42,17 @@ pub fn Model.has_live_owner(self, at: Int) -> Bool {
   @links.any(link => link.child == at and @is_live(link.owner))
 }
 
-pub fn Model.waits_for(self, at: Int) -> List<Int> {
+pub fn Model.blocked_by(self, at: Int) -> List<Int> {
   if not @is_in(at, :foreground) { return [] }
   blocking = @links.filter(link => link.owner == at and link.is_blocking and @is_marked(link.child))
   blocking.map(link => link.child).sorted()
 }
 
-// How many resources are on a shortest chain of waits between these two, or 0 if there's none.
+// How many resources are on a shortest chain of blockers between these two, or 0 if there's none.
 pub fn Model.chain_size(self, top: Int, bottom: Int) -> Int {
   if not @is_marked(top) { return 0 }
   if top == bottom { return 1 }
-  sizes = @waits_for(top).map(child => @chain_size(child, bottom))
+  sizes = @blocked_by(top).map(child => @chain_size(child, bottom))
   sizes.filter(size => size > 0).min().map(size => size + 1) else 0
 }
 
@@ -157,7 +157,7 @@ pub fn Model.outlook(self, job: Job) -> Outlook {
   match job.phase {
     :running => :running(job.attempt)
     :parked => :parked
-    :waiting => if @waits_for(job.at).is_empty() { :retry_at(job.time) } else { :held_back }
+    :waiting => if @blocked_by(job.at).is_empty() { :retry_at(job.time) } else { :held_back }
   }
 }
 
@@ -203,12 +203,12 @@ fn Model.settle(edit self) {
   }
 
   for at in 0..@things.size {
-    for child in @waits_for(at) { @waits.add((at, child)) }
+    for child in @blocked_by(at) { @blockings.add((at, child)) }
   }
 
   for _ in 0..@things.size {
     for at in 0..@things.size {
-      if not @is_marked(at) or not @waits_for(at).is_empty() { continue }
+      if not @is_marked(at) or not @blocked_by(at).is_empty() { continue }
       if not @things[at].is_cleaning {
         for hold in @things[at].holds { @jobs.push(Job { at, hold }) }
         @jobs.sort_by(job => (job.at, job.hold[..]))
