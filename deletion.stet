@@ -157,7 +157,7 @@ pub type Registry {
   // Only these calls mark anything, and only these change a link that has both its ends.
   claim every pub method except [delete, link] { takes_nothing(old @graph, @graph) }
   claim every pub method except [link, unlink] { keeps_links(old @graph, @graph) }
-  // Only these calls touch a failure or the policy.
+  // Only these calls touch a setback or the policy.
   claim every pub method except [report_failure, take_retries, resume, finish] {
     same_setbacks(old @graph, @graph)
   }
@@ -166,7 +166,7 @@ pub type Registry {
   claim every pub method except [take_retries] {
     every id: Id, hold: Text {
       if (old @graph).is_due(id, hold) and @graph.is_due(id, hold) {
-        @graph.attempts(id, hold) == (old @graph).attempts(id, hold)
+        @graph.last_attempt(id, hold) == (old @graph).last_attempt(id, hold)
       }
     }
   }

@@ -119,7 +119,7 @@ fn Graph.blocker(self, id: Id) -> Blocker {
     running: if node.is_cleaning { holds } else { [] },
     queued: if node.is_cleaning { [] } else { holds },
     children: @resources(children),
-    failures: @failures(id),
+    failures: @failures_of(id),
   }
 }
 

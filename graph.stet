@@ -59,7 +59,7 @@ fn Graph.is_blocked(self, id: Id) -> Bool {
 fn Graph.update_held_back(edit self, id: Id) {
   claim identical(@nodes, old @nodes) and same_setbacks(old self, self)
   claim every hold: Text {
-    if @latest(id, hold) is not none { @schedule.is_held_back(id) == @nodes[id].is_blocked() }
+    if @setback(id, hold) is not none { @schedule.is_held_back(id) == @nodes[id].is_blocked() }
   }
 
   claim every other: Id {

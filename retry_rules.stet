@@ -11,7 +11,7 @@ spec fn doubled(first_wait: Int, count: Int) -> Int {
 
 spec fn Policy.wait(self, count: Int) -> Int { min(doubled(@first_wait, count), @longest_wait) }
 
-spec fn Setbacks.latest(self, hold: Str) -> Setback? {
+spec fn Setbacks.setback(self, hold: Str) -> Setback? {
   if @by_hold.has(hold) { @by_hold[hold] } else { none }
 }
 
@@ -19,8 +19,8 @@ spec fn Setbacks.waits_until(self, hold: Str, time: Int) -> Bool {
   @by_hold.has(hold) and @by_hold[hold].state is :waiting(until) and until == time
 }
 
-spec fn Schedule.latest(self, id: Id, hold: Str) -> Setback? {
-  if @resources.has(id) { @resources[id].latest(hold) } else { none }
+spec fn Schedule.setback(self, id: Id, hold: Str) -> Setback? {
+  if @resources.has(id) { @resources[id].setback(hold) } else { none }
 }
 
 spec fn Schedule.is_held_back(self, id: Id) -> Bool {
@@ -37,67 +37,67 @@ spec fn is_in_order(time: Int, id: Id, hold: Str, later: Int, other: Id, name: S
   time < later or (time == later and (id.number < other.number or (id == other and hold <= name)))
 }
 
-spec fn Graph.latest(self, id: Id, hold: Str) -> Setback? { @schedule.latest(id, hold) }
+spec fn Graph.setback(self, id: Id, hold: Str) -> Setback? { @schedule.setback(id, hold) }
 
 // Only a due cleanup has a setback, and the schedule knows whether its resource is blocked.
 spec fn Graph.is_scheduled(self) -> Bool {
   every id: Id, hold: Text {
-    if @latest(id, hold) is not none {
+    if @setback(id, hold) is not none {
       @is_due(id, hold) and @is_marked(id) and @schedule.is_held_back(id) == @nodes[id].is_blocked()
     }
   }
 }
 
 spec fn same_setbacks(before: Graph, after: Graph) -> Bool {
-  every id: Id, hold: Text { after.latest(id, hold) == before.latest(id, hold) }
+  every id: Id, hold: Text { after.setback(id, hold) == before.setback(id, hold) }
 }
 
 spec fn same_setbacks_except(before: Graph, after: Graph, id: Id, hold: Str) -> Bool {
   every other: Id, name: Text {
-    (other == id and name == hold) or after.latest(other, name) == before.latest(other, name)
+    (other == id and name == hold) or after.setback(other, name) == before.setback(other, name)
   }
 }
 
-// The number of a cleanup's attempts that have been reported as failed.
-spec fn Graph.failed(self, id: Id, hold: Str) -> Int {
-  if @latest(id, hold) is some(setback) { setback.attempt } else { 0 }
+// The number of the last attempt that was reported as failed, or 0 if none was.
+spec fn Graph.last_failed_attempt(self, id: Id, hold: Str) -> Int {
+  if @setback(id, hold) is some(setback) { setback.attempt } else { 0 }
 }
 
 spec fn Graph.is_running(self, id: Id, hold: Str) -> Bool {
-  @is_due(id, hold) and if @latest(id, hold) is some(setback) { setback.state == :running }
+  @is_due(id, hold) and if @setback(id, hold) is some(setback) { setback.state == :running }
 }
 
-// The number of a due cleanup's attempts that have been handed out.
-spec fn Graph.attempts(self, id: Id, hold: Str) -> Int {
-  @failed(id, hold) + if @is_running(id, hold) { 1 } else { 0 }
+// The number of the last attempt at a due cleanup that was handed out.
+spec fn Graph.last_attempt(self, id: Id, hold: Str) -> Int {
+  @last_failed_attempt(id, hold) + if @is_running(id, hold) { 1 } else { 0 }
 }
 
 spec fn Graph.is_running_attempt(self, cleanup: Cleanup) -> Bool {
   @is_running(cleanup.resource.id, cleanup.hold)
-    and cleanup.attempt == @attempts(cleanup.resource.id, cleanup.hold)
+    and cleanup.attempt == @last_attempt(cleanup.resource.id, cleanup.hold)
 }
 
 spec fn Graph.was_handed_out(self, cleanup: Cleanup) -> Bool {
   @has_resource(cleanup.resource)
     and @is_due(cleanup.resource.id, cleanup.hold)
-    and 1 <= cleanup.attempt <= @attempts(cleanup.resource.id, cleanup.hold)
+    and 1 <= cleanup.attempt <= @last_attempt(cleanup.resource.id, cleanup.hold)
 }
 
 // What a cleanup's count of failures would be after one more.
 spec fn Graph.next_count(self, id: Id, hold: Str) -> Int {
-  if @latest(id, hold) is some(setback) { setback.count + 1 } else { 1 }
+  if @setback(id, hold) is some(setback) { setback.count + 1 } else { 1 }
 }
 
 // Whether a cleanup is waiting for this time, and its resource isn't blocked.
 spec fn Graph.retries_at(self, id: Id, hold: Str, time: Int) -> Bool {
-  @latest(id, hold) is some(setback)
+  @setback(id, hold) is some(setback)
     and setback.state == :waiting(time)
     and not @is_blocked_by_any(id)
 }
 
 // A waiting cleanup's retry time.
 spec fn Graph.time_of(self, cleanup: Cleanup) -> Int {
-  setback = @latest(cleanup.resource.id, cleanup.hold) else return 0
+  setback = @setback(cleanup.resource.id, cleanup.hold) else return 0
   if setback.state is :waiting(time) { time } else { 0 }
 }
 
@@ -120,20 +120,20 @@ spec fn Graph.may_retry(self, retry: Cleanup, now: Int) -> Bool {
     and @is_due(retry.resource.id, retry.hold)
     and @retries_at(retry.resource.id, retry.hold, @time_of(retry))
     and @time_of(retry) <= now
-    and retry.attempt == @failed(retry.resource.id, retry.hold) + 1
+    and retry.attempt == @last_failed_attempt(retry.resource.id, retry.hold) + 1
 }
 
 spec fn is_retried(before: Setback?, after: Setback?) -> Bool {
   before is some(setback) and after == Setback { ..setback, state: :running }
 }
 
-// Just these cleanups have been set running, and they keep their latest failures and their counts.
+// Just these cleanups have been set running, and the rest of each setback is as it was.
 spec fn starts_just(before: Graph, after: Graph, retries: [Cleanup]) -> Bool {
   every id: Id, hold: Text {
     if names_hold(retries, id, hold) {
-      is_retried(before.latest(id, hold), after.latest(id, hold))
+      is_retried(before.setback(id, hold), after.setback(id, hold))
     } else {
-      after.latest(id, hold) == before.latest(id, hold)
+      after.setback(id, hold) == before.setback(id, hold)
     }
   }
 }
@@ -151,9 +151,9 @@ spec fn is_resumed(before: Setback?, after: Setback?, now: Int) -> Bool {
 spec fn resumes_just(before: Graph, after: Graph, ids: [Id], now: Int) -> Bool {
   every id: Id, hold: Text {
     if ids.has(id) {
-      is_resumed(before.latest(id, hold), after.latest(id, hold), now)
+      is_resumed(before.setback(id, hold), after.setback(id, hold), now)
     } else {
-      after.latest(id, hold) == before.latest(id, hold)
+      after.setback(id, hold) == before.setback(id, hold)
     }
   }
 }
@@ -161,7 +161,7 @@ spec fn resumes_just(before: Graph, after: Graph, ids: [Id], now: Int) -> Bool {
 // This is a cleanup's latest failure, with what has become of it.
 spec fn Graph.has_failure(self, failure: Failure) -> Bool {
   id = failure.cleanup.resource.id
-  setback = @latest(id, failure.cleanup.hold) else return false
+  setback = @setback(id, failure.cleanup.hold) else return false
   @has_resource(failure.cleanup.resource)
     and failure.cleanup.attempt == setback.attempt
     and failure.reason == setback.reason
@@ -183,13 +183,13 @@ spec fn names_failure(failures: [Failure], id: Id, hold: Str) -> Bool {
 spec fn Graph.has_failures(self, id: Id, failures: [Failure]) -> Bool {
   (every failure in failures { failure.cleanup.resource.id == id and @has_failure(failure) })
     and every hold: Text {
-      if @latest(id, hold) is not none { names_failure(failures, id, hold) }
+      if @setback(id, hold) is not none { names_failure(failures, id, hold) }
     }
 }
 
 spec fn Graph.has_just_setbacks(self, saved: [SavedFailure]) -> Bool {
-  (every each in saved { @latest(each.id, each.hold) == each.latest })
+  (every each in saved { @setback(each.id, each.hold) == each.latest })
     and every id: Id, hold: Text {
-      if @latest(id, hold) is not none { saved.any(each => each.id == id and each.hold == hold) }
+      if @setback(id, hold) is not none { saved.any(each => each.id == id and each.hold == hold) }
     }
 }

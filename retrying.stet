@@ -2,7 +2,8 @@
 
 part of deletion
 
-// The latest failure of an unfinished cleanup.
+// What a caller is told of an unfinished cleanup's latest failure. It's worked out from the
+// cleanup's Setback each time that it's asked for.
 pub data Failure {
   cleanup: Cleanup,  // This has the attempt that failed.
   reason: Text,
@@ -29,9 +30,9 @@ pub fn Registry.report_failure(
 ) fails Problem | RetryProblem {
   spec target = cleanup.resource.id
   spec is_news = (old @graph).was_handed_out(cleanup) and (old @graph).is_running_attempt(cleanup)
-  spec failures = (old @graph).next_count(target, cleanup.hold)
-  spec parks = is_permanent or failures >= (old @policy).limit
-  spec retry_time = now + (old @policy).wait(failures)
+  spec next_count = (old @graph).next_count(target, cleanup.hold)
+  spec parks = is_permanent or next_count >= (old @policy).limit
+  spec retry_time = now + (old @policy).wait(next_count)
 
   claim succeeds
     == if is_news {
@@ -43,10 +44,10 @@ pub fn Registry.report_failure(
     }
 
   claim if succeeds and is_news {
-    @graph.latest(target, cleanup.hold) is some(setback)
+    @graph.setback(target, cleanup.hold) is some(setback)
       and setback.attempt == cleanup.attempt
       and setback.reason == reason
-      and setback.count == failures
+      and setback.count == next_count
       and if parks {
         setback.state == :parked
       } else {
@@ -65,15 +66,15 @@ pub fn Registry.report_failure(
   if not node.holds.has(cleanup.hold) { return }
   if not node.is_cleaning or node.name != cleanup.resource.name { fail Problem.not_due(cleanup) }
 
-  latest = @graph.schedule.get(id, cleanup.hold)
-  if 1 <= cleanup.attempt <= (latest?.attempt else 0) { return }
+  earlier = @graph.schedule.get(id, cleanup.hold)
+  if 1 <= cleanup.attempt <= (earlier?.attempt else 0) { return }
   if @graph.schedule.running_attempt(id, cleanup.hold) != cleanup.attempt {
     fail Problem.not_due(cleanup)
   }
 
   if cleanup.attempt == Int.max_value() { fail RetryProblem.out_of_attempts }
 
-  count = (latest?.count else 0) + 1
+  count = (earlier?.count else 0) + 1
   state = @policy.state_after(count, now, is_permanent)
   @graph.record_setback(id, cleanup.hold, Setback {
     attempt: cleanup.attempt,
@@ -158,16 +159,16 @@ pub fn Registry.resume(edit self, id: Id, now: Int) fails Problem {
 pub fn Registry.failures(self) -> List<Failure> {
   claim every failure in result { @graph.has_failure(failure) }
   claim every id: Id, hold: Text {
-    if @graph.latest(id, hold) is not none { names_failure(result, id, hold) }
+    if @graph.setback(id, hold) is not none { names_failure(result, id, hold) }
   }
 
-  @graph.schedule.keys().map(((id, hold)) => @graph.failure(id, hold))
+  @graph.schedule.keys().map(((id, hold)) => @graph.failure_of(id, hold))
 }
 
 fn Graph.record_setback(edit self, id: Id, hold: Str, take setback: Setback) {
   proved require @is_consistent() and @is_marked(id) and @is_due(id, hold)
   claim @is_consistent() and identical(@nodes, old @nodes)
-  claim @latest(id, hold) == old setback and same_setbacks_except(old self, self, id, hold)
+  claim @setback(id, hold) == old setback and same_setbacks_except(old self, self, id, hold)
 
   @schedule.set(id, hold, setback)
   @update_held_back(id)
@@ -187,14 +188,14 @@ fn Graph.first_retry(self) -> Retry? {
 }
 
 fn Graph.start_retry(edit self, id: Id, hold: Str) -> Cleanup {
-  proved require @is_consistent() and @latest(id, hold) is not none
+  proved require @is_consistent() and @setback(id, hold) is not none
   claim @is_consistent() and identical(@nodes, old @nodes)
-  claim is_retried((old self).latest(id, hold), @latest(id, hold))
+  claim is_retried((old self).setback(id, hold), @setback(id, hold))
   claim same_setbacks_except(old self, self, id, hold)
   claim result.resource.id == id and @has_resource(result.resource) and result.hold == hold
-  claim result.attempt == (old self).failed(id, hold) + 1
+  claim result.attempt == (old self).last_failed_attempt(id, hold) + 1
 
-  setback = Setback { ..@setback(id, hold), state: :running }
+  setback = Setback { ..@existing_setback(id, hold), state: :running }
   attempt = setback.attempt + 1
   @schedule.set(id, hold, setback)
   Cleanup { resource: @resource(id), hold, attempt }
@@ -210,28 +211,28 @@ fn Graph.resume(edit self, id: Id, now: Int) {
     invariant @is_consistent() and identical(@nodes, old @nodes)
     invariant every other: Id, name: Text {
       if other == id and holds[..at].has(name) {
-        is_resumed((old self).latest(other, name), @latest(other, name), now)
+        is_resumed((old self).setback(other, name), @setback(other, name), now)
       } else {
-        @latest(other, name) == (old self).latest(other, name)
+        @setback(other, name) == (old self).setback(other, name)
       }
     }
 
-    @schedule.set(id, hold, @setback(id, hold).resumed(now))
+    @schedule.set(id, hold, @existing_setback(id, hold).resumed(now))
   }
 }
 
-fn Graph.failures(self, id: Id) -> List<Failure> {
+fn Graph.failures_of(self, id: Id) -> List<Failure> {
   proved require @is_consistent()
   claim @has_failures(id, result)
 
-  @schedule.holds(id).map(hold => @failure(id, hold))
+  @schedule.holds(id).map(hold => @failure_of(id, hold))
 }
 
-fn Graph.failure(self, id: Id, hold: Str) -> Failure {
+fn Graph.failure_of(self, id: Id, hold: Str) -> Failure {
   proved require @is_consistent()
   claim result.cleanup.resource.id == id and result.cleanup.hold == hold and @has_failure(result)
 
-  setback = @setback(id, hold)
+  setback = @existing_setback(id, hold)
   outlook: Outlook = match setback.state {
     :waiting(time) => if @is_blocked(id) { :held_back } else { :retry_at(time) }
     :parked => :parked
@@ -242,6 +243,6 @@ fn Graph.failure(self, id: Id, hold: Str) -> Failure {
   Failure { cleanup, reason: setback.reason, outlook }
 }
 
-fn Graph.setback(self, id: Id, hold: Str) -> read Setback {
+fn Graph.existing_setback(self, id: Id, hold: Str) -> read Setback {
   @schedule.get(id, hold) else panic("the hold comes from the schedule")
 }

@@ -24,6 +24,7 @@ pub data SavedResource {
   owners: List<Owner>,
 }
 
+// Despite its name, this saves a cleanup's Setback, and not a Failure.
 pub data SavedFailure { id: Id, hold: Text, latest: Setback }
 
 pub Registry is StandIn {
@@ -38,7 +39,7 @@ pub Registry is StandIn {
       last_number: @last_number,
       resources,
       policy,
-      failures: @graph.saved_failures(),
+      failures: @graph.saved_setbacks(),
       protected: oldest_first(@protected.keys()),
     }
   }
@@ -56,7 +57,7 @@ pub Registry is StandIn {
     if not graph.load_links_and_marks(saved.resources) { return none }
     ranks = try graph.rank_all()
     if not graph.nodes.all((id, _) => graph.is_at_rest(id)) { return none }
-    if not graph.load_failures(saved.failures) { return none }
+    if not graph.load_setbacks(saved.failures) { return none }
     if not saved.protected.all(id => graph.nodes.get(id) is some(node) and node.mode is none) {
       return none
     }
@@ -81,10 +82,11 @@ fn Graph.saved(self, id: Id) -> SavedResource {
   }
 }
 
-fn Graph.saved_failures(self) -> List<SavedFailure> {
+fn Graph.saved_setbacks(self) -> List<SavedFailure> {
   claim @has_just_setbacks(result)
 
-  @schedule.keys().map(((id, hold)) => SavedFailure { id, hold, latest: @setback(id, hold) })
+  @schedule.keys()
+    .map(((id, hold)) => SavedFailure { id, hold, latest: @existing_setback(id, hold) })
 }
 
 // Adds the resources, live and unlinked, and returns their ids by name. It returns none if an id is
@@ -154,7 +156,7 @@ fn Graph.load_links_and_marks(edit self, resources: [SavedResource]) -> Bool {
     spec unlinked = self
     @connect_all(each.id, each.owners)
     if each.mode is some(mode) { @mark(each.id, mode) }
-    prove every hold: Text { @latest(each.id, hold) is none }  // It was live until now.
+    prove every hold: Text { @setback(each.id, hold) is none }  // It was live until now.
     @nodes[each.id].is_cleaning = each.is_cleaning
 
     // Only this resource has gained owners, so the earlier ones still have just theirs.
@@ -165,15 +167,15 @@ fn Graph.load_links_and_marks(edit self, resources: [SavedResource]) -> Bool {
   true
 }
 
-// Returns false if a failure's cleanup isn't due, or is listed twice.
-fn Graph.load_failures(edit self, failures: [SavedFailure]) -> Bool {
+// Returns false if a setback's cleanup isn't due, or is listed twice.
+fn Graph.load_setbacks(edit self, saved: [SavedFailure]) -> Bool {
   proved require @is_consistent() and @cleans_only_marked() and @has_just_setbacks([])
   claim @is_consistent() and identical(@nodes, old @nodes)
-  claim if result { @has_just_setbacks(failures) }
+  claim if result { @has_just_setbacks(saved) }
 
-  for at, each in failures {
+  for at, each in saved {
     invariant @is_consistent() and identical(@nodes, old @nodes)
-    invariant @has_just_setbacks(failures[..at])
+    invariant @has_just_setbacks(saved[..at])
 
     node = @nodes.get(each.id) else return false
     if not node.is_cleaning or not node.holds.has(each.hold) { return false }

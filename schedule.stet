@@ -1,4 +1,4 @@
-// Keeps the latest failure of each unfinished cleanup, and the order of their retries.
+// Keeps the setback of each unfinished cleanup that has failed, and the order of their retries.
 
 part of deletion
 
@@ -7,9 +7,10 @@ pub type AttemptState =
   | parked
   | running  // The next attempt has been handed out.
 
-// A cleanup's latest failure, and what has become of the cleanup since.
+// What the registry stores about a cleanup that has failed, in order to retry it. It's only public
+// because it's saved, and a caller reads a Failure instead.
 pub data Setback {
-  attempt: Int,
+  attempt: Int,  // The last one that failed.
   reason: Text,
   count: Int,  // The failures since it was last resumed.
   state: AttemptState,
@@ -35,12 +36,14 @@ type Setbacks {
 
 // Replaces a hold's setback, or removes it.
 fn Setbacks.set(edit self, hold: Str, take setback: Setback?) {
-  claim @latest(hold) == old setback and @is_held_back == old @is_held_back
-  claim every other: Text { other == hold or @latest(other) == (old self).latest(other) }
+  claim @setback(hold) == old setback and @is_held_back == old @is_held_back
+  claim every other: Text {
+    other == hold or @setback(other) == (old self).setback(other)
+  }
 
   if @by_hold.get(hold)?.retry_time() is some(time) { _ = @by_time.remove((time, hold)) }
   if setback?.retry_time() is some(time) { _ = @by_time.put((time, hold), ()) }
-  if take setback is some(latest) { @by_hold[hold] = latest } else { @by_hold.swap_remove(hold) }
+  if take setback is some(given) { @by_hold[hold] = given } else { @by_hold.swap_remove(hold) }
 }
 
 // Returns the time and the hold of the retry that comes first.
@@ -88,13 +91,13 @@ fn Schedule.get(self, id: Id, hold: Str) -> read Setback? {
 
 // Replaces a cleanup's setback, or removes it.
 fn Schedule.set(edit self, id: Id, hold: Str, take setback: Setback?) {
-  claim @latest(id, hold) == old setback
+  claim @setback(id, hold) == old setback
   claim every other: Id, name: Text {
-    (other == id and name == hold) or @latest(other, name) == (old self).latest(other, name)
+    (other == id and name == hold) or @setback(other, name) == (old self).setback(other, name)
   }
 
   claim every other: Id, name: Text {
-    if @latest(other, name) is not none { @is_held_back(other) == (old self).is_held_back(other) }
+    if @setback(other, name) is not none { @is_held_back(other) == (old self).is_held_back(other) }
   }
 
   if setback is none and not @resources.has(id) { return }
@@ -107,7 +110,7 @@ fn Schedule.set(edit self, id: Id, hold: Str, take setback: Setback?) {
 }
 
 fn Schedule.set_held_back(edit self, id: Id, is_held_back: Bool) {
-  claim every other: Id, hold: Text { @latest(other, hold) == (old self).latest(other, hold) }
+  claim every other: Id, hold: Text { @setback(other, hold) == (old self).setback(other, hold) }
   claim if @resources.has(id) { @is_held_back(id) == is_held_back }
   claim every other: Id {
     other == id or @is_held_back(other) == (old self).is_held_back(other)
@@ -157,7 +160,7 @@ fn Schedule.first(self) -> Retry? {
 // Returns the holds of a resource that have a setback, in sorted order.
 fn Schedule.holds(self, id: Id) -> List<Text> {
   claim result.all_distinct(hold => hold)
-  claim every hold: Text { result.has(hold) == (@latest(id, hold) is not none) }
+  claim every hold: Text { result.has(hold) == (@setback(id, hold) is not none) }
 
   setbacks = @resources.get(id) else return []
   setbacks.by_hold.keys().sorted()
@@ -165,7 +168,7 @@ fn Schedule.holds(self, id: Id) -> List<Text> {
 
 // Returns each cleanup that has a setback, by oldest resource and then hold name.
 fn Schedule.keys(self) -> List<(Id, Text)> {
-  claim every id: Id, hold: Text { result.has((id, hold)) == (@latest(id, hold) is not none) }
+  claim every id: Id, hold: Text { result.has((id, hold)) == (@setback(id, hold) is not none) }
 
   oldest_first(@resources.keys()).flat_map(id => @holds(id).map(hold => (id, hold)))
 }
