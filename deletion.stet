@@ -141,9 +141,9 @@ pub type Registry {
     }
   }
   claim every method {
-    keeps_modes(old @graph, @graph) and same_names(old @graph, @graph)
+    earlier_marks_stand(old @graph, @graph) and same_names_of_remaining(old @graph, @graph)
   }
-  claim every method { keeps_cleaning(old @graph, @graph) }
+  claim every method { never_stops_cleaning(old @graph, @graph) }
   // Only the calls that return Work change which cleanups are due.
   claim every pub method except [delete, link, finish] {
     every id: Id, hold: Text { @graph.is_due(id, hold) == (old @graph).is_due(id, hold) }
@@ -152,11 +152,11 @@ pub type Registry {
   claim every pub method except [delete, link, finish] { removes_nothing(old @graph, @graph) }
   // Only these calls change a hold, so no other removes a resource that has one.
   claim every pub method except [add, add_hold, drop_hold, finish] {
-    keeps_holds(old @graph, @graph)
+    same_holds(old @graph, @graph)
   }
   // Only these calls mark anything, and only these change a link that has both its ends.
   claim every pub method except [delete, link] { takes_nothing(old @graph, @graph) }
-  claim every pub method except [link, unlink] { keeps_links(old @graph, @graph) }
+  claim every pub method except [link, unlink] { same_links_of_remaining(old @graph, @graph) }
   // Only these calls touch a setback or the policy.
   claim every pub method except [report_failure, take_retries, resume, finish] {
     same_setbacks(old @graph, @graph)
@@ -233,7 +233,7 @@ pub fn Registry.status(self, id: Id) -> Status fails Problem {
 pub fn Registry.add_hold(edit self, id: Id, hold: Str) fails Problem {
   claim succeeds == (old @graph).is_live(id)
   claim if succeeds { @graph.has_hold(id, hold) } else { identical(self, old self) }
-  claim keeps_holds_except(old @graph, @graph, id, hold)
+  claim same_holds_except(old @graph, @graph, id, hold)
 
   @check_live(id)
   @graph.nodes[id].holds.add(hold)
@@ -243,7 +243,7 @@ pub fn Registry.add_hold(edit self, id: Id, hold: Str) fails Problem {
 pub fn Registry.drop_hold(edit self, id: Id, hold: Str) fails Problem {
   claim succeeds == (old @graph).is_live(id)
   claim if succeeds { not @graph.has_hold(id, hold) } else { identical(self, old self) }
-  claim keeps_holds_except(old @graph, @graph, id, hold)
+  claim same_holds_except(old @graph, @graph, id, hold)
 
   @check_live(id)
   @graph.nodes[id].holds.swap_remove(hold)
@@ -285,7 +285,7 @@ pub fn Registry.link(edit self, child: Id, owners: [Owner]) -> Work fails Proble
   claim if succeeds { hands_out(old @graph, @graph, result.cleanups) }
 
   // Only the child and what's below it can go, and under a foreground owner, children go first.
-  claim keeps_marked(old @graph, @graph)
+  claim removes_only_newly_marked(old @graph, @graph)
   claim if succeeds and (old @graph).is_late_child(child, owners) {
     extends_foreground(old @graph, @graph, result.removals)
       and if any owner in owners { (old @graph).mode(owner.id) == :foreground } {
@@ -418,7 +418,7 @@ pub fn Registry.delete(edit self, id: Id, mode: Mode) -> Work fails Problem {
       and if mode == :foreground { is_foreground_from(old @graph, @graph, result.removals, id) }
   }
 
-  claim keeps_marked(old @graph, @graph)
+  claim removes_only_newly_marked(old @graph, @graph)
   claim if succeeds and (old @graph).is_live(id) {
     spreads(old @graph, @graph, id, mode) and every other: Id {
       is_taken(old @graph, @graph, other) == (old @graph).goes_with(other, id, mode)
@@ -492,7 +492,8 @@ pub fn Registry.finish(edit self, cleanup: Cleanup) -> Work fails Problem {
   @graph.schedule.set(id, cleanup.hold, none)
   var work = Work {}
   @graph.settle([id], edit work)
-  prove lists_removals(old @graph, @graph, work.removals) and same_names(old @graph, @graph)
+  prove lists_removals(old @graph, @graph, work.removals)
+    and same_names_of_remaining(old @graph, @graph)
   prove every other: Id {
     if @graph.has(other) { (old @graph).has(other) }
   }
@@ -547,13 +548,13 @@ fn Registry.start_deleting(edit self, plan: [Id], mode: Mode) -> Work {
       }
   }
 
-  claim keeps_marked(old @graph, @graph)
+  claim removes_only_newly_marked(old @graph, @graph)
   claim orphans_as_asked(old @graph, @graph, mode)
   claim lists_marked(old @graph, @graph, result.marked)
   claim hands_out(old @graph, @graph, result.cleanups)
-  claim spreads(old @graph, @graph, id, mode) and keeps_links(old @graph, @graph)
+  claim spreads(old @graph, @graph, id, mode) and same_links_of_remaining(old @graph, @graph)
   claim same_setbacks(old @graph, @graph) and @policy == old @policy
-  claim keeps_holds(old @graph, @graph) and lists_removals(old @graph, @graph, result.removals)
+  claim same_holds(old @graph, @graph) and lists_removals(old @graph, @graph, result.removals)
 
   @graph.cascade(plan, mode)
   var work = Work { marked: @graph.resources(plan) }

@@ -147,7 +147,7 @@ spec fn spread_and_settled(
 ) -> Bool {
   same_resources(before, spread)
     and same_links(before, spread)
-    and keeps_modes(before, spread)
+    and earlier_marks_stand(before, spread)
     and only_removed(spread, after)
     and lists_removals(spread, after, removals)
     and children_went_first(spread, after, removals)

@@ -89,7 +89,7 @@ fn Graph.cascade(edit self, plan: [Id], mode: Mode) {
   claim @is_consistent() and same_resources(old self, self) and same_links(old self, self)
   claim none_revived(old self, self) and spreads(old self, self, plan[0], mode)
   claim every id: Id { plan.has(id) == is_taken(old self, self, id) }
-  claim keeps_modes(old self, self) and if (old self).is_promoted() { @is_promoted() }
+  claim earlier_marks_stand(old self, self) and if (old self).is_promoted() { @is_promoted() }
   claim every id: Id {
     if mode == :foreground and is_taken(old self, self, id) { @mode(id) == :foreground }
   }

@@ -16,7 +16,7 @@ fn Graph.settle(edit self, changed: [Id], edit work: Work) {
   claim children_went_first(old self, self, work.removals)
   claim every id: Id { not @is_stalled(id) }
   claim hands_out(old self, self, work.cleanups)
-  claim keeps_cleaning(old self, self) and @cleans_only_marked()
+  claim never_stops_cleaning(old self, self) and @cleans_only_marked()
   claim identical(work.marked, (old work).marked)
 
   var to_visit = copy changed, done = 0
@@ -25,7 +25,7 @@ fn Graph.settle(edit self, changed: [Id], edit work: Work) {
       and only_removed(old self, self)
       and lists_removals(old self, self, work.removals)
     invariant hands_out(old self, self, work.cleanups)
-    invariant keeps_cleaning(old self, self) and @cleans_only_marked()
+    invariant never_stops_cleaning(old self, self) and @cleans_only_marked()
     invariant children_went_first(old self, self, work.removals)
     invariant every other: Id {
       if @is_stalled(other) { to_visit[done..].has(other) }
@@ -61,14 +61,18 @@ fn Graph.settle(edit self, changed: [Id], edit work: Work) {
     } else if not node.is_cleaning {
       @nodes[id].is_cleaning = true
       work.cleanups.append(@running_cleanups(id))
-      prove same_links(previous, self) and same_modes(previous, self) and same_holds(previous, self)
+      prove same_links(previous, self)
+        and same_modes(previous, self)
+        and same_holds_of_remaining(previous, self)
     }
   }
 }
 
 fn Graph.remove(edit self, id: Id) {
   proved require @is_consistent() and @is_marked(id) and @nodes[id].holds.is_empty()
-  claim @is_consistent() and only_removed(old self, self) and same_cleaning(old self, self)
+  claim @is_consistent()
+    and only_removed(old self, self)
+    and same_cleaning_of_remaining(old self, self)
   claim every other: Id { @has(other) == ((old self).has(other) and other != id) }
 
   owners = @nodes[id].owners

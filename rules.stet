@@ -66,14 +66,14 @@ spec fn Graph.is_consistent(self) -> Bool {
 // handed out.
 spec fn same_resources(before: Graph, after: Graph) -> Bool {
   (every id: Id { after.has(id) == before.has(id) })
-    and same_names(before, after)
-    and same_holds(before, after)
-    and same_cleaning(before, after)
+    and same_names_of_remaining(before, after)
+    and same_holds_of_remaining(before, after)
+    and same_cleaning_of_remaining(before, after)
     and same_setbacks(before, after)
 }
 
 // Each resource that's there afterward was there before, with the same holds.
-spec fn same_holds(before: Graph, after: Graph) -> Bool {
+spec fn same_holds_of_remaining(before: Graph, after: Graph) -> Bool {
   every id: Id {
     if after.has(id) {
       before.has(id) and identical(after.nodes[id].holds, before.nodes[id].holds)
@@ -81,13 +81,13 @@ spec fn same_holds(before: Graph, after: Graph) -> Bool {
   }
 }
 
-spec fn same_names(before: Graph, after: Graph) -> Bool {
+spec fn same_names_of_remaining(before: Graph, after: Graph) -> Bool {
   every id: Id {
     if before.has(id) and after.has(id) { after.nodes[id].name == before.nodes[id].name }
   }
 }
 
-spec fn same_cleaning(before: Graph, after: Graph) -> Bool {
+spec fn same_cleaning_of_remaining(before: Graph, after: Graph) -> Bool {
   every id: Id {
     if after.has(id) { after.is_cleaning(id) == before.is_cleaning(id) }
   }
@@ -180,7 +180,7 @@ spec fn Graph.is_late_child(self, child: Id, owners: [Owner]) -> Bool {
 }
 
 // Links only go with one of their ends.
-spec fn keeps_links(before: Graph, after: Graph) -> Bool {
+spec fn same_links_of_remaining(before: Graph, after: Graph) -> Bool {
   every owner: Id, child: Id {
     if after.has(owner) and after.has(child) { same_link(before, after, owner, child) }
   }
@@ -188,8 +188,8 @@ spec fn keeps_links(before: Graph, after: Graph) -> Bool {
 
 // Nothing has changed but that some marked resources with no holds are gone, with their links.
 spec fn only_removed(before: Graph, after: Graph) -> Bool {
-  same_names(before, after)
-    and same_holds(before, after)
+  same_names_of_remaining(before, after)
+    and same_holds_of_remaining(before, after)
     and same_setbacks(before, after)
     and (every id: Id {
       if after.has(id) {
@@ -200,7 +200,7 @@ spec fn only_removed(before: Graph, after: Graph) -> Bool {
         true
       }
     })
-    and keeps_links(before, after)
+    and same_links_of_remaining(before, after)
 }
 
 // These are exactly the resources that are no longer live, each once.
@@ -251,7 +251,7 @@ spec fn hands_out(before: Graph, after: Graph, cleanups: [Cleanup]) -> Bool {
 }
 
 // A cleanup that was handed out is never taken back, so it can't be handed out again.
-spec fn keeps_cleaning(before: Graph, after: Graph) -> Bool {
+spec fn never_stops_cleaning(before: Graph, after: Graph) -> Bool {
   every id: Id {
     if before.is_cleaning(id) and after.has(id) { after.is_cleaning(id) }
   }
@@ -432,7 +432,7 @@ spec fn extends_foreground(before: Graph, after: Graph, removals: [Resource]) ->
 }
 
 // Nothing that was already marked has been removed.
-spec fn keeps_marked(before: Graph, after: Graph) -> Bool {
+spec fn removes_only_newly_marked(before: Graph, after: Graph) -> Bool {
   every id: Id {
     if before.is_marked(id) { after.has(id) }
   }
@@ -451,7 +451,7 @@ spec fn Graph.is_promoted(self) -> Bool {
   every owner: Id, child: Id { not @needs_promoting(owner, child) }
 }
 
-spec fn keeps_modes(before: Graph, after: Graph) -> Bool {
+spec fn earlier_marks_stand(before: Graph, after: Graph) -> Bool {
   every id: Id {
     if before.is_marked(id) and after.has(id) {
       after.mode(id) == before.mode(id)
@@ -478,7 +478,7 @@ spec fn only_promoted(before: Graph, after: Graph) -> Bool {
 }
 
 // No hold has come or gone, so nothing that had one has been removed.
-spec fn keeps_holds(before: Graph, after: Graph) -> Bool {
+spec fn same_holds(before: Graph, after: Graph) -> Bool {
   every id: Id, hold: Text { after.has_hold(id, hold) == before.has_hold(id, hold) }
 }
 
@@ -588,7 +588,7 @@ spec fn Graph.is_stalled(self, id: Id) -> Bool {
     and (not @is_cleaning(id) or @nodes[id].holds.is_empty())
 }
 
-spec fn keeps_holds_except(before: Graph, after: Graph, id: Id, hold: Str) -> Bool {
+spec fn same_holds_except(before: Graph, after: Graph, id: Id, hold: Str) -> Bool {
   every other: Id, name: Text {
     (other == id and name == hold) or after.has_hold(other, name) == before.has_hold(other, name)
   }

@@ -127,7 +127,9 @@ fn Graph.load_links_and_marks(edit self, resources: [SavedResource]) -> Bool {
   proved require @is_consistent() and @has_just(resources)
   proved require every each in resources { @is_live(each.id) }
   proved require every owner: Id, child: Id { not @owns(owner, child) }
-  claim @is_consistent() and same_names(old self, self) and same_setbacks(old self, self)
+  claim @is_consistent()
+    and same_names_of_remaining(old self, self)
+    and same_setbacks(old self, self)
   claim every id: Id { @has(id) == (old self).has(id) }
   claim if result {
     every each in resources { @agrees_with(each) }
@@ -139,7 +141,9 @@ fn Graph.load_links_and_marks(edit self, resources: [SavedResource]) -> Bool {
 
   for at, each in resources {
     // The prover can find these itself, but takes minutes.
-    invariant @is_consistent() and same_names(old self, self) and same_setbacks(old self, self)
+    invariant @is_consistent()
+      and same_names_of_remaining(old self, self)
+      and same_setbacks(old self, self)
     invariant every id: Id { @has(id) == (old self).has(id) }
     invariant every i in at..resources.size { @is_live(resources[i].id) }
     invariant every i in at..resources.size {
