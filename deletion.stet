@@ -22,6 +22,8 @@ part schedule
 part retrying
 part explaining
 part saving
+part rules/graph
+part rules/changes
 part rules
 part retry_rules
 part lemmas

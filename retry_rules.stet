@@ -48,16 +48,6 @@ spec fn Graph.is_scheduled(self) -> Bool {
   }
 }
 
-spec fn same_setbacks(before: Graph, after: Graph) -> Bool {
-  every id: Id, hold: Text { after.setback(id, hold) == before.setback(id, hold) }
-}
-
-spec fn same_setbacks_except(before: Graph, after: Graph, id: Id, hold: Str) -> Bool {
-  every other: Id, name: Text {
-    (other == id and name == hold) or after.setback(other, name) == before.setback(other, name)
-  }
-}
-
 // The number of the last attempt that was reported as failed, or 0 if none was.
 spec fn Graph.last_failed_attempt(self, id: Id, hold: Str) -> Int {
   if @setback(id, hold) is some(setback) { setback.attempt } else { 0 }

@@ -2,132 +2,8 @@
 
 part of deletion
 
-spec fn Graph.has(self, id: Id) -> Bool { @nodes.has(id) }
-
-spec fn Graph.is_named(self, id: Id, name: Str) -> Bool { @has(id) and @nodes[id].name == name }
-
-spec fn Graph.has_resource(self, resource: Resource) -> Bool {
-  @is_named(resource.id, resource.name)
-}
-
-// Each name leads to the resource that has it, so no two can have the same one.
-spec fn Graph.is_indexed_by(self, ids: Map<Text, Id>) -> Bool {
-  every id: Id, name: Text { (ids.get(name) == id) == @is_named(id, name) }
-}
-
-spec fn Graph.mode(self, id: Id) -> Mode? {
-  if @has(id) { @nodes[id].mode } else { none }
-}
-
-spec fn Graph.is_live(self, id: Id) -> Bool { @has(id) and @nodes[id].mode is none }
-spec fn Graph.is_marked(self, id: Id) -> Bool { @has(id) and @nodes[id].mode is not none }
-
-spec fn Graph.is_cleaning(self, id: Id) -> Bool { @has(id) and @nodes[id].is_cleaning }
-
-spec fn Graph.has_hold(self, id: Id, hold: Str) -> Bool { @has(id) and @nodes[id].holds.has(hold) }
-
-// Whether this hold's cleanup has been handed out, and not finished.
-spec fn Graph.is_due(self, id: Id, hold: Str) -> Bool { @is_cleaning(id) and @has_hold(id, hold) }
-
-spec fn Graph.owns(self, owner: Id, child: Id) -> Bool {
-  @has(child) and @nodes[child].owners.has(owner)
-}
-
-spec fn Graph.has_blocking_link(self, child: Id, owner: Id) -> Bool {
-  @owns(owner, child) and @nodes[child].owners[owner]
-}
-
-spec fn Graph.lists_child(self, owner: Id, child: Id) -> Bool {
-  @has(owner) and @nodes[owner].children.has(child)
-}
-
-spec fn Graph.lists_live_owner(self, owner: Id, child: Id) -> Bool {
-  @has(child) and @nodes[child].live_owners.has(owner)
-}
-
-spec fn Graph.lists_marked_blocking(self, owner: Id, child: Id) -> Bool {
-  @has(owner) and @nodes[owner].marked_blocking.has(child)
-}
-
-// No link dangles, and the schedule and each set that follows from the links are up to date.
-spec fn Graph.is_consistent(self) -> Bool {
-  (every owner: Id, child: Id { @lists_child(owner, child) == @owns(owner, child) })
-    and (every owner: Id, child: Id {
-      @lists_live_owner(owner, child) == (@owns(owner, child) and @is_live(owner))
-    })
-    and (every owner: Id, child: Id {
-      @lists_marked_blocking(owner, child)
-        == (@has_blocking_link(child, owner) and @is_marked(child))
-    })
-    and @is_scheduled()
-}
-
-// The resources are the same ones, with the same names, holds and setbacks, and no cleanup was
-// handed out.
-spec fn same_resources(before: Graph, after: Graph) -> Bool {
-  (every id: Id { after.has(id) == before.has(id) })
-    and same_names_of_remaining(before, after)
-    and same_holds_of_remaining(before, after)
-    and same_cleaning_of_remaining(before, after)
-    and same_setbacks(before, after)
-}
-
-// Each resource that's there afterward was there before, with the same holds.
-spec fn same_holds_of_remaining(before: Graph, after: Graph) -> Bool {
-  every id: Id {
-    if after.has(id) {
-      before.has(id) and identical(after.nodes[id].holds, before.nodes[id].holds)
-    }
-  }
-}
-
-spec fn same_names_of_remaining(before: Graph, after: Graph) -> Bool {
-  every id: Id {
-    if before.has(id) and after.has(id) { after.nodes[id].name == before.nodes[id].name }
-  }
-}
-
-spec fn same_cleaning_of_remaining(before: Graph, after: Graph) -> Bool {
-  every id: Id {
-    if after.has(id) { after.is_cleaning(id) == before.is_cleaning(id) }
-  }
-}
-
-spec fn same_modes(before: Graph, after: Graph) -> Bool {
-  every id: Id { after.mode(id) == before.mode(id) }
-}
-
-spec fn same_link(before: Graph, after: Graph, owner: Id, child: Id) -> Bool {
-  after.owns(owner, child) == before.owns(owner, child)
-    and after.has_blocking_link(child, owner) == before.has_blocking_link(child, owner)
-}
-
-spec fn same_links(before: Graph, after: Graph) -> Bool {
-  every owner: Id, child: Id { same_link(before, after, owner, child) }
-}
-
-spec fn none_revived(before: Graph, after: Graph) -> Bool {
-  every id: Id {
-    if after.is_live(id) { before.is_live(id) }
-  }
-}
-
-spec fn is_taken(before: Graph, after: Graph, id: Id) -> Bool {
-  before.is_live(id) and not after.is_live(id)
-}
-
 spec fn has_taken_owner(before: Graph, after: Graph, child: Id) -> Bool {
   any owner: Id { before.owns(owner, child) and is_taken(before, after, owner) }
-}
-
-spec fn takes_nothing(before: Graph, after: Graph) -> Bool {
-  every id: Id { not is_taken(before, after, id) }
-}
-
-spec fn removes_nothing(before: Graph, after: Graph) -> Bool {
-  every id: Id {
-    if before.has(id) { after.has(id) }
-  }
 }
 
 spec fn takes_only(before: Graph, after: Graph, root: Id) -> Bool {
@@ -179,30 +55,6 @@ spec fn Graph.is_late_child(self, child: Id, owners: [Owner]) -> Bool {
     and (any owner in owners { @mode(owner.id) != :orphan and not @owns(owner.id, child) })
 }
 
-// Links only go with one of their ends.
-spec fn same_links_of_remaining(before: Graph, after: Graph) -> Bool {
-  every owner: Id, child: Id {
-    if after.has(owner) and after.has(child) { same_link(before, after, owner, child) }
-  }
-}
-
-// Nothing has changed but that some marked resources with no holds are gone, with their links.
-spec fn only_removed(before: Graph, after: Graph) -> Bool {
-  same_names_of_remaining(before, after)
-    and same_holds_of_remaining(before, after)
-    and same_setbacks(before, after)
-    and (every id: Id {
-      if after.has(id) {
-        after.mode(id) == before.mode(id)
-      } else if before.has(id) {
-        before.is_marked(id) and before.nodes[id].holds.is_empty()
-      } else {
-        true
-      }
-    })
-    and same_links_of_remaining(before, after)
-}
-
 // These are exactly the resources that are no longer live, each once.
 spec fn lists_marked(before: Graph, after: Graph, marked: [Resource]) -> Bool {
   (every resource in marked {
@@ -250,19 +102,6 @@ spec fn hands_out(before: Graph, after: Graph, cleanups: [Cleanup]) -> Bool {
     })
 }
 
-// A cleanup that was handed out is never taken back, so it can't be handed out again.
-spec fn never_stops_cleaning(before: Graph, after: Graph) -> Bool {
-  every id: Id {
-    if before.is_cleaning(id) and after.has(id) { after.is_cleaning(id) }
-  }
-}
-
-spec fn Graph.cleans_only_marked(self) -> Bool {
-  every id: Id {
-    if @is_cleaning(id) { @is_marked(id) }
-  }
-}
-
 // If this owner has gone, so has each of its blocking children that wasn't spared, and they come
 // before it in the removals.
 spec fn went_last(before: Graph, after: Graph, removals: [Resource], owner: Id) -> Bool {
@@ -293,11 +132,6 @@ spec fn is_foreground_or_went_last(
   id: Id,
 ) -> Bool {
   if after.has(id) { after.mode(id) == :foreground } else { went_last(before, after, removals, id) }
-}
-
-// Each of these resources owns the next.
-spec fn Graph.is_chain(self, chain: [Id]) -> Bool {
-  chain.size > 0 and every i in 1..chain.size { @owns(chain[i - 1], chain[i]) }
 }
 
 // Each of these resources owns one of them. A cycle is a knot, and every knot has a cycle in it.
@@ -431,13 +265,6 @@ spec fn extends_foreground(before: Graph, after: Graph, removals: [Resource]) ->
   }
 }
 
-// Nothing that was already marked has been removed.
-spec fn removes_only_newly_marked(before: Graph, after: Graph) -> Bool {
-  every id: Id {
-    if before.is_marked(id) { after.has(id) }
-  }
-}
-
 spec fn Graph.is_under_foreground(self, child: Id) -> Bool {
   any owner: Id { @owns(owner, child) and @mode(owner) == :foreground }
 }
@@ -451,15 +278,6 @@ spec fn Graph.is_promoted(self) -> Bool {
   every owner: Id, child: Id { not @needs_promoting(owner, child) }
 }
 
-spec fn earlier_marks_stand(before: Graph, after: Graph) -> Bool {
-  every id: Id {
-    if before.is_marked(id) and after.has(id) {
-      after.mode(id) == before.mode(id)
-        or (before.mode(id) == :background and after.mode(id) == :foreground)
-    }
-  }
-}
-
 // What has been marked is in orphan mode just if that was asked for. Its mode decides whether a
 // child that appears later is deleted or kept.
 spec fn orphans_as_asked(before: Graph, after: Graph, mode: Mode) -> Bool {
@@ -468,18 +286,6 @@ spec fn orphans_as_asked(before: Graph, after: Graph, mode: Mode) -> Bool {
       (after.mode(id) == :orphan) == (mode == :orphan)
     }
   }
-}
-
-spec fn only_promoted(before: Graph, after: Graph) -> Bool {
-  every id: Id {
-    after.mode(id) == before.mode(id)
-      or (before.mode(id) == :background and after.mode(id) == :foreground)
-  }
-}
-
-// No hold has come or gone, so nothing that had one has been removed.
-spec fn same_holds(before: Graph, after: Graph) -> Bool {
-  every id: Id, hold: Text { after.has_hold(id, hold) == before.has_hold(id, hold) }
 }
 
 // Exactly the listed resources have been marked, in background mode.
@@ -588,12 +394,6 @@ spec fn Graph.is_stalled(self, id: Id) -> Bool {
     and (not @is_cleaning(id) or @nodes[id].holds.is_empty())
 }
 
-spec fn same_holds_except(before: Graph, after: Graph, id: Id, hold: Str) -> Bool {
-  every other: Id, name: Text {
-    (other == id and name == hold) or after.has_hold(other, name) == before.has_hold(other, name)
-  }
-}
-
 // A blocker is a marked resource, with exactly its holds and the children that block it.
 spec fn Graph.is_described_by(self, blocker: Blocker) -> Bool {
   id = blocker.resource.id
@@ -630,16 +430,6 @@ spec fn Graph.agrees_with(self, saved: SavedResource) -> Bool {
     and @mode(saved.id) == saved.mode
     and @is_cleaning(saved.id) == saved.is_cleaning
     and every hold: Text { @has_hold(saved.id, hold) == saved.holds.has(hold) }
-}
-
-// These are all of a resource's owners and no others, and each link is listed as it is.
-spec fn Graph.has_owners(self, child: Id, owners: [Owner]) -> Bool {
-  (every owner in owners { @owns(owner.id, child) })
-    and (every id: Id {
-      if @owns(id, child) {
-        owners.has(Owner { id, is_blocking: @has_blocking_link(child, id) })
-      }
-    })
 }
 
 spec fn Registry.agrees_with(self, saved: SavedRegistry) -> Bool {
