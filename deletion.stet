@@ -15,6 +15,7 @@ part cycles
 part ranks
 part reranking
 part marking
+part tally
 part protection
 part removal
 part policy
@@ -24,6 +25,7 @@ part explaining
 part saving
 part rules/graph
 part rules/changes
+part rules/cascades
 part rules
 part retry_rules
 part lemmas

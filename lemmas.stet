@@ -27,74 +27,6 @@ proof fn linking_stalls_nothing(before: Graph, linked: Graph, child: Id, owners:
   }
 }
 
-proof fn one_more_is_counted(ids: [Id], before: Set<Id>, after: Set<Id>, added: Id) {
-  require ids.all_distinct(id => id) and not before.has(added)
-  require every id: Id { after.has(id) == (before.has(id) or id == added) }
-  claim ids.count(id => after.has(id))
-    == ids.count(id => before.has(id)) + if ids.has(added) { 1 } else { 0 }
-
-  if ids.size > 0 {
-    one_more_is_counted(ids[..ids.size - 1], before, after, added)
-  }
-}
-
-proof fn owner_is_counted(graph: Graph, before: Set<Id>, after: Set<Id>, added: Id) {
-  require graph.is_consistent() and graph.is_live(added) and not before.has(added)
-  require every id: Id { after.has(id) == (before.has(id) or id == added) }
-  claim every id: Id {
-    graph.owners_among(after, id)
-      == graph.owners_among(before, id) + if graph.owns(added, id) { 1 } else { 0 }
-  } by {
-    if graph.has(id) {
-      one_more_is_counted(graph.nodes[id].live_owners.keys(), before, after, added)
-    }
-  }
-}
-
-proof fn count_finds_stranded(graph: Graph, taken: Set<Id>, id: Id) {
-  require graph.is_consistent() and graph.has(id)
-  require every owner in taken { graph.is_live(owner) }
-  claim graph.strands(taken.keys(), id)
-    == (graph.is_live(id)
-      and 0 < graph.owners_among(taken, id)
-      and graph.owners_among(taken, id) == graph.nodes[id].live_owners.size)
-
-  prove every owner: Id {
-    graph.nodes[id].live_owners.keys().has(owner) == graph.lists_live_owner(owner, id)
-  }
-}
-
-proof fn cascade_grows(graph: Graph, before: [Id], after: [Id], root: Id, child: Id) {
-  require graph.is_partial_cascade(before, root) and graph.strands(before, child)
-  require after == before + [child]
-  claim graph.is_partial_cascade(after, root)
-  claim every id: Id {
-    if graph.strands(after, id) { graph.strands(before, id) or graph.owns(child, id) }
-  }
-
-  prove every group: List<Id> {
-    if group.has(root) and graph.has_all_stranded(group) { graph.strands(group, child) }
-  }
-}
-
-proof fn cascade_ends(graph: Graph, plan: List<Id>, root: Id, mode: Mode) {
-  require graph.is_partial_cascade(plan, root) and graph.has_all_stranded(plan)
-  require plan.all_distinct(id => id) and mode != :orphan
-  claim graph.is_cascade(plan, root, mode)
-  claim every id: Id { plan.has(id) == graph.goes_with(id, root, mode) }
-}
-
-proof fn cascade_spreads(before: Graph, after: Graph, plan: [Id], mode: Mode) {
-  require mode != :orphan and plan.size > 0 and before.is_cascade(plan, plan[0], mode)
-  require none_revived(before, after)
-    and every id: Id { plan.has(id) == is_taken(before, after, id) }
-  claim spreads(before, after, plan[0], mode)
-
-  prove every id: Id {
-    if plan.has(id) and id != plan[0] { before.strands(plan, id) }
-  }
-}
-
 // Nothing goes with a resource that has no children.
 proof fn leaf_goes_alone(graph: Graph, root: Id) {
   claim if every other: Id { not graph.owns(root, other) } {

@@ -48,41 +48,6 @@ fn Graph.plan_cascade(self, root: Id, mode: Mode) -> List<Id> {
   plan
 }
 
-// What a cascade would have taken so far, and how many of those own each resource. Counting saves
-// going through a child's owners, of which the cascade may touch only a few.
-type Tally { taken: Set<Id> = Set(), owners_taken: Map<Id, Int> = Map() }
-
-fn Tally.add(edit self, graph: Graph, id: Id) {
-  proved require graph.is_consistent() and graph.is_live(id)
-  proved require @is_right_for(graph) and not @taken.has(id)
-  claim @is_right_for(graph) and @taken.keys() == (old @taken).keys() + [id]
-
-  @taken.add(id)
-  children = graph.node(id).children
-  for child in children {
-    invariant every other: Id {
-      @count(other)
-        == (old self).count(other)
-          + if graph.owns(id, other) and not _rest.has(other) { 1 } else { 0 }
-    }
-
-    @owners_taken.increment(child)
-  }
-
-  proof owner_is_counted(graph, old @taken, @taken, id)
-}
-
-// Whether a resource is live, and its last live owner has been taken.
-fn Tally.strands(self, graph: Graph, id: Id) -> Bool {
-  proved require graph.is_consistent() and graph.has(id) and @is_right_for(graph)
-  claim result == graph.strands(@taken.keys(), id)
-
-  proof count_finds_stranded(graph, @taken, id)
-  node = graph.node(id)
-  count = @owners_taken.get(id) else 0
-  node.mode is none and count > 0 and count == node.live_owners.size
-}
-
 // Marks all of a plan in one go, so a live owner is never one that a deletion has yet to reach.
 fn Graph.cascade(edit self, plan: [Id], mode: Mode) {
   proved require @is_consistent() and plan.size > 0 and @is_cascade(plan, plan[0], mode)

@@ -2,51 +2,6 @@
 
 part of deletion
 
-spec fn has_taken_owner(before: Graph, after: Graph, child: Id) -> Bool {
-  any owner: Id { before.owns(owner, child) and is_taken(before, after, owner) }
-}
-
-spec fn takes_only(before: Graph, after: Graph, root: Id) -> Bool {
-  every id: Id { is_taken(before, after, id) == (id == root) }
-}
-
-// Apart from the root, nothing is taken if any of its owners survives.
-spec fn spares_shared(before: Graph, after: Graph, root: Id) -> Bool {
-  every owner: Id, child: Id {
-    if before.owns(owner, child) and after.is_live(owner) and child != root {
-      not is_taken(before, after, child)
-    }
-  }
-}
-
-// Apart from the root, nothing is taken unless one of its owners is.
-spec fn spares_strangers(before: Graph, after: Graph, root: Id) -> Bool {
-  every child: Id {
-    if is_taken(before, after, child) and child != root { has_taken_owner(before, after, child) }
-  }
-}
-
-// A child of something that's taken is only left if it has a surviving owner.
-spec fn strands_nothing(before: Graph, after: Graph) -> Bool {
-  every owner: Id, child: Id {
-    if before.owns(owner, child) and is_taken(before, after, owner) and after.is_live(child) {
-      any other: Id { before.owns(other, child) and after.is_live(other) }
-    }
-  }
-}
-
-// What a deletion of a live resource marks.
-spec fn spreads(before: Graph, after: Graph, root: Id, mode: Mode) -> Bool {
-  if mode == :orphan {
-    takes_only(before, after, root)
-  } else {
-    is_taken(before, after, root)
-      and spares_shared(before, after, root)
-      and spares_strangers(before, after, root)
-      and strands_nothing(before, after)
-  }
-}
-
 // Whether a live child would have no live owner, and a new one that's taking its children with it.
 spec fn Graph.is_late_child(self, child: Id, owners: [Owner]) -> Bool {
   @is_live(child)
@@ -276,88 +231,6 @@ spec fn Graph.needs_promoting(self, owner: Id, child: Id) -> Bool {
 // No child is being deleted in the background while its owner is in the foreground.
 spec fn Graph.is_promoted(self) -> Bool {
   every owner: Id, child: Id { not @needs_promoting(owner, child) }
-}
-
-// What has been marked is in orphan mode just if that was asked for. Its mode decides whether a
-// child that appears later is deleted or kept.
-spec fn orphans_as_asked(before: Graph, after: Graph, mode: Mode) -> Bool {
-  every id: Id {
-    if before.is_live(id) and after.is_marked(id) {
-      (after.mode(id) == :orphan) == (mode == :orphan)
-    }
-  }
-}
-
-// Exactly the listed resources have been marked, in background mode.
-spec fn only_marked(before: Graph, after: Graph, marked: [Id]) -> Bool {
-  (every id: Id { marked.has(id) == is_taken(before, after, id) })
-    and (every id: Id {
-      if is_taken(before, after, id) {
-        after.mode(id) == :background
-      } else {
-        after.mode(id) == before.mode(id)
-      }
-    })
-}
-
-// Whether marking this group would take a live child's last live owner.
-spec fn Graph.strands(self, group: [Id], child: Id) -> Bool {
-  @is_live(child) and (any owner in group { @owns(owner, child) }) and every owner: Id {
-    if @owns(owner, child) and @is_live(owner) { group.has(owner) }
-  }
-}
-
-spec fn Graph.has_all_stranded(self, group: [Id]) -> Bool {
-  every child: Id {
-    if @strands(group, child) { group.has(child) }
-  }
-}
-
-// Whether deleting a live root would mark this resource, if nothing were protected: it's in every
-// group that has the root and leaves no child stranded.
-spec fn Graph.goes_with(self, id: Id, root: Id, mode: Mode) -> Bool {
-  if mode == :orphan { return id == root }
-  every group: List<Id> {
-    if group.has(root) and @has_all_stranded(group) { group.has(id) }
-  }
-}
-
-spec fn Registry.would_mark_protected(self, root: Id, mode: Mode) -> Bool {
-  any id: Id { @protected.has(id) and @graph.goes_with(id, root, mode) }
-}
-
-// How many of a resource's live owners are in this group.
-spec fn Graph.owners_among(self, group: Set<Id>, id: Id) -> Int {
-  if @has(id) {
-    @nodes[id].live_owners.keys().count(owner => group.has(owner))
-  } else {
-    0
-  }
-}
-
-spec fn Tally.count(self, id: Id) -> Int { @owners_taken.get(id) else 0 }
-
-spec fn Tally.is_right_for(self, graph: Graph) -> Bool {
-  (every id in @taken { graph.is_live(id) })
-    and every id: Id { @count(id) == graph.owners_among(@taken, id) }
-}
-
-// These are the root, and some of what its deletion has to mark.
-spec fn Graph.is_partial_cascade(self, taken: [Id], root: Id) -> Bool {
-  opaque
-  taken.size > 0
-    and taken[0] == root
-    and (every id in taken { @is_live(id) and (id == root or @strands(taken, id)) })
-    and (every id in taken { @goes_with(id, root, :background) })
-}
-
-// These are the root, and then the other live resources that its deletion has to mark, each once.
-spec fn Graph.is_cascade(self, plan: [Id], root: Id, mode: Mode) -> Bool {
-  plan.size > 0
-    and plan[0] == root
-    and plan.all_distinct(id => id)
-    and (every id in plan { @is_live(id) and (id == root or @strands(plan, id)) })
-    and if mode == :orphan { plan.size == 1 } else { @has_all_stranded(plan) }
 }
 
 // Among the resources that are left, the child has been linked to these owners, and every other
