@@ -26,6 +26,9 @@ part saving
 part rules/graph
 part rules/changes
 part rules/cascades
+part rules/foreground
+part rules/work
+part rules/blocking
 part rules
 part retry_rules
 part lemmas

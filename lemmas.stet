@@ -70,71 +70,6 @@ proof fn roots_owners_dont_matter(
   prove strands_nothing(before, after)
 }
 
-// The two halves of a deletion: a cascade from `before` to `spread`, and then the removals.
-spec fn spread_and_settled(
-  before: Graph,
-  spread: Graph,
-  after: Graph,
-  removals: [Resource],
-) -> Bool {
-  same_resources(before, spread)
-    and same_links(before, spread)
-    and earlier_marks_stand(before, spread)
-    and only_removed(spread, after)
-    and lists_removals(spread, after, removals)
-    and children_went_first(spread, after, removals)
-}
-
-// Of the resources that were already marked, the first to go would have had a hold, or a child that
-// had to go earlier still.
-proof fn marking_frees_nothing(
-  before: Graph,
-  spread: Graph,
-  after: Graph,
-  removals: [Resource],
-  count: Int,
-) {
-  require spread_and_settled(before, spread, after, removals) and 0 <= count <= removals.size
-  require every id: Id { not before.is_stalled(id) }
-  claim every i in 0..count { not before.is_marked(removals[i].id) }
-  decreases count
-
-  if count > 0 {
-    marking_frees_nothing(before, spread, after, removals, count - 1)
-  }
-}
-
-proof fn foreground_reaches_down(before: Graph, spread: Graph, after: Graph, removals: [Resource]) {
-  require spread_and_settled(before, spread, after, removals) and spread.is_promoted()
-  require every id: Id {
-    if spread.mode(id) == :orphan { before.mode(id) == :orphan }
-  }
-
-  claim every top: Id {
-    if spread.mode(top) == :foreground { is_foreground_from(before, after, removals, top) }
-  }
-
-  prove every id: Id {
-    if spread.mode(id) == :foreground { is_foreground_or_went_last(before, after, removals, id) }
-  }
-
-  prove every chain: List<Id> {
-    if is_deleted_chain(before, after, chain) and spread.mode(chain[0]) == :foreground {
-      spread.mode(chain[chain.size - 1]) == :foreground
-    }
-  } by {
-    chain_is_promoted(spread, chain)
-  }
-}
-
-proof fn chain_is_promoted(graph: Graph, chain: [Id]) {
-  require graph.is_promoted() and graph.is_chain(chain) and graph.mode(chain[0]) == :foreground
-  require every id in chain { not graph.is_live(id) and graph.mode(id) != :orphan }
-  claim graph.mode(chain[chain.size - 1]) == :foreground
-
-  if chain.size > 1 { chain_is_promoted(graph, chain[..chain.size - 1]) }
-}
-
 // A late child's new owners all stay, so its links to them make no difference to the order.
 proof fn new_links_keep_order(
   before: Graph,
@@ -168,40 +103,12 @@ proof fn new_links_keep_order(
   }
 }
 
-// If none of these had a cleanup that's due, each would be blocked by another, making a knot.
-proof fn blockers_end_at_a_cleanup(graph: Graph, root: Id, ids: List<Id>) {
-  require graph.is_acyclic() and graph.lists_blockers(root, ids)
-  require every id in ids { graph.is_marked(id) and not graph.is_stalled(id) }
-  claim any id in ids {
-    any hold: Text { graph.is_due(id, hold) }
-  }
-
-  // So one of them isn't blocked, and since it isn't stalled, its cleanups are due.
-  prove any id in ids { not graph.is_blocked_by_any(id) }
-  prove every id in ids {
-    if not graph.is_blocked_by_any(id) { graph.is_due(id, graph.nodes[id].holds.keys()[0]) }
-  }
-}
-
 proof fn doubling_grows(first_wait: Int, fewer: Int, more: Int) {
   require first_wait >= 0 and fewer <= more
   claim doubled(first_wait, fewer) <= doubled(first_wait, more)
   decreases more - fewer
 
   if fewer < more { doubling_grows(first_wait, fewer, more - 1) }
-}
-
-proof fn nodes_know_if_blocked(graph: Graph) {
-  require graph.is_consistent()
-  claim every id: Id {
-    if graph.has(id) { graph.nodes[id].is_blocked() == graph.is_blocked_by_any(id) }
-  }
-
-  prove every id: Id {
-    if graph.has(id) and graph.nodes[id].is_blocked() {
-      graph.lists_marked_blocking(id, graph.nodes[id].marked_blocking.keys()[0])
-    }
-  }
 }
 
 proof fn next_has_least_key(sweep: Sweep, ranks: Ranks) {
