@@ -29,8 +29,10 @@ part rules/cascades
 part rules/foreground
 part rules/work
 part rules/blocking
+part rules/links
+part rules/retries
+part rules/saves
 part rules
-part retry_rules
 part lemmas
 
 must only panic explicitly
@@ -117,8 +119,7 @@ RetryProblem is Shown {
   }
 }
 
-// The terms in these claims, and in the methods' own, are defined in rules.stet and
-// retry_rules.stet.
+// The terms in these claims, and in the methods' own, are defined in rules/.
 pub type Registry {
   graph: Graph,
   ids: Map<Text, Id>,

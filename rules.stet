@@ -2,14 +2,6 @@
 
 part of deletion
 
-// Whether a live child would have no live owner, and a new one that's taking its children with it.
-spec fn Graph.is_late_child(self, child: Id, owners: [Owner]) -> Bool {
-  @is_live(child)
-    and (every owner: Id { not (@owns(owner, child) and @is_live(owner)) })
-    and (every owner in owners { @is_marked(owner.id) })
-    and (any owner in owners { @mode(owner.id) != :orphan and not @owns(owner.id, child) })
-}
-
 // Each of these resources owns one of them. A cycle is a knot, and every knot has a cycle in it.
 spec fn Graph.is_knot(self, group: [Id]) -> Bool {
   group.size > 0 and every owner in group {
@@ -117,55 +109,4 @@ spec fn Graph.is_at_or_above(self, id: Id, owners: [Owner]) -> Bool {
   every group: List<Id> {
     if @covers_ancestors(group, owners) { group.has(id) }
   }
-}
-
-// Among the resources that are left, the child has been linked to these owners, and every other
-// link is as it was.
-spec fn links_added(before: Graph, after: Graph, child: Id, owners: [Owner]) -> Bool {
-  (every owner in owners {
-    if after.has(owner.id) and after.has(child) {
-      after.owns(owner.id, child) and owners.has(Owner {
-        id: owner.id,
-        is_blocking: after.has_blocking_link(child, owner.id),
-      })
-    }
-  })
-    and (every above: Id, below: Id {
-      if after.has(above) and after.has(below) {
-        (below == child and owners.any(owner => owner.id == above))
-          or same_link(before, after, above, below)
-      }
-    })
-}
-
-// This has a resource's name, its holds, and how far its deletion has got. It leaves out the links.
-spec fn Graph.agrees_with(self, saved: SavedResource) -> Bool {
-  @is_named(saved.id, saved.name)
-    and @mode(saved.id) == saved.mode
-    and @is_cleaning(saved.id) == saved.is_cleaning
-    and every hold: Text { @has_hold(saved.id, hold) == saved.holds.has(hold) }
-}
-
-spec fn Registry.agrees_with(self, saved: SavedRegistry) -> Bool {
-  @last_number == saved.last_number
-    and @policy == (saved.policy else Policy {})
-    and (every id: Id { @protected.has(id) == saved.protected.has(id) })
-    and @graph.has_just_setbacks(saved.failures)
-    and (every each in saved.resources { @graph.agrees_with(each) })
-    and (every each in saved.resources { @graph.has_owners(each.id, each.owners) })
-    and (every id: Id {
-      if @graph.has(id) { saved.resources.any(each => each.id == id) }
-    })
-}
-
-// The graph has each of these once, with its name and holds, and has no others.
-spec fn Graph.has_just(self, resources: [SavedResource]) -> Bool {
-  resources.all_distinct(each => each.id)
-    and (every each in resources { @is_named(each.id, each.name) })
-    and (every each in resources {
-      every hold: Text { @has_hold(each.id, hold) == each.holds.has(hold) }
-    })
-    and (every id: Id {
-      if @has(id) { resources.any(each => each.id == id) }
-    })
 }

@@ -178,3 +178,26 @@ fn Schedule.running_attempt(self, id: Id, hold: Str) -> Int? {
   setback = @get(id, hold) else return 1
   if setback.state == :running { setback.attempt + 1 } else { none }
 }
+
+// --- Terms for the claims about the schedule's insides ---
+
+spec fn Setbacks.setback(self, hold: Str) -> Setback? {
+  if @by_hold.has(hold) { @by_hold[hold] } else { none }
+}
+
+spec fn Setbacks.waits_until(self, hold: Str, time: Int) -> Bool {
+  @by_hold.has(hold) and @by_hold[hold].state is :waiting(until) and until == time
+}
+
+spec fn Schedule.setback(self, id: Id, hold: Str) -> Setback? {
+  if @resources.has(id) { @resources[id].setback(hold) } else { none }
+}
+
+spec fn Schedule.is_held_back(self, id: Id) -> Bool {
+  @resources.has(id) and @resources[id].is_held_back
+}
+
+// Whether a cleanup is waiting for this time, and isn't held back.
+spec fn Schedule.offers(self, id: Id, hold: Str, time: Int) -> Bool {
+  @resources.has(id) and not @resources[id].is_held_back and @resources[id].waits_until(hold, time)
+}

@@ -1,41 +1,8 @@
-// The terms that the claims about failures and retries are written in. None of this is compiled.
+// What becomes of a cleanup that fails: its wait, its retries, and what a caller is told.
 
 part of deletion
 
-// The first wait, doubled for each further failure, with no upper limit.
-spec fn doubled(first_wait: Int, count: Int) -> Int {
-  claim if first_wait >= 0 { result >= first_wait }
-
-  if count <= 1 { first_wait } else { 2 * doubled(first_wait, count - 1) }
-}
-
-spec fn Policy.wait(self, count: Int) -> Int { min(doubled(@first_wait, count), @longest_wait) }
-
-spec fn Setbacks.setback(self, hold: Str) -> Setback? {
-  if @by_hold.has(hold) { @by_hold[hold] } else { none }
-}
-
-spec fn Setbacks.waits_until(self, hold: Str, time: Int) -> Bool {
-  @by_hold.has(hold) and @by_hold[hold].state is :waiting(until) and until == time
-}
-
-spec fn Schedule.setback(self, id: Id, hold: Str) -> Setback? {
-  if @resources.has(id) { @resources[id].setback(hold) } else { none }
-}
-
-spec fn Schedule.is_held_back(self, id: Id) -> Bool {
-  @resources.has(id) and @resources[id].is_held_back
-}
-
-// Whether a cleanup is waiting for this time, and isn't held back.
-spec fn Schedule.offers(self, id: Id, hold: Str, time: Int) -> Bool {
-  @resources.has(id) and not @resources[id].is_held_back and @resources[id].waits_until(hold, time)
-}
-
-// Whether the first of two retries goes before the second, or is the same one.
-spec fn is_in_order(time: Int, id: Id, hold: Str, later: Int, other: Id, name: Str) -> Bool {
-  time < later or (time == later and (id.number < other.number or (id == other and hold <= name)))
-}
+// --- Setbacks and attempts ---
 
 spec fn Graph.setback(self, id: Id, hold: Str) -> Setback? { @schedule.setback(id, hold) }
 
@@ -53,13 +20,13 @@ spec fn Graph.last_failed_attempt(self, id: Id, hold: Str) -> Int {
   if @setback(id, hold) is some(setback) { setback.attempt } else { 0 }
 }
 
-spec fn Graph.is_running(self, id: Id, hold: Str) -> Bool {
-  @is_due(id, hold) and if @setback(id, hold) is some(setback) { setback.state == :running }
-}
-
 // The number of the last attempt at a due cleanup that was handed out.
 spec fn Graph.last_attempt(self, id: Id, hold: Str) -> Int {
   @last_failed_attempt(id, hold) + if @is_running(id, hold) { 1 } else { 0 }
+}
+
+spec fn Graph.is_running(self, id: Id, hold: Str) -> Bool {
+  @is_due(id, hold) and if @setback(id, hold) is some(setback) { setback.state == :running }
 }
 
 spec fn Graph.is_running_attempt(self, cleanup: Cleanup) -> Bool {
@@ -78,6 +45,27 @@ spec fn Graph.next_count(self, id: Id, hold: Str) -> Int {
   if @setback(id, hold) is some(setback) { setback.count + 1 } else { 1 }
 }
 
+// --- The wait ---
+
+spec fn Policy.wait(self, count: Int) -> Int { min(doubled(@first_wait, count), @longest_wait) }
+
+// The first wait, doubled for each further failure, with no upper limit.
+spec fn doubled(first_wait: Int, count: Int) -> Int {
+  claim if first_wait >= 0 { result >= first_wait }
+
+  if count <= 1 { first_wait } else { 2 * doubled(first_wait, count - 1) }
+}
+
+proof fn doubling_grows(first_wait: Int, fewer: Int, more: Int) {
+  require first_wait >= 0 and fewer <= more
+  claim doubled(first_wait, fewer) <= doubled(first_wait, more)
+  decreases more - fewer
+
+  if fewer < more { doubling_grows(first_wait, fewer, more - 1) }
+}
+
+// --- Handing out retries ---
+
 // Whether a cleanup is waiting for this time, and its resource isn't blocked.
 spec fn Graph.retries_at(self, id: Id, hold: Str, time: Int) -> Bool {
   @setback(id, hold) is some(setback)
@@ -91,6 +79,20 @@ spec fn Graph.time_of(self, cleanup: Cleanup) -> Int {
   if setback.state is :waiting(time) { time } else { 0 }
 }
 
+// This is the attempt after one that failed, its time has come, and it isn't held back.
+spec fn Graph.may_retry(self, retry: Cleanup, now: Int) -> Bool {
+  @has_resource(retry.resource)
+    and @is_due(retry.resource.id, retry.hold)
+    and @retries_at(retry.resource.id, retry.hold, @time_of(retry))
+    and @time_of(retry) <= now
+    and retry.attempt == @last_failed_attempt(retry.resource.id, retry.hold) + 1
+}
+
+// Whether the first of two retries goes before the second, or is the same one.
+spec fn is_in_order(time: Int, id: Id, hold: Str, later: Int, other: Id, name: Str) -> Bool {
+  time < later or (time == later and (id.number < other.number or (id == other and hold <= name)))
+}
+
 // Whether a waiting cleanup's retry goes before this other one, or is the same.
 spec fn Graph.goes_before(self, cleanup: Cleanup, time: Int, id: Id, hold: Str) -> Bool {
   is_in_order(@time_of(cleanup), cleanup.resource.id, cleanup.hold, time, id, hold)
@@ -102,15 +104,6 @@ spec fn Graph.are_in_order(self, retries: [Cleanup]) -> Bool {
       @goes_before(retries[earlier], @time_of(later), later.resource.id, later.hold)
     }
   }
-}
-
-// This is the attempt after one that failed, its time has come, and it isn't held back.
-spec fn Graph.may_retry(self, retry: Cleanup, now: Int) -> Bool {
-  @has_resource(retry.resource)
-    and @is_due(retry.resource.id, retry.hold)
-    and @retries_at(retry.resource.id, retry.hold, @time_of(retry))
-    and @time_of(retry) <= now
-    and retry.attempt == @last_failed_attempt(retry.resource.id, retry.hold) + 1
 }
 
 spec fn is_retried(before: Setback?, after: Setback?) -> Bool {
@@ -127,6 +120,8 @@ spec fn starts_just(before: Graph, after: Graph, retries: [Cleanup]) -> Bool {
     }
   }
 }
+
+// --- Resuming ---
 
 spec fn is_resumed(before: Setback?, after: Setback?, now: Int) -> Bool {
   setback = before else return after is none
@@ -148,6 +143,8 @@ spec fn resumes_just(before: Graph, after: Graph, ids: [Id], now: Int) -> Bool {
   }
 }
 
+// --- The failures that a caller is told of ---
+
 // This is a cleanup's latest failure, with what has become of it.
 spec fn Graph.has_failure(self, failure: Failure) -> Bool {
   id = failure.cleanup.resource.id
@@ -163,12 +160,6 @@ spec fn Graph.has_failure(self, failure: Failure) -> Bool {
     }
 }
 
-spec fn names_failure(failures: [Failure], id: Id, hold: Str) -> Bool {
-  any failure in failures {
-    failure.cleanup.resource.id == id and failure.cleanup.hold == hold
-  }
-}
-
 // These are the latest failures of all of one resource's cleanups.
 spec fn Graph.has_failures(self, id: Id, failures: [Failure]) -> Bool {
   (every failure in failures { failure.cleanup.resource.id == id and @has_failure(failure) })
@@ -177,9 +168,8 @@ spec fn Graph.has_failures(self, id: Id, failures: [Failure]) -> Bool {
     }
 }
 
-spec fn Graph.has_just_setbacks(self, saved: [SavedFailure]) -> Bool {
-  (every each in saved { @setback(each.id, each.hold) == each.latest })
-    and every id: Id, hold: Text {
-      if @setback(id, hold) is not none { saved.any(each => each.id == id and each.hold == hold) }
-    }
+spec fn names_failure(failures: [Failure], id: Id, hold: Str) -> Bool {
+  any failure in failures {
+    failure.cleanup.resource.id == id and failure.cleanup.hold == hold
+  }
 }
