@@ -11,9 +11,6 @@ import json { Json }
 import sorted { SortedMap }
 
 part graph
-part cycles
-part ranks
-part reranking
 part marking
 part tally
 part protection
@@ -23,17 +20,26 @@ part schedule
 part retrying
 part explaining
 part saving
+
+// The check that keeps cycles out. Start at cycles/check.stet.
+part cycles/check
+part cycles/ranks
+part cycles/sweep
+part cycles/placing
+part cycles/search
+
+// The terms that the claims are written in, and the lemmas that prove them, by subject. None of
+// this is compiled. A term about the insides of one private type, such as Sweep, is with that type.
 part rules/graph
 part rules/changes
+part rules/work
+part rules/links
+part rules/cycles
 part rules/cascades
 part rules/foreground
-part rules/work
 part rules/blocking
-part rules/links
 part rules/retries
 part rules/saves
-part rules
-part lemmas
 
 must only panic explicitly
 

@@ -55,3 +55,61 @@ fn Graph.rank_all(self) -> Ranks? {
   proof ranks_rule_out_cycles(self, ranks)
   ranks
 }
+
+// --- Terms and lemmas, to prove that ranks rule out cycles ---
+
+// Each owner comes before its children, and no rank is kept for a resource that has gone.
+spec fn Graph.is_ranked_by(self, ranks: Ranks) -> Bool {
+  (every owner: Id, child: Id {
+    if @owns(owner, child) { ranks.of(owner) < ranks.of(child) }
+  }) and every id, _ in ranks.moved { @has(id) }
+}
+
+spec fn Ranks.after(self, moves: Map<Id, Rank>, id: Id) -> Rank { moves.get(id) else @of(id) }
+
+// With these moves, every link agrees with the ranks, and so would the child's to these owners.
+spec fn Graph.makes_way(
+  self,
+  ranks: Ranks,
+  moves: Map<Id, Rank>,
+  child: Id,
+  owners: [Owner],
+) -> Bool {
+  (every above: Id, below: Id {
+    if @owns(above, below) { ranks.after(moves, above) < ranks.after(moves, below) }
+  })
+    and (every owner in owners { ranks.after(moves, owner.id) < ranks.after(moves, child) })
+    and every id, _ in moves { @has(id) }
+}
+
+// The last-ranked resource of a knot would own none of the others.
+proof fn ranks_rule_out_cycles(graph: Graph, ranks: Ranks) {
+  require graph.is_ranked_by(ranks)
+  claim graph.is_acyclic()
+
+  prove every group: List<Id> { not graph.is_knot(group) } by {
+    if group.max_by(id => ranks.of(id)) is some(last) {
+      prove every child in group { not graph.owns(last, child) }
+    }
+  }
+}
+
+// What's ranked before the child has all of its own owners, and these, but not the child.
+proof fn way_rules_out_cycle(
+  graph: Graph,
+  ranks: Ranks,
+  moves: Map<Id, Rank>,
+  child: Id,
+  owners: [Owner],
+) {
+  require graph.is_consistent() and graph.makes_way(ranks, moves, child, owners)
+  require every owner in owners { graph.has(owner.id) }
+  claim not graph.is_at_or_above(child, owners)
+
+  earlier = graph.nodes.keys().filter(id => ranks.after(moves, id) < ranks.after(moves, child))
+  prove every id: Id {
+    earlier.has(id) == (graph.has(id) and ranks.after(moves, id) < ranks.after(moves, child))
+  }
+
+  prove graph.covers_ancestors(earlier, owners)
+}

@@ -1,0 +1,73 @@
+// Keeps cycles out of the links, since a foreground delete of one would wait forever. `link` calls
+// `plan_ranks`, and the other files in this folder serve that.
+//
+// - ranks.stet ranks each owner before its children. While every link agrees with the ranks there's
+//   no cycle, so most links need no more checking.
+// - sweep.stet looks from each end of a link that goes against them. The two sweeps either meet,
+//   which shows a cycle, or find all that has to move.
+// - placing.stet gives new ranks to what the sweeps found.
+// - search.stet only makes some refusals quicker.
+
+part of deletion
+
+// Returns the new ranks that would put these owners before a child, or none if it would own itself.
+//
+// It sweeps up from the owners and down from the child, each in order of rank, until the two meet,
+// or there's room between their next resources for all that they've passed. Each turn goes to the
+// sweep that will have done less, so the smaller side limits the cost.
+fn Graph.plan_ranks(self, ranks: Ranks, child: Id, owners: [Owner]) -> Map<Id, Rank>? {
+  proved require @is_consistent() and @is_ranked_by(ranks)
+  proved require @has(child) and every owner in owners { @has(owner.id) }
+  claim if result is some(moves) {
+    @makes_way(ranks, moves, child, owners)
+  } else {
+    @is_at_or_above(child, owners)
+  }
+
+  if owners.all(owner => ranks.of(owner.id) < ranks.of(child)) { return Map() }
+  if owners.any(owner => owner.id == child) { return none }
+
+  var up = Sweep.new(ranks, :up, owners.map(owner => owner.id))
+  var down = Sweep.new(ranks, :down, [child]), search_limit = first_search_limit
+  while up.next() is some(above) and down.next() is some(below) {
+    invariant @are_apart(ranks, up, down)
+    invariant down.seen.has(child) and every owner in owners { up.seen.has(owner.id) }
+    invariant every id: Id {
+      if up.seen.has(id) { @is_at_or_above(id, owners) }
+    }
+
+    invariant every id: Id {
+      if down.seen.has(id) { @is_at_or_below(id, child) }
+    }
+
+    proof next_has_least_key(up, ranks)
+    proof next_has_least_key(down, ranks)
+    if is_roomy(ranks.of(below) - ranks.of(above), up.effort, down.effort) { break }
+
+    up_links = @node(above).owners
+    down_links = @node(below).children
+    up_cost = up.effort + up_links.size
+    down_cost = down.effort + down_links.size
+
+    // A sweep can take the long way round a short cycle, so a search keeps pace with it.
+    if min(up_cost, down_cost) > search_limit {
+      search_limit = 2 * min(up_cost, down_cost)
+      if @finds_short_cycle(child, owners, search_limit) { return none }
+    }
+
+    if up_cost < down_cost {
+      if up_links.any((id, _) => down.seen.has(id)) { return none }
+      up.pass(self, ranks, above, up_links.keys())
+    } else {
+      if down_links.any(id => up.seen.has(id)) { return none }
+      down.pass(self, ranks, below, down_links.keys())
+    }
+  }
+
+  (middle, step) = place_sweeps(ranks, up, down)
+  var moves = Map<Id, Rank>()
+  up.space_out(ranks, -middle, step, edit moves)
+  down.space_out(ranks, middle, step, edit moves)
+  proof spacing_keeps_order(self, ranks, up, down, middle, step, moves)
+  moves
+}
