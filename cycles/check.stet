@@ -11,10 +11,6 @@
 part of deletion
 
 // Returns the new ranks that would put these owners before a child, or none if it would own itself.
-//
-// It sweeps up from the owners and down from the child, each in order of rank, until the two meet,
-// or there's room between their next resources for all that they've passed. Each turn goes to the
-// sweep that will have done less, so the smaller side limits the cost.
 fn Graph.plan_ranks(self, ranks: Ranks, child: Id, owners: [Owner]) -> Map<Id, Rank>? {
   proved require @is_consistent() and @is_ranked_by(ranks)
   proved require @has(child) and every owner in owners { @has(owner.id) }
@@ -27,8 +23,27 @@ fn Graph.plan_ranks(self, ranks: Ranks, child: Id, owners: [Owner]) -> Map<Id, R
   if owners.all(owner => ranks.of(owner.id) < ranks.of(child)) { return Map() }
   if owners.any(owner => owner.id == child) { return none }
 
+  (up, down) = try @sweep_both_ways(ranks, child, owners)
+  @plan_moves(ranks, up, down)
+}
+
+// Sweeps up from the owners and down from the child, until there's room between their next
+// resources for all that they've passed. It returns none if the two meet. Each turn goes to the
+// sweep that will have done less, so the smaller side limits the cost.
+fn Graph.sweep_both_ways(self, ranks: Ranks, child: Id, owners: [Owner]) -> (Sweep, Sweep)? {
+  proved require @is_consistent() and @is_ranked_by(ranks)
+  proved require @has(child) and every owner in owners { @has(owner.id) and owner.id != child }
+  claim if result is some((up, down)) {
+    @are_apart(ranks, up, down)
+      and have_gap(ranks, up, down)
+      and down.seen.has(child)
+      and every owner in owners { up.seen.has(owner.id) }
+  } else {
+    @is_at_or_above(child, owners)
+  }
+
   var up = Sweep.new(ranks, :up, owners.map(owner => owner.id))
-  var down = Sweep.new(ranks, :down, [child]), search_limit = first_search_limit
+  var down = Sweep.new(ranks, :down, [child]), pacer = SearchPacer {}
   while up.next() is some(above) and down.next() is some(below) {
     invariant @are_apart(ranks, up, down)
     invariant down.seen.has(child) and every owner in owners { up.seen.has(owner.id) }
@@ -48,12 +63,7 @@ fn Graph.plan_ranks(self, ranks: Ranks, child: Id, owners: [Owner]) -> Map<Id, R
     down_links = @node(below).children
     up_cost = up.effort + up_links.size
     down_cost = down.effort + down_links.size
-
-    // A sweep can take the long way round a short cycle, so a search keeps pace with it.
-    if min(up_cost, down_cost) > search_limit {
-      search_limit = 2 * min(up_cost, down_cost)
-      if @finds_short_cycle(child, owners, search_limit) { return none }
-    }
+    if pacer.finds_cycle(self, child, owners, min(up_cost, down_cost)) { return none }
 
     if up_cost < down_cost {
       if up_links.any((id, _) => down.seen.has(id)) { return none }
@@ -64,10 +74,5 @@ fn Graph.plan_ranks(self, ranks: Ranks, child: Id, owners: [Owner]) -> Map<Id, R
     }
   }
 
-  (middle, step) = place_sweeps(ranks, up, down)
-  var moves = Map<Id, Rank>()
-  up.space_out(ranks, -middle, step, edit moves)
-  down.space_out(ranks, middle, step, edit moves)
-  proof spacing_keeps_order(self, ranks, up, down, middle, step, moves)
-  moves
+  (up, down)
 }

@@ -1,7 +1,24 @@
-// Gives new ranks to what two sweeps have passed, so that the links between them agree with the
-// ranks.
+// Gives new ranks to what two sweeps have passed, to make way for the links between them.
 
 part of deletion
+
+// Returns the moves that put all that `up` has seen before all that `down` has.
+fn Graph.plan_moves(self, ranks: Ranks, up: Sweep, down: Sweep) -> Map<Id, Rank> {
+  proved require @is_ranked_by(ranks) and @are_apart(ranks, up, down) and have_gap(ranks, up, down)
+  claim every id, _ in result { @has(id) }
+  claim every owner: Id, child: Id {
+    if @owns(owner, child) or (up.seen.has(owner) and down.seen.has(child)) {
+      ranks.after(result, owner) < ranks.after(result, child)
+    }
+  }
+
+  (middle, step) = place_sweeps(ranks, up, down)
+  var moves = Map<Id, Rank>()
+  up.space_out(ranks, -middle, step, edit moves)
+  down.space_out(ranks, middle, step, edit moves)
+  proof spacing_keeps_order(self, ranks, up, down, middle, step, moves)
+  moves
+}
 
 // Whether a gap has room for two sweeps. Asking for the square of what they need spreads a crowd so
 // thinly that it isn't soon moved again.
@@ -18,10 +35,7 @@ type Step = i128 where 1 <= it <= rank_spacing
 fn place_sweeps(ranks: Ranks, up: Sweep, down: Sweep) -> (Rank, Step) {
   proved require up.direction == :up and up.is_sorted_by(ranks)
   proved require down.direction == :down and down.is_sorted_by(ranks)
-  proved require if up.next() is some(above) and down.next() is some(below) {
-    ranks.of(below) - ranks.of(above) > up.effort + down.effort + 1
-  }
-
+  proved require have_gap(ranks, up, down)
   claim up.has_room(ranks, -result.0, result.1) and down.has_room(ranks, result.0, result.1)
 
   proof next_has_least_key(up, ranks)
@@ -58,6 +72,13 @@ fn Sweep.space_out(self, ranks: Ranks, start: Rank, step: Step, edit moves: Map<
 }
 
 // --- Terms and lemmas, to prove that every link agrees with the new ranks ---
+
+// All that the sweeps have passed fits between their next resources.
+spec fn have_gap(ranks: Ranks, up: Sweep, down: Sweep) -> Bool {
+  if up.next() is some(above) and down.next() is some(below) {
+    ranks.of(below) - ranks.of(above) > up.effort + down.effort + 1
+  }
+}
 
 // Each resource that this sweep has passed can go `step` further on than the last, from `start`,
 // and still come before all that it has queued.

@@ -6,7 +6,31 @@
 
 part of deletion
 
-const first_search_limit = 64  // A sweep that's this short needs no search beside it.
+// A sweep's effort, plus the links that it would pass next.
+type Cost = Int where 0 <= it <= 1 << 57
+
+// Starts the search again each time that the sweeps' cost has doubled. So it keeps up with them,
+// and all of its tries together cost only a few times as much.
+type SearchPacer {
+  limit: Int = 64,  // A sweep that's this short needs no search beside it.
+}
+
+// Searches if the sweeps have outrun the last try, and says whether that found a cycle.
+fn SearchPacer.finds_cycle(
+  edit self,
+  graph: Graph,
+  child: Id,
+  owners: [Owner],
+  cost: Cost,
+) -> Bool {
+  proved require graph.is_consistent() and graph.has(child)
+  proved require every owner in owners { graph.has(owner.id) }
+  claim if result { graph.is_at_or_above(child, owners) }
+
+  if cost <= @limit { return false }
+  @limit = 2 * cost
+  graph.finds_short_cycle(child, owners, @limit)
+}
 
 // Searches up from the owners and down from the child, nearest first, and says whether the two meet
 // before both would follow more than `limit` links.
