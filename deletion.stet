@@ -496,13 +496,10 @@ pub fn Registry.finish(edit self, cleanup: Cleanup) -> Work fails Problem {
     identical(self, old self)
   }
 
-  id = cleanup.resource.id
-  @check_known(id)
-  edit node = @graph.nodes.get(id) else return Work {}
-  if not node.holds.has(cleanup.hold) { return Work {} }
-  if not node.is_cleaning or node.name != cleanup.resource.name { fail :not_due(cleanup) }
+  if not @check_report(cleanup) { return Work {} }
 
-  node.holds.swap_remove(cleanup.hold)
+  id = cleanup.resource.id
+  @graph.nodes[id].holds.swap_remove(cleanup.hold)
   @graph.schedule.set(id, cleanup.hold, none)
   var work = Work {}
   @graph.settle([id], edit work)
@@ -512,9 +509,8 @@ pub fn Registry.finish(edit self, cleanup: Cleanup) -> Work fails Problem {
     if @graph.has(other) { (old @graph).has(other) }
   }
 
-  free_names(edit @ids, work.removals)
+  forget_removed(edit @ids, edit @ranks, work.removals)
   prove @graph.is_indexed_by(@ids)
-  @ranks.forget(work.removals)
   work
 }
 
@@ -581,18 +577,35 @@ fn Registry.start_deleting(edit self, plan: [Id], mode: Mode) -> Work {
     foreground_reaches_down(old @graph, spread, @graph, work.removals)
   }
 
-  free_names(edit @ids, work.removals)
-  @ranks.forget(work.removals)
+  forget_removed(edit @ids, edit @ranks, work.removals)
   work
 }
 
-fn free_names(edit ids: Map<Text, Id>, removals: [Resource]) {
+// Frees the names of the resources that a call has removed, and drops their ranks.
+fn forget_removed(edit ids: Map<Text, Id>, edit ranks: Ranks, removals: [Resource]) {
   claim every name: Text {
     ids.get(name)
       == if removals.any(resource => resource.name == name) { none } else { (old ids).get(name) }
   }
 
+  claim every id: Id {
+    ranks.moved.get(id)
+      == if removals.any(resource => resource.id == id) { none } else { (old ranks).moved.get(id) }
+  }
+
   for resource in removals { ids.swap_remove(resource.name) }
+  for resource in removals { ranks.moved.swap_remove(resource.id) }
+}
+
+// Checks a report of success or failure, and returns whether there's still a hold for it to act on.
+// One whose hold is gone is just late, but one about a cleanup that isn't due is refused.
+fn Registry.check_report(self, cleanup: Cleanup) -> Bool fails Problem {
+  id = cleanup.resource.id
+  @check_known(id)
+  node = @graph.nodes.get(id) else return false
+  if not node.holds.has(cleanup.hold) { return false }
+  if not node.is_cleaning or node.name != cleanup.resource.name { fail :not_due(cleanup) }
+  true
 }
 
 fn Registry.check_live(self, id: Id) fails Problem {

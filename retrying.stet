@@ -60,12 +60,9 @@ pub fn Registry.report_failure(
   claim identical(@graph.nodes, old @graph.nodes)
   claim same_setbacks_except(old @graph, @graph, target, cleanup.hold)
 
-  id = cleanup.resource.id
-  @check_known(id)
-  node = @graph.nodes.get(id) else return
-  if not node.holds.has(cleanup.hold) { return }
-  if not node.is_cleaning or node.name != cleanup.resource.name { fail Problem.not_due(cleanup) }
+  if not @check_report(cleanup) { return }
 
+  id = cleanup.resource.id
   earlier = @graph.schedule.get(id, cleanup.hold)
   if 1 <= cleanup.attempt <= (earlier?.attempt else 0) { return }
   if @graph.schedule.running_attempt(id, cleanup.hold) != cleanup.attempt {

@@ -24,15 +24,6 @@ fn Ranks.apply(edit self, moves: Map<Id, Rank>) {
   for id, rank in moves { @moved[id] = rank }
 }
 
-fn Ranks.forget(edit self, removals: [Resource]) {
-  claim every id: Id {
-    @moved.get(id)
-      == if removals.any(resource => resource.id == id) { none } else { (old @moved).get(id) }
-  }
-
-  for resource in removals { @moved.swap_remove(resource.id) }
-}
-
 // Ranks a whole graph afresh, or returns none if it has a cycle. The library isn't proved to give a
 // right order, so this checks the one that it gives.
 fn Graph.rank_all(self) -> Ranks? {
