@@ -281,52 +281,38 @@ pub fn Registry.holds(self, id: Id) -> List<Text> fails Problem {
 // joins that deletion. So pass all of a new child's owners in one call. If joining would mark a
 // protected resource, the call is refused.
 pub fn Registry.link(edit self, child: Id, owners: [Owner]) -> Work fails Problem {
-  claim if succeeds and (old @graph).is_late_child(child, owners) {
-    spreads(old @graph, @graph, child, :background)
-  } else {
-    takes_nothing(old @graph, @graph)
-  }
+  spec before = old @graph
+  spec is_late = before.is_late_child(child, owners)
 
-  claim orphans_as_asked(old @graph, @graph, :background)
+  // It's refused only for a child that isn't live, a missing owner, a cycle or protection.
+  claim succeeds
+    == (before.is_live(child)
+      and (every owner in owners { before.has(owner.id) })
+      and not before.is_at_or_above(child, owners)
+      and not (is_late and (old self).would_mark_protected(child, :background)))
+  claim if fails :cycle(_) { before.is_at_or_above(child, owners) }
+  claim if fails { identical(self, old self) }
+
+  // It makes just these links, and returns all the work that follows.
   claim if succeeds {
-    links_added(old @graph, @graph, child, owners)
-      and lists_removals(old @graph, @graph, result.removals)
-  } else {
-    identical(self, old self)
+    links_added(before, @graph, child, owners) and lists_work(before, @graph, result)
   }
 
-  claim if succeeds { lists_marked(old @graph, @graph, result.marked) }
-  claim if succeeds { hands_out(old @graph, @graph, result.cleanups) }
+  // A late child is marked as a cascading delete would mark it, and any other call marks nothing.
+  claim orphans_as_asked(before, @graph, :background)
+  claim if succeeds and is_late {
+    marks_cascade(before, @graph, child, :background)
+  } else {
+    takes_nothing(before, @graph)
+  }
 
   // Only the child and what's below it can go, and under a foreground owner, children go first.
-  claim removes_only_newly_marked(old @graph, @graph)
-  claim if succeeds and (old @graph).is_late_child(child, owners) {
-    extends_foreground(old @graph, @graph, result.removals)
-      and if any owner in owners { (old @graph).mode(owner.id) == :foreground } {
-        is_foreground_from(old @graph, @graph, result.removals, child)
+  claim removes_only_newly_marked(before, @graph)
+  claim if succeeds and is_late {
+    extends_foreground(before, @graph, result.removals)
+      and if any owner in owners { before.mode(owner.id) == :foreground } {
+        is_foreground_from(before, @graph, result.removals, child)
       }
-  }
-
-  claim succeeds
-    == ((old @graph).is_live(child)
-      and (every owner in owners { (old @graph).has(owner.id) })
-      and not (old @graph).is_at_or_above(child, owners)
-      and not ((old @graph).is_late_child(child, owners)
-        and (old self).would_mark_protected(child, :background)))
-
-  claim if fails :cycle(_) { (old @graph).is_at_or_above(child, owners) }
-  claim if succeeds and (old @graph).is_late_child(child, owners) {
-    every id: Id {
-      is_taken(old @graph, @graph, id) == (old @graph).goes_with(id, child, :background)
-    }
-  }
-
-  // An unprotected child with no children can be linked to anything else that's still there.
-  claim if (old @graph).is_live(child)
-      and not (old @protected).has(child)
-      and (every other: Id { not (old @graph).owns(child, other) })
-      and (every owner in owners { (old @graph).has(owner.id) and owner.id != child }) {
-    succeeds
   }
 
   @check_live(child)
@@ -334,27 +320,42 @@ pub fn Registry.link(edit self, child: Id, owners: [Owner]) -> Work fails Proble
     if @status(owner.id) == :removed { fail :removed(owner.id) }
   }
 
-  proof leaf_is_above_nothing(@graph, child, owners)
   moves = @graph.plan_ranks(@ranks, child, owners) else fail :cycle(@graph.resource(child))
-
-  proof way_rules_out_cycle(@graph, @ranks, moves, child, owners)
-  proof leaf_goes_alone(@graph, child)
+  if not @graph.joins_deletion(child, owners) {
+    @add_links(child, owners, moves)
+    return Work {}
+  }
 
   // The new links don't change what goes with the child, so a refusal can come before them.
-  joins_deletion = @graph.joins_deletion(child, owners)
-  plan: List<Id> = if joins_deletion { @plan_deletion(child, :background) } else { [] }
+  plan = @plan_deletion(child, :background)
+  @add_links(child, owners, moves)
+  spec linked = @graph
+  work = @start_deleting(plan, :background)
+
+  // That deletion began from `linked`, and these carry its claims back to `before`.
+  proof new_links_keep_cascade(before, linked, @graph, plan, child, owners)
+  proof new_links_keep_work(before, linked, @graph, work, child, owners)
+  proof new_links_keep_order(before, linked, @graph, work.removals, child, owners)
+  work
+}
+
+// Makes the links that `plan_ranks` has made way for.
+fn Registry.add_links(edit self, child: Id, owners: [Owner], moves: Map<Id, Rank>) {
+  proved require @graph.is_live(child) and every owner in owners { @graph.has(owner.id) }
+  proved require @graph.makes_way(@ranks, moves, child, owners)
+  claim only_linked(old @graph, @graph, child, owners)
+  claim every plan: List<Id> {
+    if (old @graph).is_cascade(plan, child, :background) {
+      @graph.is_cascade(plan, child, :background)
+    }
+  } by {
+    new_links_keep_plan(old @graph, @graph, plan, child, owners)
+  }
+
   @ranks.apply(moves)
   @graph.connect_all(child, owners)
-  spec linked = @graph
-  proof linking_stalls_nothing(old @graph, linked, child, owners)
-  proof ranks_rule_out_cycles(linked, @ranks)
-  if not joins_deletion { return Work {} }
-
-  proof new_links_keep_plan(old @graph, linked, plan, child, owners)
-  work = @start_deleting(plan, :background)
-  proof roots_owners_dont_matter(old @graph, linked, @graph, child, owners)
-  proof new_links_keep_order(old @graph, linked, @graph, work.removals, child, owners)
-  work
+  proof linking_stalls_nothing(old @graph, @graph, child, owners)
+  proof ranks_rule_out_cycles(@graph, @ranks)
 }
 
 // Ends a live child's link to an owner, if it has one. The child stays live, even with no owners.
@@ -403,52 +404,49 @@ pub fn Registry.children(self, id: Id) -> List<Resource> fails Problem {
 // It's refused if any of those is protected. Asking again does nothing, except that foreground
 // replaces background.
 pub fn Registry.delete(edit self, id: Id, mode: Mode) -> Work fails Problem {
-  spec earlier = old @graph.mode(id)
+  spec before = old @graph
+  spec earlier = before.mode(id)
 
+  // It's refused only for an unknown id, a switch to or from orphan mode, or protection.
   claim succeeds
     == (1 <= id.number <= @last_number
       and (earlier is none or (earlier == :orphan) == (mode == :orphan))
-      and not ((old @graph).is_live(id) and (old self).would_mark_protected(id, mode)))
-  claim if (old @protected).has(id) { fails }
-  claim if succeeds and @graph.has(id) { (@graph.mode(id) == :orphan) == (mode == :orphan) }
-  claim orphans_as_asked(old @graph, @graph, mode)
-  claim if succeeds and not (old @graph).is_live(id) {
+      and not (before.is_live(id) and (old self).would_mark_protected(id, mode)))
+  claim if succeeds { lists_work(before, @graph, result) } else { identical(self, old self) }
+
+  // A repeated request returns no work, and changes nothing unless foreground replaces background.
+  claim if succeeds and not before.is_live(id) {
     result == Work {}
       and (identical(self, old self) or (earlier == :background and mode == :foreground))
   }
 
-  claim if succeeds { children_went_first(old @graph, @graph, result.removals) }
+  // A cascade spares each shared child and takes all the others. An orphaning delete takes none.
+  claim if succeeds and before.is_live(id) {
+    marks_cascade(before, @graph, id, mode)
+  } else {
+    takes_nothing(before, @graph)
+  }
+
+  // The resource, and whatever this call marks, is in orphan mode just if that was asked for.
+  claim if succeeds and @graph.has(id) { (@graph.mode(id) == :orphan) == (mode == :orphan) }
+  claim orphans_as_asked(before, @graph, mode)
+
+  // Blocking children go first, in a foreground deletion that was under way or that this begins.
+  claim removes_only_newly_marked(before, @graph)
+  claim if succeeds { children_went_first(before, @graph, result.removals) }
   claim if succeeds and mode == :foreground {
     every other: Id {
-      if (other == id and (old @graph).has(id)) or is_taken(old @graph, @graph, other) {
-        is_foreground_or_went_last(old @graph, @graph, result.removals, other)
+      if (other == id and before.has(id)) or is_taken(before, @graph, other) {
+        is_foreground_or_went_last(before, @graph, result.removals, other)
       }
     }
   }
 
-  // The order also holds for whatever this call adds to an earlier foreground deletion.
-  claim if succeeds and (old @graph).is_live(id) and mode != :orphan {
-    extends_foreground(old @graph, @graph, result.removals)
-      and if mode == :foreground { is_foreground_from(old @graph, @graph, result.removals, id) }
+  // That order reaches all the way down, even through resources that other calls marked.
+  claim if succeeds and before.is_live(id) and mode != :orphan {
+    extends_foreground(before, @graph, result.removals)
+      and if mode == :foreground { is_foreground_from(before, @graph, result.removals, id) }
   }
-
-  claim removes_only_newly_marked(old @graph, @graph)
-  claim if succeeds and (old @graph).is_live(id) {
-    spreads(old @graph, @graph, id, mode) and every other: Id {
-      is_taken(old @graph, @graph, other) == (old @graph).goes_with(other, id, mode)
-    }
-  } else {
-    takes_nothing(old @graph, @graph)
-  }
-
-  claim if succeeds {
-    lists_removals(old @graph, @graph, result.removals)
-  } else {
-    identical(self, old self)
-  }
-
-  claim if succeeds { lists_marked(old @graph, @graph, result.marked) }
-  claim if succeeds { hands_out(old @graph, @graph, result.cleanups) }
 
   match @status(id) {
     :live => {}
@@ -537,13 +535,17 @@ pub fn Registry.pending_cleanups(self) -> List<Cleanup> {
   pending
 }
 
+// Marks all of a plan, and takes each of those resources as far towards removal as it can go.
 fn Registry.start_deleting(edit self, plan: [Id], mode: Mode) -> Work {
   proved require plan.size > 0 and @graph.is_cascade(plan, plan[0], mode)
   proved require every other in plan { not @protected.has(other) }
   spec id = plan[0]
 
+  // These are the claims that `delete` and `link` pass on, and are explained there.
   claim every other: Id { is_taken(old @graph, @graph, other) == plan.has(other) }
-  claim identical(@protected, old @protected)
+  claim spreads(old @graph, @graph, id, mode) and orphans_as_asked(old @graph, @graph, mode)
+  claim lists_work(old @graph, @graph, result)
+  claim removes_only_newly_marked(old @graph, @graph)
   claim children_went_first(old @graph, @graph, result.removals)
   claim every other: Id {
     if mode == :foreground and is_taken(old @graph, @graph, other) {
@@ -558,13 +560,10 @@ fn Registry.start_deleting(edit self, plan: [Id], mode: Mode) -> Work {
       }
   }
 
-  claim removes_only_newly_marked(old @graph, @graph)
-  claim orphans_as_asked(old @graph, @graph, mode)
-  claim lists_marked(old @graph, @graph, result.marked)
-  claim hands_out(old @graph, @graph, result.cleanups)
-  claim spreads(old @graph, @graph, id, mode) and same_links_of_remaining(old @graph, @graph)
+  // It leaves the rest alone.
+  claim same_holds(old @graph, @graph) and same_links_of_remaining(old @graph, @graph)
   claim same_setbacks(old @graph, @graph) and @policy == old @policy
-  claim same_holds(old @graph, @graph) and lists_removals(old @graph, @graph, result.removals)
+  claim identical(@protected, old @protected)
 
   @graph.cascade(plan, mode)
   var work = Work { marked: @graph.resources(plan) }
@@ -578,6 +577,7 @@ fn Registry.start_deleting(edit self, plan: [Id], mode: Mode) -> Work {
   }
 
   forget_removed(edit @ids, edit @ranks, work.removals)
+  proof ranks_rule_out_cycles(@graph, @ranks)
   work
 }
 

@@ -14,10 +14,9 @@ part of deletion
 fn Graph.plan_ranks(self, ranks: Ranks, child: Id, owners: [Owner]) -> Map<Id, Rank>? {
   proved require @is_consistent() and @is_ranked_by(ranks)
   proved require @has(child) and every owner in owners { @has(owner.id) }
-  claim if result is some(moves) {
-    @makes_way(ranks, moves, child, owners)
-  } else {
-    @is_at_or_above(child, owners)
+  claim if result is some(moves) { @makes_way(ranks, moves, child, owners) }
+  claim (result is none) == @is_at_or_above(child, owners) by {
+    if result is some(moves) { way_rules_out_cycle(self, ranks, moves, child, owners) }
   }
 
   if owners.all(owner => ranks.of(owner.id) < ranks.of(child)) { return Map() }

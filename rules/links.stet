@@ -70,20 +70,41 @@ proof fn new_links_keep_plan(before: Graph, linked: Graph, plan: [Id], root: Id,
 
 // A cascade looks the same whether it's judged by the links before its root got more owners, or
 // after.
-proof fn roots_owners_dont_matter(
+proof fn new_links_keep_cascade(
   before: Graph,
   linked: Graph,
   after: Graph,
+  plan: [Id],
   root: Id,
   owners: [Owner],
 ) {
   require only_linked(before, linked, root, owners) and spreads(linked, after, root, :background)
-  claim spreads(before, after, root, :background)
+  require every id: Id { plan.has(id) == before.goes_with(id, root, :background) }
+  require every id: Id { plan.has(id) == is_taken(linked, after, id) }
+  claim marks_cascade(before, after, root, :background)
 
   others_keep_their_owners(before, linked, root, owners)
   prove every id: Id { linked.is_live(id) == before.is_live(id) }
   prove spares_strangers(before, after, root)
   prove strands_nothing(before, after)
+}
+
+// Linking marks, removes and hands out nothing, and the deletion after it makes no links.
+proof fn new_links_keep_work(
+  before: Graph,
+  linked: Graph,
+  after: Graph,
+  work: Work,
+  child: Id,
+  owners: [Owner],
+) {
+  require only_linked(before, linked, child, owners) and lists_work(linked, after, work)
+  require same_links_of_remaining(linked, after)
+  require every id: Id {
+    if after.has(id) { linked.has(id) }
+  }
+
+  claim lists_work(before, after, work) and links_added(before, after, child, owners)
 }
 
 // A late child's new owners all stay, so its links to them make no difference to the order.
@@ -116,35 +137,5 @@ proof fn new_links_keep_order(
 
   prove every chain: List<Id> {
     if is_deleted_chain(before, after, chain) { is_deleted_chain(linked, after, chain) }
-  }
-}
-
-// Nothing goes with a resource that has no children.
-proof fn leaf_goes_alone(graph: Graph, root: Id) {
-  claim if every other: Id { not graph.owns(root, other) } {
-    every id: Id {
-      if graph.goes_with(id, root, :background) { id == root }
-    }
-  }
-
-  alone: List<Id> = [root]
-  if every other: Id { not graph.owns(root, other) } {
-    prove graph.has_all_stranded(alone) and alone.has(root)
-  }
-}
-
-// Nothing is below a resource that has no children.
-proof fn leaf_is_above_nothing(graph: Graph, child: Id, owners: [Owner]) {
-  require graph.is_consistent() and every owner in owners { graph.has(owner.id) }
-  claim if (every other: Id { not graph.owns(child, other) })
-      and every owner in owners { owner.id != child } {
-    not graph.is_at_or_above(child, owners)
-  }
-
-  others = graph.nodes.keys().filter(id => id != child)
-  prove every id: Id { others.has(id) == (graph.has(id) and id != child) }
-  if (every other: Id { not graph.owns(child, other) })
-      and every owner in owners { owner.id != child } {
-    prove graph.covers_ancestors(others, owners)
   }
 }

@@ -2,6 +2,12 @@
 
 part of deletion
 
+spec fn lists_work(before: Graph, after: Graph, work: Work) -> Bool {
+  lists_marked(before, after, work.marked)
+    and lists_removals(before, after, work.removals)
+    and hands_out(before, after, work.cleanups)
+}
+
 // These are exactly the resources that are no longer live, each once.
 spec fn lists_marked(before: Graph, after: Graph, marked: [Resource]) -> Bool {
   (every resource in marked {
