@@ -1,4 +1,4 @@
-// Says what an unfinished deletion is waiting for.
+// Says what's blocking an unfinished deletion.
 
 part of deletion
 
@@ -15,7 +15,7 @@ pub data Blocker {
   failures: List<Failure> = [],
 }
 
-// The resource that was asked about, and then all that it waits for, nearest first. Each is listed
+// The resource that was asked about, and then all that blocks it, nearest first. Each is listed
 // once, since with shared children there can be exponentially many chains.
 pub type Explanation { pub readonly blockers: List<Blocker>, reached_from: Map<Id, Resource> }
 
@@ -98,7 +98,7 @@ pub fn Registry.explain(self, id: Id) -> Explanation fails Problem {
 }
 
 // Returns a shortest chain from the resource that was asked about down to one of its blockers, with
-// both ends. Each waits for the next. It's empty if this explanation doesn't list that resource.
+// both ends. Each is blocked by the next. It's empty if this explanation doesn't list that one.
 pub fn Explanation.chain_to(self, blocker: Blocker) -> List<Resource> {
   var chain: List<Resource> = [blocker.resource]
   while @reached_from.get(chain[chain.size - 1].id) is some(parent) { chain.push(parent) }
@@ -145,7 +145,7 @@ fn Failure.details(self) -> Text {
   "attempt {@cleanup.attempt} failed: {quoted(@reason)}; {ending}"
 }
 
-// There's a line for each blocker.
+// There's a line for each blocker. Its "waits for" covers both holds and children.
 pub Explanation is Shown {
   fn text(self) -> Text {
     if @blockers.is_empty() { return "nothing to wait for" }

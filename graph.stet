@@ -18,7 +18,7 @@ type Node {
 }
 
 // A resource is *blocked* while its cleanups and its removal are put off for some of its children.
-// Only a cleanup is ever called *waiting*, and that's for a retry.
+// Names in the code keep *waiting* for a cleanup that's waiting for a retry.
 fn Node.is_blocked(self) -> Bool { @mode == :foreground and not @marked_blocking.is_empty() }
 
 fn Node.hold_list(self) -> List<Text> {

@@ -10,9 +10,10 @@ part of deletion
 
 // A call has deleted this live root, and what it marked meets both descriptions.
 spec fn marks_cascade(before: Graph, after: Graph, root: Id, mode: Mode) -> Bool {
-  spreads(before, after, root, mode) and every id: Id {
-    is_taken(before, after, id) == before.goes_with(id, root, mode)
-  }
+  spreads(before, after, root, mode)
+    and (every id: Id {
+      is_taken(before, after, id) == before.goes_with(id, root, mode)
+    })
 }
 
 // --- What a call has marked ---

@@ -30,9 +30,9 @@ proof fn knot_is_cycle(graph: Graph, group: List<Id>) {
   claim not graph.is_acyclic()
 }
 
-// Nothing calls this, but its `about` line has the prover apply it wherever a proof has both
-// graphs. `is_acyclic` is opaque, so without this lemma, the calls that add no link can't be shown
-// to keep Registry's claim that there's no cycle.
+// Nothing calls this, but its `about` line has the prover apply it wherever a proof asks whether
+// two graphs are acyclic. Without it, the prover has to open up `is_acyclic` and reason about every
+// knot, and it runs out of steps before it has shown that `finish` leaves no cycle.
 proof fn fewer_links_make_no_cycle(before: Graph, after: Graph) {
   about before.is_acyclic(), after.is_acyclic()
   claim if before.is_acyclic()
