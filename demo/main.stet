@@ -1,7 +1,7 @@
 // Deletes a project in the foreground. One address is shared with another project, one file's
 // cleanup fails at first, and an upload lands while the deletion is under way.
 
-import deletion { Cleanup, Owner, Registry, Work }
+import deletion { Cleanup, Id, Owner, Registry, Work }
 
 const storage_returns_at = 10
 
@@ -21,6 +21,12 @@ fn carry_out(edit registry: Registry, take first: Work, now: Int) {
   }
 }
 
+// A link returns work too, if it brings the child into a deletion that's under way.
+fn link(edit registry: Registry, child: Id, owners: [Id], now: Int) {
+  work = registry.link(child, owners.map(id => Owner { id }))
+  carry_out(edit registry, work, now)
+}
+
 fn run_cleanup(cleanup: Cleanup, now: Int) -> Bool {
   is_done = now >= storage_returns_at or cleanup.hold != "erase-blob"
   outcome = if is_done { "ran" } else { "couldn't run" }
@@ -36,10 +42,9 @@ fn main() {
   plans = registry.add("plans.pdf", holds: ["erase-blob"])
   address = registry.add("192.0.2.7", holds: ["release-address"])
 
-  // There's no work from a link to live owners.
-  _ = registry.link(lander, [Owner { id: apollo }])
-  _ = registry.link(plans, [Owner { id: lander }])
-  _ = registry.link(address, [Owner { id: apollo }, Owner { id: gemini }])
+  link(edit registry, lander, [apollo], now: 0)
+  link(edit registry, plans, [lander], now: 0)
+  link(edit registry, address, [apollo, gemini], now: 0)
 
   Console.print("Deleting apollo, while storage is down:")
   deleting = registry.delete(apollo, :foreground)
@@ -47,8 +52,7 @@ fn main() {
 
   Console.print("An upload lands midway:")
   photo = registry.add("photo.png", holds: ["erase-blob"])
-  joining = registry.link(photo, [Owner { id: lander }])
-  carry_out(edit registry, joining, now: 5)
+  link(edit registry, photo, [lander], now: 5)
 
   Console.print("Why apollo is stuck:")
   for blocker in registry.explain(apollo).blockers { Console.print("  {blocker}") }
