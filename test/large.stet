@@ -2,7 +2,7 @@
 // here, and work that grew with the square of the size would take hours.
 
 import deletion { Id, Mode, Owner, Registry }
-import ./support/forms { Form }
+import ../tests/forms { Form }
 import ./support/trial { Trial, insist }
 
 const default_size = 200_000

@@ -3,7 +3,7 @@
 
 import deletion { Owner }
 import random
-import ./support/forms { Form }
+import ../tests/forms { Form }
 import ./support/linker { Linker, Order, folder_count }
 import ./support/trial { insist }
 

@@ -1,7 +1,7 @@
 // Deletes among many protected resources, and fails if a call looks at more than it would mark.
 
 import deletion { Id, Owner, Registry }
-import ./support/forms { Form }
+import ../tests/forms { Form }
 import ./support/trial { Trial, insist }
 
 const size = 200_000

@@ -1,7 +1,7 @@
 // Fails and retries many cleanups, and fails if a call looks through all of them.
 
 import deletion { Id, Owner, Registry }
-import ./support/forms { Form }
+import ../tests/forms { Form }
 import ./support/trial { Trial, insist }
 
 const size = 200_000

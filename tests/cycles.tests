@@ -2,7 +2,7 @@
 
 import deletion { Id, Owner, Registry }
 import random
-import /test/support/forms { Form }
+import ./forms { Form }
 
 const size = 160
 

@@ -1,6 +1,6 @@
 import codec
 import deletion { Cleanup, Id, Mode, Outlook, Owner, Registry, Resource, Work }
-import /test/support/forms { Form }
+import ./forms { Form }
 
 // Puts work on one line, as in "mark a, mark b, remove a, clean b/erase".
 pub fn summary(work: Work) -> Text {

@@ -1,7 +1,7 @@
 // Plays a history through a Registry and the model, and has them compared after each step.
 
 import deletion { Cleanup, Id, Owner, Problem, Registry, Resource, Work }
-import /test/support/forms { Form }
+import ./forms { Form }
 import ./history_checks { Run }
 import ./history_steps { Hold, Outcome, Step }
 import ./model { Job, Link, Report, Thing }

@@ -1,4 +1,5 @@
-// Saves and loads a registry in either form, for the scripts here and for the tests in tests/.
+// Saves and loads a registry in either form. The scripts in test/ use this too, so it isn't a
+// .tests file.
 
 import bytes
 import deletion { Registry }
