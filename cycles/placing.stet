@@ -123,6 +123,7 @@ proof fn spacing_keeps_order(
     }
   }
 
+  // Each sweep keeps what it has passed in order, on its own side of the middle.
   steps_grow(up, ranks, step)
   steps_grow(down, ranks, step)
 

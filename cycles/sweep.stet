@@ -115,9 +115,4 @@ proof fn next_has_least_key(sweep: Sweep, ranks: Ranks) {
       sweep.next() is some(first) and sweep.key(ranks, first) <= sweep.key(ranks, id)
     }
   }
-
-  if sweep.queue.first() is some(entry) {
-    first = Id { number: entry.key.1 }
-    prove sweep.queue.has((entry.key.0, first.number))
-  }
 }
