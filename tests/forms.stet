@@ -7,10 +7,12 @@ import json
 
 pub type Form = json | bytes
 
+pub data UnreadableBytes {}
+
 pub fn Form.load(self, saved: [u8]) -> Registry {
   match self {
     :json => json.decode_strict<Registry>(saved)
-    :bytes => bytes.try_decode<Registry>(saved) else panic("a sound save has to load")
+    :bytes => bytes.try_decode<Registry>(saved) else fail UnreadableBytes {}
   }
 }
 

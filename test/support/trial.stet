@@ -21,5 +21,7 @@ pub fn Trial.end(self) {
 }
 
 pub fn insist(is_right: Bool, fault: Str) {
-  if not is_right { panic("found {fault}") }
+  if is_right { return }
+  Console.print("  found {fault}")  // A panic in an optimized build doesn't print its values.
+  panic("a shape went wrong")
 }
